@@ -1,0 +1,179 @@
+// What a Lineage's caches hold, and why that gives the labels that its claims describe.
+part of lineage
+
+spec fn refers_backward(nodes: [Node]) -> Bool {
+  every at in 0..nodes.size {
+    (every used in nodes[at].uses { used < at })
+      and every replaced in nodes[at].replaces { replaced < at }
+  }
+}
+
+spec fn is_rising(positions: [Size]) -> Bool {
+  every j in 0..positions.size {
+    every i in 0..j { positions[i] < positions[j] }
+  }
+}
+
+spec fn lists_heads(nodes: [Node], heads: Map<Text, List<Size>>) -> Bool {
+  (every name, listed in heads {
+    is_rising(listed) and every at in listed { is_head(nodes, at, name) }
+  })
+    and every at in 0..nodes.size {
+      if is_head(nodes, at, nodes[at].name) {
+        heads.get(nodes[at].name) is some(listed) and listed.any(head => head == at)
+      }
+    }
+}
+
+// A flag only has to agree with the flags just below it. `flag_means_accepted` does the rest.
+spec fn is_flag_right(nodes: [Node], is_fresh: [Bool], at: Int) -> Bool {
+  0 <= at < nodes.size
+    and at < is_fresh.size
+    and is_fresh[at]
+      == if nodes[at].uses.size == 0 {
+        is_accepted(nodes, at)
+      } else {
+        every used in nodes[at].uses { used < is_fresh.size and is_fresh[used] }
+      }
+}
+
+proof fn flag_means_accepted(nodes: [Node], is_fresh: [Bool], top: Size) {
+  require refers_backward(nodes) and is_fresh.size == nodes.size and top < nodes.size
+  require every at in 0..nodes.size { is_flag_right(nodes, is_fresh, at) }
+  claim is_fresh[top] == rests_on_accepted(nodes, top)
+  decreases top
+
+  prove is_flag_right(nodes, is_fresh, top)
+  prove reaches(nodes, top, top)
+  prove every used in nodes[top].uses { is_fresh[used] == rests_on_accepted(nodes, used) } by {
+    flag_means_accepted(nodes, is_fresh, used)
+  }
+
+  prove every used in nodes[top].uses {
+    every below in 0..nodes.size {
+      if reaches(nodes, used, below) { reaches(nodes, top, below) }
+    }
+  }
+}
+
+// The search has found only what `top` reaches, and its list and its marks agree.
+spec fn is_search_of(nodes: [Node], top: Int, found: [Size], is_found: [Bool]) -> Bool {
+  0 <= top
+    and is_found.size == top + 1
+    and is_found[top]
+    and (every at in found { at <= top and reaches(nodes, top, at) })
+    and every at in 0..is_found.size {
+      if is_found[at] { found.any(other => other == at) }
+    }
+}
+
+spec fn has_uses(nodes: [Node], at: Int, is_found: [Bool]) -> Bool {
+  0 <= at < nodes.size and every used in nodes[at].uses { used < is_found.size and is_found[used] }
+}
+
+proof fn reaches_one_further(nodes: [Node], top: Size, middle: Size, below: Size) {
+  require refers_backward(nodes) and middle < nodes.size
+  require reaches(nodes, top, middle) and nodes[middle].uses.has(below)
+  claim reaches(nodes, top, below)
+  decreases top
+
+  prove reaches(nodes, below, below)
+
+  if nodes[top].uses.first_where(used => reaches(nodes, used, middle)) is some(used) {
+    reaches_one_further(nodes, used, middle, below)
+  }
+}
+
+proof fn closed_has_all(nodes: [Node], is_found: [Bool], top: Size, below: Size) {
+  require every at in 0..is_found.size {
+    if is_found[at] { has_uses(nodes, at, is_found) }
+  }
+
+  require top < is_found.size and is_found[top] and reaches(nodes, top, below)
+  claim below < is_found.size and is_found[below]
+  decreases top
+
+  if nodes[top].uses.first_where(used => used < top and reaches(nodes, used, below)) is some(used) {
+    closed_has_all(nodes, is_found, used, below)
+  }
+}
+
+// A new definition takes the place of the heads that it replaces, and leaves the others.
+proof fn heads_after_definition(before: [Node], name: Str, replaces: [Size], at: Size, other: Str) {
+  require refers_backward(before) and every replaced in replaces { replaced < before.size }
+  claim is_head(before + [Node { name, replaces }], at, other)
+    == if at == before.size {
+      other == name
+    } else {
+      is_head(before, at, other) and not (other == name and replaces.has(at))
+    }
+
+  after = before + [Node { name, replaces }]
+  prove after[before.size] == Node { name, replaces }
+  prove every i in 0..before.size { after[i] == before[i] }
+}
+
+// The only definition that a new one can stop from being accepted is the lone head of its name.
+proof fn accepted_after_definition(
+  before: [Node],
+  name: Str,
+  replaces: [Size],
+  rivals: [Size],
+  at: Size,
+) {
+  require refers_backward(before) and every replaced in replaces { replaced < before.size }
+  require is_rising(rivals) and every head: Size { rivals.has(head) == is_head(before, head, name) }
+  require at <= before.size
+  claim is_accepted(before + [Node { name, replaces }], at)
+    == if at == before.size {
+      every rival in rivals { replaces.has(rival) }
+    } else {
+      is_accepted(before, at) and not (rivals.size == 1 and rivals[0] == at)
+    }
+
+  after = before + [Node { name, replaces }]
+  own = after[at].name
+  heads_after_definition(before, name, replaces, at, own)
+  heads_after_definition(before, name, replaces, before.size, own)
+  prove every head in 0..before.size {
+    is_head(after, head, own)
+      == (is_head(before, head, own) and not (own == name and replaces.has(head)))
+  } by {
+    heads_after_definition(before, name, replaces, head, own)
+  }
+
+  prove every rival in rivals { rivals.has(rival) and is_head(before, rival, name) }
+  if rivals.size > 1 { prove rivals[0] < rivals[1] }
+}
+
+proof fn definition_keeps_flags(
+  before: [Node],
+  was_fresh: [Bool],
+  name: Str,
+  replaces: [Size],
+  rivals: [Size],
+  is_alone: Bool,
+) {
+  require refers_backward(before) and every replaced in replaces { replaced < before.size }
+  require is_rising(rivals) and every head: Size { rivals.has(head) == is_head(before, head, name) }
+  require was_fresh.size == before.size
+  require every at in 0..before.size { is_flag_right(before, was_fresh, at) }
+  require is_alone == every rival in rivals { replaces.has(rival) }
+  claim if rivals.size == 1 {
+    not is_accepted(before + [Node { name, replaces }], rivals[0])
+  }
+
+  claim every at in 0..=before.size {
+    if not (rivals.size == 1 and rivals[0] == at) {
+      is_flag_right(before + [Node { name, replaces }], was_fresh + [is_alone], at)
+    }
+  } by {
+    accepted_after_definition(before, name, replaces, rivals, at)
+    prove if at < before.size { is_flag_right(before, was_fresh, at) }
+  }
+
+  if rivals.size == 1 {
+    prove rivals.has(rivals[0]) and is_head(before, rivals[0], name)
+    accepted_after_definition(before, name, replaces, rivals, rivals[0])
+  }
+}
