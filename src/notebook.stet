@@ -1,0 +1,80 @@
+// All the versions that one laptop knows. What a notebook says depends only on which versions were
+// added to it, and not on their order, so laptops that know the same things agree.
+import ./lineage { Label, Lineage }
+import ./versions { Definition, Id, Version }
+
+// A version, and who has saved it.
+pub data Page {
+  id: Id,
+  version: Version,
+  authors: List<Text> = [],  // sorted
+  clock: Size = 0,           // the logical time of its latest save
+}
+
+// A page and its node in the lineage have the same position, which means nothing on another laptop.
+pub type Notebook {
+  pub readonly pages: List<Page> = [],
+  pub readonly lineage: Lineage = Lineage.new(),
+  positions: Map<Id, Size> = Map(),
+  by_name: Map<Text, List<Size>> = Map(),
+}
+
+pub fn Notebook.new() -> Notebook { Notebook {} }
+
+fn Notebook.position_of(self, id: Id) -> Size {
+  @positions.get(id) else panic("a version is added after those that it refers to")
+}
+
+fn Notebook.add_page(edit self, id: Id, version: Version) -> Size {
+  match version.content {
+    :definition(_, replaces) => {
+      replaced = replaces.map(other => @position_of(other))
+      @lineage.add_definition(version.name, replaced)
+    }
+    :result(_, uses) => {
+      used = uses.map(other => @position_of(other))
+      @lineage.add_result(version.name, used)
+    }
+  }
+
+  at = @pages.size
+  @pages.push(Page { id, version })
+  @positions[id] = at
+  @by_name.get_or_insert(version.name, []).push(at)
+  at
+}
+
+// Records that someone saved a version, and returns its position. If the notebook has that version
+// already, the two saves share its page.
+pub fn Notebook.add(edit self, version: Version, author: Str, clock: Size) -> ignorable Size {
+  id = version.id()
+  at = if @positions.get(id) is some(known) { known } else { @add_page(id, version) }
+  edit page = @pages[at]
+  page.authors.push_unique(author)
+  page.authors.sort()
+  page.clock = max(page.clock, clock)
+  at
+}
+
+pub fn Notebook.names(self) -> List<Text> { @by_name.keys().sorted() }
+
+pub fn Notebook.label(self, at: Size) -> Label { @lineage.label(at) }
+
+// The definitions of a name that nothing has replaced, in the order of their ids.
+pub fn Notebook.heads(self, name: Str) -> List<Size> {
+  @lineage.heads_of(name).sorted_by(at => @pages[at].id)
+}
+
+pub fn Notebook.definition_at(self, at: Size) -> read Definition {
+  :definition(definition, _) = @pages[at].version.content else panic("this page is a definition")
+  definition
+}
+
+// The version that gives a name this definition in place of all that it has now, which settles any
+// dispute. It's none if the name has just that definition already.
+pub fn Notebook.redefinition(self, name: Str, definition: Definition) -> Version? {
+  heads = @heads(name)
+  if heads is [only] and @definition_at(only) == definition { return none }
+
+  Version { name, content: :definition(definition, heads.map(at => @pages[at].id)) }
+}

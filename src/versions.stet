@@ -1,0 +1,40 @@
+// The things that laptops exchange: versions of inputs, formulas and results, which never change.
+import bytes { Bytes }
+import codec
+import sha256
+import ./formula { Formula }
+
+// The hash of a version. It leaves out who made the version and when, so the same work done on two
+// laptops has one id.
+pub data Id { hash: [u8; 32] }
+
+pub Id is Ordered
+
+// Enough of the id for people to tell versions apart.
+pub fn Id.short(self) -> Text { codec.hex(@hash[..4]) }
+
+// What an engineer says that a figure is.
+pub type Definition = input(F64) | formula(Formula)
+
+// Arithmetic that names no other figure, such as `14 * 0.5144`, is an input.
+pub fn Definition.of(take formula: Formula) -> Definition {
+  if formula.operands().is_empty() { :input(formula.evaluate(Map())) } else { :formula(formula) }
+}
+
+pub type Content =
+  | definition(Definition, replaces: List<Id>)  // the ids are sorted
+  | result(F64, uses: List<Id>)                 // the formula, and then each of its operands
+
+pub data Version { name: Text, content: Content }
+
+pub Version is Bytes
+
+pub fn Version.id(self) -> Id { Id { hash: sha256.sha256(bytes.encode(self)) } }
+
+// The number of an input or a result. A formula has none.
+pub fn Version.value(self) -> F64? {
+  match @content {
+    :definition(:input(value), _) | :result(value, _) => value
+    :definition(:formula(_), _) => none
+  }
+}
