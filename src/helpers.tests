@@ -20,3 +20,18 @@ pub fn merge(edit book: Notebook, other: Notebook) {
     for author in page.authors { book.add(page.version, author, page.clock) }
   }
 }
+
+pub fn calculate(edit book: Notebook, name: Str, author: Str = "minji") {
+  version = book.calculation(name)
+  book.add(version, author, book.pages.size)
+}
+
+// Power reaches speed by two paths, one of them through resistance. Both results are current.
+pub fn ship() -> Notebook {
+  var book = Notebook.new()
+  enter(edit book, "speed", "14")
+  enter(edit book, "resistance", "2 * speed^2")
+  enter(edit book, "power", "resistance * speed")
+  for name in ["resistance", "power"] { calculate(edit book, name) }
+  book
+}

@@ -1,5 +1,6 @@
 // All the versions that one laptop knows. What a notebook says depends only on which versions were
 // added to it, and not on their order, so laptops that know the same things agree.
+import ./formula { NotFinite }
 import ./lineage { Label, Lineage }
 import ./versions { Definition, Id, Version }
 
@@ -10,6 +11,12 @@ pub data Page {
   authors: List<Text> = [],  // sorted
   clock: Size = 0,           // the logical time of its latest save
 }
+
+// Why a figure can't be calculated.
+pub type Problem = undefined | disputed | is_input | not_calculated | not_finite | circular
+
+// The figure to blame may be the one that was asked for, or one beneath it.
+pub data Obstacle { name: Text, problem: Problem }
 
 // A page and its node in the lineage have the same position, which means nothing on another laptop.
 pub type Notebook {
@@ -77,4 +84,55 @@ pub fn Notebook.redefinition(self, name: Str, definition: Definition) -> Version
   if heads is [only] and @definition_at(only) == definition { return none }
 
   Version { name, content: :definition(definition, heads.map(at => @pages[at].id)) }
+}
+
+// The one definition of a name. It fails if there's none, or a dispute.
+pub fn Notebook.accepted(self, name: Str) -> Size {
+  match @lineage.heads_of(name) {
+    [only] => only
+    [] => fail Obstacle { name, problem: :undefined }
+    else => fail Obstacle { name, problem: :disputed }
+  }
+}
+
+// Every input, formula and result of a name, oldest first.
+pub fn Notebook.history(self, name: Str) -> List<Size> {
+  positions = @by_name.get(name) else return []
+  positions.sorted_by(at => (@pages[at].clock, @pages[at].id))
+}
+
+// The result that stands for a name: the current one if there is one, or else the last one saved.
+// So a colleague who calculates later, but from old inputs, can't hide a current result.
+pub fn Notebook.latest_result(self, name: Str) -> Size? {
+  positions = try @by_name.get(name)
+  results = positions.filter(at => @pages[at].version.content is :result(_, _))
+  results.max_by(at => (@lineage.is_current(at), @pages[at].clock, @pages[at].id))
+}
+
+// The input or result that a formula gets when it names this figure.
+fn Notebook.operand(self, name: Str) -> Size {
+  at = @accepted(name)
+  if @definition_at(at) is :input(_) { return at }
+
+  @latest_result(name) else fail Obstacle { name, problem: :not_calculated }
+}
+
+// Works out one figure from the numbers at hand, even stale ones, and records exactly which it
+// used. It takes nothing from the laptop, so the same calculation anywhere gives the same version.
+pub fn Notebook.calculation(self, name: Str) -> Version {
+  at = @accepted(name)
+  :formula(formula) = @definition_at(at) else fail Obstacle { name, problem: :is_input }
+
+  var uses: List<Id> = [@pages[at].id], values = Map<Text, F64>()
+  for operand in formula.operands() {
+    page = @pages[@operand(operand)]
+    uses.push(page.id)
+    values[operand] = page.version.value() else panic("an operand is an input or a result")
+  }
+
+  value = formula.evaluate(values) catch NotFinite {} {
+    fail Obstacle { name, problem: :not_finite }
+  }
+
+  Version { name, content: :result(value, uses) }
 }

@@ -1,4 +1,4 @@
-import ./helpers { definition, enter, merge }
+import ./helpers { calculate, definition, enter, merge, ship }
 
 fn Notebook.speeds(self) -> List<F64> {
   @heads("speed").filter_map(at => @pages[at].version.value()).sorted_by(value => value)
@@ -62,4 +62,75 @@ test "equal numbers with different histories are disputed" {
   for speed in ["16", "15"] { enter(edit jun, "speed", speed, "jun") }
   merge(edit minji, jun)
   expect minji.speeds() == [15.0, 15.0]
+}
+
+fn Notebook.shown(self, name: Str) -> Text {
+  at = @latest_result(name) else return "none"
+  value = @pages[at].version.value() else panic("a result has a value")
+  "{value} {@label(at)}"
+}
+
+test "a result records the exact versions that it used" {
+  book = ship()
+  expect book.shown("power") == "5488 current"
+  expect book.pages[4].version.content == :result(5488.0, [2, 3, 0].map(at => book.pages[at].id))
+}
+
+test "skipping a step after a change gives a mixed result, and doing it in order mends that" {
+  var book = ship()
+  enter(edit book, "speed", "10")
+  expect book.shown("power") == "5488 stale"
+
+  calculate(edit book, "power")
+  expect book.shown("power") == "3920 mixed"
+
+  for name in ["resistance", "power"] { calculate(edit book, name) }
+  expect book.shown("power") == "2000 current"
+}
+
+test "going back to an old number doesn't revive its results" {
+  var book = ship()
+  for speed in ["10", "14"] { enter(edit book, "speed", speed) }
+  expect book.shown("power") == "5488 stale"
+}
+
+test "the same recalculation on two laptops is one result" {
+  var minji = ship(), jun = ship()
+  enter(edit minji, "speed", "10")
+  merge(edit jun, minji)
+  calculate(edit minji, "resistance")
+  calculate(edit jun, "resistance", "jun")
+
+  page_count = minji.pages.size
+  merge(edit minji, jun)
+  expect minji.pages.size == page_count and minji.shown("resistance") == "200 current"
+  expect minji.pages[page_count - 1].authors == ["jun", "minji"]
+}
+
+test "a later result from old inputs doesn't hide the current one" {
+  var minji = ship(), jun = ship()
+  enter(edit jun, "speed", "9", "jun")
+  merge(edit minji, jun)
+  enter(edit minji, "speed", "10")
+  calculate(edit minji, "resistance")
+
+  late = jun.calculation("resistance")
+  minji.add(late, "jun", clock: 1000)
+  expect minji.shown("resistance") == "200 current"
+}
+
+test "a calculation that can't be done names the figure to blame" {
+  var book = ship(), other = Notebook.new()
+  enter(edit other, "speed", "15")
+  enter(edit book, "torque", "power / rpm")
+  enter(edit book, "stress", "torque / 2")
+  enter(edit book, "ratio", "1 / (speed - 14)")
+  expect book.calculation("speed") fails Obstacle { name: "speed", problem: :is_input }
+  expect book.calculation("rpm") fails Obstacle { name: "rpm", problem: :undefined }
+  expect book.calculation("torque") fails Obstacle { name: "rpm", problem: :undefined }
+  expect book.calculation("stress") fails Obstacle { name: "torque", problem: :not_calculated }
+  expect book.calculation("ratio") fails Obstacle { name: "ratio", problem: :not_finite }
+
+  merge(edit book, other)
+  expect book.calculation("power") fails Obstacle { name: "speed", problem: :disputed }
 }
