@@ -1,0 +1,52 @@
+import ./helpers { calculate, enter, merge, ship }
+
+fn waits(book: Notebook) -> List<Text> {
+  of(book).blocked.map(each => "{each.name}: {each.obstacle.name} {each.obstacle.problem}")
+}
+
+expect of(Notebook.new()) == Plan {}
+expect of(ship()) == Plan {}
+
+test "a figure comes after those that it uses, whatever their names" {
+  var book = ship()
+  enter(edit book, "speed", "10")
+  enter(edit book, "load", "power + resistance")
+  expect of(book) == Plan { ready: ["resistance", "power", "load"] }
+
+  calculate(edit book, "resistance")
+  expect of(book) == Plan { ready: ["power", "load"] }
+}
+
+test "a dispute blocks only what's built on it" {
+  var book = ship(), other = Notebook.new()
+  enter(edit other, "speed", "15")
+  enter(edit other, "draft", "9")
+  enter(edit other, "diameter", "0.7 * draft")
+  merge(edit book, other)
+  expect of(book).disputed == ["speed"] and of(book).ready == ["diameter"]
+  expect waits(book) == ["resistance: speed disputed", "power: speed disputed"]
+}
+
+test "a missing figure blocks what's built on it" {
+  var book = ship()
+  enter(edit book, "resistance", "drag * speed^2")
+  expect waits(book) == ["resistance: drag undefined", "power: drag undefined"]
+}
+
+test "a formula that would fail on the new numbers isn't listed as ready" {
+  var book = ship()
+  enter(edit book, "ratio", "1 / resistance")
+  enter(edit book, "speed", "0")
+  expect of(book).ready == ["resistance", "power"]
+  expect waits(book) == ["ratio: ratio not_finite"]
+}
+
+test "formulas from two laptops can form a circle" {
+  var minji = Notebook.new(), jun = Notebook.new()
+  enter(edit minji, "a", "b + 1")
+  enter(edit minji, "c", "a + 1")
+  enter(edit jun, "b", "a + 1")
+  enter(edit jun, "d", "d + 1")
+  merge(edit minji, jun)
+  expect waits(minji) == ["b: b circular", "a: a circular", "c: a circular", "d: d circular"]
+}
