@@ -1,0 +1,70 @@
+import ./helpers { calculate, enter, merge, ship }
+
+expect status(Notebook.new()) == ["nothing to recalculate"]
+
+test "the status labels each figure, and says what to do" {
+  var book = ship()
+  enter(edit book, "speed", "10")
+  calculate(edit book, "power")
+  enter(edit book, "torque", "power / rpm")
+  expect status(book).join("\n") == """
+    power       3920  mixed    different versions of speed
+    resistance   392  stale    a change to speed
+    speed         10  input
+    torque         -  missing
+    recalculate in this order:
+      1. resistance
+      2. power
+    can't recalculate yet:
+      torque, because rpm has no value or formula
+    """
+}
+
+test "the status shows both sides of a dispute, in the order of their ids" {
+  var book = ship(), other = Notebook.new()
+  enter(edit other, "speed", "15", "jun")
+  enter(edit other, "power", "1.1 * resistance", "jun")
+  merge(edit book, other)
+  expect status(book).join("\n") == """
+    power       5488  stale     a dispute over power, speed
+    resistance   392  stale     a dispute over speed
+    speed          -  disputed
+    settle power: 1.1 * resistance (by jun) or resistance * speed (by minji)
+    settle speed: 15 (by jun) or 14 (by minji)
+    can't recalculate yet:
+      resistance, because speed is disputed
+    """
+}
+
+test "an input can take a formula's place" {
+  var book = ship()
+  enter(edit book, "resistance", "400")
+  expect status(book)[..2]
+    == ["power       5488  stale  a change to resistance", "resistance   400  input"]
+}
+
+test "a note counts the figures that it has no room to name" {
+  var book = Notebook.new()
+  for name in ["e", "d", "c", "b", "a"] { enter(edit book, name, "1") }
+  enter(edit book, "total", "a + b + c + d + e")
+  calculate(edit book, "total")
+  for name in ["e", "d", "c", "b", "a"] { enter(edit book, name, "2") }
+  expect note(book, 6) == "a change to a, b, c and 2 more"
+}
+
+test "the history has every version, and what each result used" {
+  var book = ship()
+  enter(edit book, "speed", "10")
+  calculate(edit book, "resistance", "jun")
+  ids = book.pages.map(page => "#{page.id.short()}")
+  expect history(book, "speed").join("\n") == """
+    {ids[0]}  14  replaced  by minji
+    {ids[5]}  10  accepted  by minji
+    """
+  expect history(book, "resistance").join("\n") == """
+    {ids[1]}  2 * speed^2  accepted  by minji
+    {ids[3]}  392          stale     by minji  from formula {ids[1]}, speed {ids[0]}
+    {ids[6]}  200          current   by jun    from formula {ids[1]}, speed {ids[5]}
+    """
+  expect history(book, "rpm") fails Obstacle { name: "rpm", problem: :undefined }
+}
