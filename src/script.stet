@@ -1,0 +1,179 @@
+// The language that drives a simulation. A script has a command on each line.
+import scan { ParseError, Scanner }
+import ./formula { NotFinite, eat_name }
+import ./network { Faults, Percent }
+import ./versions { Definition }
+
+// Something that an engineer does at a laptop, written after `LAPTOP:`.
+pub type Action =
+  | define(figure: Text, Definition)
+  | calc(figure: Text)
+  | recalc
+  | status
+  | history(figure: Text)
+
+// Something that happens to a laptop.
+pub type Event = offline | online | crash | restart
+
+// Laptops are numbered in the order that the script adds them.
+pub type Command =
+  | add_laptops(names: List<Text>)
+  | act(laptop: Size, Action)
+  | event(laptop: Size, Event)
+  | set_faults(Faults)
+  | run(ticks: Size)
+  | sync(laptops: List<Size>)  // none stands for all that can be reached
+
+pub data Line { number: Int, text: Text, command: Command }
+
+const digits = ascii_set("0123456789")
+
+fn next_offset(edit input: Scanner) -> Size {
+  _ = input.skip_to_token()
+  input.offset()
+}
+
+fn expect_name(edit input: Scanner, wanted: Str) -> Text {
+  name = eat_name(edit input)
+  if name.is_empty() { fail input.error("expected {wanted}") }
+  name
+}
+
+fn parse_definition(edit input: Scanner) -> Definition {
+  start = next_offset(edit input)
+  parsed = formula.parse(edit input)
+  Definition.of(parsed) catch NotFinite {} {
+    fail input.error_at(start, "this isn't a finite number")
+  }
+}
+
+fn parse_action(edit input: Scanner) -> Action {
+  wanted = "`NAME = ...`, calc, recalc, status or history"
+  start = next_offset(edit input)
+  word = expect_name(edit input, wanted)
+  if input.eat_token("=") {
+    if formula.is_reserved(word) { fail input.error_at(start, "{word} is a constant") }
+    return :define(word, parse_definition(edit input))
+  }
+
+  match word {
+    "calc" => :calc(expect_name(edit input, "a figure's name"))
+    "recalc" => :recalc
+    "status" => :status
+    "history" => :history(expect_name(edit input, "a figure's name"))
+    else => fail input.error_at(start, "expected {wanted}")
+  }
+}
+
+fn parse_percent(edit input: Scanner) -> Percent {
+  start = next_offset(edit input)
+  if input.eat_while(digits).to_int() is some(number)
+      and Percent.of(number) is some(percent)
+      and input.eat_token("%") {
+    return percent
+  }
+
+  fail input.error_at(start, "expected a chance from 0% to 99%")
+}
+
+fn parse_faults(edit input: Scanner) -> Faults {
+  var faults = Faults {}
+  while input.skip_to_token() is not none {
+    start = input.offset()
+    match eat_name(edit input) {
+      "loss" => faults.loss = parse_percent(edit input)
+      "duplicates" => faults.duplicates = parse_percent(edit input)
+      "crashes" => faults.crashes = parse_percent(edit input)
+      else => fail input.error_at(start, "expected loss, duplicates or crashes")
+    }
+  }
+
+  faults
+}
+
+fn parse_ticks(edit input: Scanner) -> Size {
+  start = next_offset(edit input)
+  if input.eat_while(digits).to_int() is some(number) and Size.of(number) is some(ticks) {
+    return ticks
+  }
+
+  fail input.error_at(start, "expected a number of ticks")
+}
+
+fn parse_laptop(edit input: Scanner, laptops: Set<Text>) -> Size {
+  start = next_offset(edit input)
+  name = expect_name(edit input, "a laptop's name")
+  laptops.position(name)
+    else fail input.error_at(start, "there's no laptop {name}; add it with `laptops {name}`")
+}
+
+fn parse_new_laptops(edit input: Scanner, edit laptops: Set<Text>) -> List<Text> {
+  var names = List<Text>()
+  while names.is_empty() or input.skip_to_token() is not none {
+    start = next_offset(edit input)
+    name = expect_name(edit input, "a laptop's name")
+    if not laptops.add(name) {
+      fail input.error_at(start, "there's already a laptop {name}")
+    }
+
+    names.push(name)
+  }
+
+  names
+}
+
+fn parse_group(edit input: Scanner, laptops: Set<Text>) -> List<Size> {
+  var group = List<Size>()
+  while input.skip_to_token() is not none { group.push_unique(parse_laptop(edit input, laptops)) }
+  if group.size == 1 { fail input.error("expected another laptop to sync with") }
+  group
+}
+
+fn parse_command(edit input: Scanner, edit laptops: Set<Text>) -> Command {
+  var ahead = copy input
+  word = eat_name(edit ahead)
+  if ahead.eat_token(":") {
+    laptop = parse_laptop(edit input, laptops)
+    input.expect_token(":")
+    return :act(laptop, parse_action(edit input))
+  }
+
+  start = next_offset(edit input)
+  input = ahead
+  if Event.from_name(word) is some(event) {
+    return :event(parse_laptop(edit input, laptops), event)
+  }
+
+  match word {
+    "laptops" => :add_laptops(parse_new_laptops(edit input, edit laptops))
+    "network" => :set_faults(parse_faults(edit input))
+    "run" => :run(parse_ticks(edit input))
+    "sync" => :sync(parse_group(edit input, laptops))
+    else => fail input.error_at(
+      start,
+      "expected `LAPTOP:`, laptops, network, run, sync, offline, online, crash or restart",
+    )
+  }
+}
+
+// Reads a whole script, so that a mistake near its end is found before anything runs.
+pub fn parse(script: Str) -> List<Line> {
+  var lines = List<Line>(), laptops = Set<Text>()
+  for index, line in script.trim_prefix("\u{feff}").lines() {
+    (text, _) = line.cut('#')
+    if text.is_blank() { continue }
+
+    var input = scan.new(text)
+    command = {
+      parsed = parse_command(edit input, edit laptops)
+      input.expect_end()
+      parsed
+    } catch e {
+      fail ParseError { ..e, line: index + 1 }
+    }
+
+    lines.push(Line { number: index + 1, text: text.trim(), command })
+  }
+
+  lines
+}

@@ -1,0 +1,54 @@
+import ./helpers { definition }
+
+fn command(line: Str) -> Command { parse("laptops minji 준호\n{line}")[1].command }
+
+test "each command is read" {
+  expect command("laptops a b") == :add_laptops(["a", "b"])
+  expect command("minji: speed = -2 * 7") == :act(0, :define("speed", :input(-14.0)))
+  expect command("준호:저항=2*선속") == :act(1, :define("저항", definition("2 * 선속")))
+  expect command("minji: calc power") == :act(0, :calc("power"))
+  expect command("minji: recalc") == :act(0, :recalc)
+  expect command("minji: status") == :act(0, :status)
+  expect command("minji: history power") == :act(0, :history("power"))
+  expect command("crash 준호") == :event(1, :crash)
+  expect command("run 20") == :run(20)
+  expect command("sync") == :sync([])
+  expect command("sync 준호 minji") == :sync([1, 0])
+  expect command("network") == :set_faults(Faults {})
+  expect command("network crashes 1% loss 99% duplicates 3%")
+    == :set_faults(Faults { loss: 99, duplicates: 3, crashes: 1 })
+}
+
+test "a command's word can also be a laptop's or a figure's name" {
+  expect parse("laptops run\nrun: status = 1")[1].command == :act(0, :define("status", :input(1.0)))
+}
+
+test "comments, blank lines and a Windows editor's marks are skipped" {
+  expect parse("\u{feff}# a ship\r\n\r\n  sync  # at last\r\n")
+    == [Line { number: 3, text: "sync", command: :sync([]) }]
+}
+
+fn complaint(line: Str) -> Text {
+  _ = command(line) catch e { return "{e.line}:{e.column}: {e.message}" }
+  "none"
+}
+
+test complaint {
+  "jun: status"              => "2:1: there's no laptop jun; add it with `laptops jun`"
+  "laptops minji"            => "2:9: there's already a laptop minji"
+  "laptops"                  => "2:8: expected a laptop's name"
+  "crash"                    => "2:6: expected a laptop's name"
+  "sync minji minji"         => "2:17: expected another laptop to sync with"
+  "run -1"                   => "2:5: expected a number of ticks"
+  "run 99999999999999999999" => "2:5: expected a number of ticks"
+  "network loss 100%"        => "2:14: expected a chance from 0% to 99%"
+  "network loss 0.3"         => "2:14: expected a chance from 0% to 99%"
+  "network fog 1%"           => "2:9: expected loss, duplicates or crashes"
+  "minji: pi = 3"            => "2:8: pi is a constant"
+  "minji: x = 1 / 0"         => "2:12: this isn't a finite number"
+  "minji: calc"              => "2:12: expected a figure's name"
+  "minji: speed 14"          => "2:8: expected `NAME = ...`, calc, recalc, status or history"
+}
+
+expect complaint("status").starts_with("2:1: expected `LAPTOP:`, laptops")
+expect complaint("minji: speed = 14 knots").starts_with("2:19: ")
