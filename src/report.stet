@@ -87,7 +87,8 @@ fn status_row(book: Notebook, name: Str) -> List<Text> {
 
 fn authors(book: Notebook, at: Size) -> Text { "by {book.pages[at].authors.join(", ")}" }
 
-fn work_to_do(book: Notebook, work: Plan) -> List<Text> {
+// The disputes to settle, and the recalculations that are ready or blocked.
+pub fn work_to_do(book: Notebook, work: Plan) -> List<Text> {
   if work == Plan {} { return ["nothing to recalculate"] }
 
   var lines = List<Text>()

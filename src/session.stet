@@ -1,0 +1,108 @@
+// Carries out a script's commands on a simulated network, and says what each one did.
+import ./machine { Machine }
+import ./network { Network, Traffic }
+import ./notebook { Notebook, Obstacle }
+import ./plan { Plan }
+import ./report
+import ./script { Action, Command, Event }
+import ./versions { Definition }
+
+// The command couldn't be done, and changed nothing.
+pub data Refusal { reason: Text }
+
+fn define(edit machine: Machine, name: Str, definition: Definition) -> List<Text> {
+  was_disputed = machine.running().book.heads(name).size > 1
+  version = machine.running().book.redefinition(name, definition) else return ["unchanged"]
+  machine.save(version)
+  if was_disputed { ["this settles the dispute over {name}"] } else { [] }
+}
+
+fn describe_result(book: Notebook, name: Str, at: Size) -> Text {
+  labelled = "{name} = {report.content(book, at)}, {book.label(at).name}"
+  note = report.note(book, at)
+  if note.is_empty() { labelled } else { "{labelled} ({note})" }
+}
+
+fn calculate(edit machine: Machine, name: Str) -> Text {
+  version = machine.running().book.calculation(name)
+  at = machine.save(version)
+  describe_result(machine.running().book, name, at)
+}
+
+fn recalculate(edit machine: Machine) -> List<Text> {
+  var lines = List<Text>()
+  for name in plan.of(machine.running().book).ready {
+    lines.push(calculate(edit machine, name) catch _ { panic("the plan rehearsed this step") })
+  }
+
+  book = machine.running().book
+  left = plan.of(book)
+  if lines.is_empty() or left != Plan {} { lines.append(report.work_to_do(book, left)) }
+  lines
+}
+
+fn refuse_if_down(machine: Machine) {
+  if not machine.is_running() {
+    fail Refusal { reason: "{machine.name} has crashed; restart it first" }
+  }
+}
+
+fn act(edit machine: Machine, action: Action) -> List<Text> {
+  refuse_if_down(machine)
+  match action {
+    :define(name, definition) => define(edit machine, name, definition)
+    :calc(name) => [calculate(edit machine, name)]
+    :recalc => recalculate(edit machine)
+    :status => report.status(machine.running().book)
+    :history(name) => report.history(machine.running().book, name)
+  }
+}
+
+fn apply_event(edit network: Network, laptop: Size, event: Event) {
+  match event {
+    :offline => network.offline.add(laptop)
+    :online => network.offline.swap_remove(laptop)
+    :crash => network.machines[laptop].crash()
+    :restart => network.machines[laptop].restart()
+  }
+}
+
+fn describe_traffic(traffic: Traffic) -> Text {
+  ticks = traffic.ticks.with_noun("tick", "ticks")
+  messages = traffic.sent.with_noun("message", "messages")
+  crashes = traffic.crashes.with_noun("crash", "crashes")
+  "{ticks}: {messages}, {traffic.lost} lost, {traffic.duplicated} duplicated, {crashes}"
+}
+
+fn sync(edit network: Network, named: [Size]) -> List<Text> {
+  for laptop in named {
+    machine = network.machines[laptop]
+    refuse_if_down(machine)
+    if network.offline.has(laptop) { fail Refusal { reason: "{machine.name} is offline" } }
+  }
+
+  group = if named.is_empty() { network.reachable() } else { copy named }
+  if group.size < 2 {
+    fail Refusal { reason: "fewer than two laptops are running and online" }
+  }
+
+  traffic = network.sync(group)
+  names = group.map(laptop => network.machines[laptop].name).join(", ")
+  ["{names} caught up in {describe_traffic(traffic)}"]
+}
+
+// Returns the lines to show.
+pub fn execute(edit network: Network, command: Command) -> List<Text> fails Refusal {
+  match command {
+    :add_laptops(names) => for name in names { network.machines.push(Machine(name)) }
+    :set_faults(faults) => network.faults = faults
+    :event(laptop, event) => apply_event(edit network, laptop, event)
+    :run(ticks) => return [describe_traffic(network.run(ticks))]
+    :sync(laptops) => return sync(edit network, laptops)
+    :act(laptop, action) => return act(edit network.machines[laptop], action) catch Obstacle(e) {
+      fail Refusal { reason: report.obstacle(e) }
+    }
+  }
+
+  []
+}
