@@ -1,0 +1,76 @@
+// A slow, plain model of the spec's rules, which calls nothing of the program's. A version is its
+// position in one list that's shared by all laptops, and a laptop's view is the saves that it
+// knows.
+
+// A formula is `left / right + left`, so that it can fail.
+pub type Meaning = number(Int) | formula(left: Text, right: Text) | result(F64)
+
+// `links` has the definitions that a definition replaces, or the versions that a result used.
+pub data Item { name: Text, meaning: Meaning, links: List<Int> }
+
+pub data View { items: List<Item>, known: List<Int> }
+
+pub fn View.is_result(self, id: Int) -> Bool { @items[id].meaning is :result(_) }
+
+pub fn View.heads(self, name: Str) -> List<Int> {
+  definitions = @known.filter(id => @items[id].name == name and not @is_result(id))
+  definitions.filter(id => not definitions.any(other => @items[other].links.has(id)))
+}
+
+pub fn View.results(self, name: Str) -> List<Int> {
+  @known.filter(id => @items[id].name == name and @is_result(id))
+}
+
+fn View.definitions_beneath(self, id: Int) -> Set<Int> {
+  if not @is_result(id) { return Set.of([id]) }
+
+  var found = Set<Int>()
+  for used in @items[id].links { found.add_all(@definitions_beneath(used)) }
+  found
+}
+
+pub fn View.label(self, id: Int) -> Text {
+  beneath = @definitions_beneath(id)
+  if beneath.any(a => beneath.any(b => a != b and @items[a].name == @items[b].name)) {
+    return "mixed"
+  }
+
+  if beneath.all(each => @heads(@items[each].name) == [each]) { "current" } else { "stale" }
+}
+
+pub fn View.current_results(self, name: Str) -> List<Int> {
+  @results(name).filter(id => @label(id) == "current")
+}
+
+pub fn View.value(self, id: Int) -> F64 {
+  match @items[id].meaning {
+    :number(number) => F64(number)
+    :result(value) => value
+    :formula(_, _) => panic("a formula has no value")
+  }
+}
+
+pub fn apply(left: F64, right: F64) -> F64? {
+  if right == 0.0 { none } else { left / right + left }
+}
+
+// What a figure comes to from the undisputed inputs and formulas alone. A chain that's longer than
+// the number of figures has gone in a circle.
+pub fn View.true_value(self, name: Str, figure_count: Int) -> F64? {
+  if figure_count == 0 { return none }
+  [only] = @heads(name) else return none
+  :formula(left, right) = @items[only].meaning else return @value(only)
+  apply(try @true_value(left, figure_count - 1), try @true_value(right, figure_count - 1))
+}
+
+pub fn View.operands(self, name: Str) -> List<Text> {
+  if @heads(name) is [only] and @items[only].meaning is :formula(left, right) {
+    if left == right { [left] } else { [left, right] }
+  } else {
+    []
+  }
+}
+
+pub fn View.needs_recalculation(self, name: Str) -> Bool {
+  not @operands(name).is_empty() and @current_results(name).is_empty()
+}

@@ -1,0 +1,220 @@
+// Random work on three laptops, with every kind of fault, compared with the model after each step.
+import random { Rng }
+import ./helpers { definition }
+import ./model { Item, Meaning, View }
+import ./network { Faults }
+import ./versions { Id }
+
+const laptops: List<Text> = ["minji", "junho", "seoyeon"]
+const figures: List<Text> = ["a", "b", "c", "d", "e"]
+
+type Trial {
+  network: Network,
+  rng: Rng,
+  items: List<Item> = [],
+  ids: List<Id> = [],  // the program's id for each item
+  saves: List<List<Int>> = [[], [], []],  // the items that each laptop has saved, in order
+  counts: List<List<Int>> = List.filled(3, [0, 0, 0]),  // how many of those each laptop knows
+  labels_seen: Set<Text> = Set(),
+}
+
+fn Trial.book(self, laptop: Size) -> read Notebook { @network.machines[laptop].running().book }
+
+fn Trial.view(self, laptop: Size) -> View {
+  var known = Set<Int>()
+  for author, saves in @saves { known.extend(saves[..@counts[laptop][author]]) }
+  View { items: @items, known: known.keys().sorted() }
+}
+
+fn Trial.item_at(self, laptop: Size, at: Size) -> Int {
+  @ids.find(@book(laptop).pages[at].id) else panic("the model knows every version")
+}
+
+// Checks that the laptop's next save is this item. Equal items have one id, and others don't share.
+fn Trial.record(edit self, laptop: Size, item: Item) {
+  own = @network.machines[laptop].running().log.filter(entry => entry.author == laptops[laptop])
+  version = own[@saves[laptop].size].version
+  if item.meaning is :result(value) { expect version.value() == value }
+
+  @items.push_unique(item)
+  @ids.push_unique(version.id())
+  id = @items.find(item) else panic("it was just added")
+  expect @ids.find(version.id()) == id
+
+  @saves[laptop].push(id)
+  @counts[laptop][laptop] += 1
+}
+
+fn Trial.define(edit self, laptop: Size, name: Str, meaning: Meaning) {
+  text = match meaning {
+    :number(number) => "{number}"
+    :formula(left, right) => "{left} / {right} + {left}"
+    :result(_) => panic("nobody types in a result")
+  }
+
+  _ = execute(edit @network, :act(laptop, :define(name, definition(text))))
+  heads = @view(laptop).heads(name)
+  if heads is [only] and @items[only].meaning == meaning { return }
+  @record(laptop, Item { name, meaning, links: heads })
+}
+
+// Mostly the first two figures are inputs and the rest use earlier ones, but anything can happen.
+fn Trial.define_any(edit self, laptop: Size, figure: Size) {
+  is_odd = @rng.below(8) == 0
+  if (figure < 2) != is_odd {
+    number = @rng.below(6)
+    @define(laptop, figures[figure], :number(number))
+  } else {
+    choices = if figure < 2 or @rng.below(10) == 0 { figures.size } else { figure }
+    left = figures[@rng.below(choices)]
+    right = figures[@rng.below(choices)]
+    @define(laptop, figures[figure], :formula(left, right))
+  }
+}
+
+// The result that calculating a figure should save, or none if that should be refused. Among
+// several results that aren't current the spec has no favorite, so this takes the program's.
+fn Trial.expected_result(self, laptop: Size, name: Str) -> Item? {
+  view = @view(laptop)
+  operands = view.operands(name)
+  if operands.is_empty() { return none }
+
+  var links = view.heads(name)
+  for operand in operands {
+    [only] = view.heads(operand) else return none
+    if view.operands(operand).is_empty() {
+      links.push(only)
+    } else if view.current_results(operand) is [current] {
+      links.push(current)
+    } else {
+      links.push(@item_at(laptop, try @book(laptop).latest_result(operand)))
+    }
+  }
+
+  value = try model.apply(view.value(links[1]), view.value(links[links.size - 1]))
+  Item { name, meaning: :result(value), links }
+}
+
+fn Trial.calc(edit self, laptop: Size, name: Str) {
+  item = @expected_result(laptop, name) else {
+    expect execute(edit @network, :act(laptop, :calc(name))) fails Refusal { .. }
+    return
+  }
+
+  _ = execute(edit @network, :act(laptop, :calc(name)))
+  @record(laptop, item)
+  shown = @book(laptop).latest_result(name) else panic("it was just calculated")
+  expect @items[@item_at(laptop, shown)] == item
+}
+
+fn Trial.follow_plan(edit self, laptop: Size) {
+  for name in plan.of(@book(laptop)).ready {
+    @calc(laptop, name)
+    expect @view(laptop).current_results(name).size == 1
+  }
+
+  expect plan.of(@book(laptop)).ready == []
+}
+
+// The network decides how much each laptop hears, but none may forget anything.
+fn Trial.exchange(edit self, command: Command) {
+  _ = execute(edit @network, command)
+  for laptop, machine in @network.machines {
+    counts = machine.running().counts()
+    for author, name in laptops {
+      count = counts.get(name) else 0
+      expect @counts[laptop][author] <= count <= @saves[author].size
+      @counts[laptop][author] = count
+    }
+  }
+}
+
+fn Trial.check(edit self, laptop: Size) {
+  view = @view(laptop)
+  book = copy @book(laptop)
+  items = List.filled_by(book.pages.size, at => @item_at(laptop, at))
+  expect items.sorted() == view.known
+  for at, id in items {
+    if not view.is_result(id) { continue }
+    expect book.label(at).name == view.label(id)
+    @labels_seen.add(view.label(id))
+
+    // The harm: an engineer trusts a number that the accepted inputs don't give.
+    if book.label(at) is :current {
+      expect view.true_value(@items[id].name, figures.size) == view.value(id)
+    }
+  }
+
+  status = report.status(book)
+  for name in figures {
+    expect book.heads(name).map(at => items[at]).sorted() == view.heads(name)
+    expect view.current_results(name).size <= 1
+    expect (book.latest_result(name) is none) == view.results(name).is_empty()
+    is_shown_current =
+      status.any(line => line.words().get(0) == name[..] and line.words().get(2) == "current")
+    expect is_shown_current == not view.current_results(name).is_empty()
+  }
+
+  work = plan.of(book)
+  needed = figures.filter(name => view.needs_recalculation(name))
+  expect work.disputed == figures.filter(name => view.heads(name).size > 1)
+  expect work.ready.sorted()
+    == needed.filter(name => view.true_value(name, figures.size) is not none)
+  expect (work.ready + work.blocked.map(each => each.name)).sorted() == needed
+}
+
+fn Trial.step(edit self) {
+  laptop = @rng.below(laptops.size)
+  other = (laptop + 1) % laptops.size
+  figure = @rng.below(figures.size)
+  ticks = @rng.below(10)
+  match @rng.below(16) {
+    0..=2 => @define_any(laptop, figure)
+    3..=8 => @calc(laptop, figures[figure])
+    9..=10 => @follow_plan(laptop)
+    11..=12 => @exchange(:run(ticks))
+    13..=14 => {
+      @exchange(:sync([laptop, other]))
+      expect @everything_shown(laptop) == @everything_shown(other)
+    }
+    else => {
+      _ = execute(edit @network, :event(laptop, :crash))
+      _ = execute(edit @network, :run(ticks))
+      @exchange(:event(laptop, :restart))
+    }
+  }
+
+  @check(laptop)
+}
+
+fn Trial.everything_shown(self, laptop: Size) -> List<Text> {
+  book = @book(laptop)
+  report.status(book) + book.names().flat_map(name => report.history(book, name))
+}
+
+// Returns the labels that came up.
+fn run_trial(seed: Int) -> Set<Text> {
+  var trial = Trial { network: Network(seed), rng: random.stream(seed, 1) }
+  trial.exchange(:add_laptops(laptops))
+  trial.exchange(:set_faults(Faults { loss: 30, duplicates: 20, crashes: 20 }))
+  for figure in 0..figures.size { trial.define_any(0, figure) }
+  trial.exchange(:sync([]))
+  for _ in 0..80 { trial.step() }
+
+  trial.exchange(:sync([]))
+  for laptop in 0..laptops.size {
+    expect trial.counts[laptop] == trial.saves.map(saves => saves.size)
+    expect trial.everything_shown(laptop) == trial.everything_shown(0)
+    trial.check(laptop)
+  }
+
+  trial.labels_seen
+}
+
+test "laptops on a faulty network agree with the model" (seed: Int) { _ = run_trial(seed) }
+
+test "the trials reach every label" {
+  var labels = Set<Text>()
+  for seed in 0..5 { labels.add_all(run_trial(seed)) }
+  expect labels == Set.of<Text>(["current", "stale", "mixed"])
+}
