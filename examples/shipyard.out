@@ -17,8 +17,8 @@
 > sync
   minji, junho, seoyeon caught up in 6 ticks: 16 messages, 5 lost, 1 duplicated, 1 crash
 > seoyeon: history diameter
-  #e201850b  0.26 * sqrt(resistance)  accepted  by junho
-  #4bbbadee  6.10447                  current   by junho, minji  from formula #e201850b, resistance #39aea447
+  #e201850b  accepted  by junho         0.26 * sqrt(resistance)
+  #4bbbadee  current   by junho, minji  6.10447 from formula #e201850b, resistance #39aea447
 > minji: speed = 8
 > sync
   minji, junho, seoyeon caught up in 29 ticks: 49 messages, 17 lost, 6 duplicated, 1 crash

@@ -118,27 +118,28 @@ pub fn status(book: Notebook) -> List<Text> {
   table_lines(rows, [:left, :right]) + work_to_do(book, plan.of(book))
 }
 
-fn history_row(book: Notebook, at: Size) -> List<Text> {
-  page = book.pages[at]
-  node = book.lineage.nodes[at]
-  var row: List<Text> = ["#{page.id.short()}", content(book, at)]
-  if node.is_definition() {
-    heads = book.heads(node.name)
-    standing = if not heads.has(at) {
-      "replaced"
-    } else if heads.size > 1 {
-      "disputed"
-    } else {
-      "accepted"
-    }
+fn short_id(book: Notebook, at: Size) -> Text { "#{book.pages[at].id.short()}" }
 
-    return row + [standing, authors(book, at)]
+fn standing(heads: [Size], definition: Size) -> Text {
+  if not heads.has(definition) { return "replaced" }
+  if heads.size > 1 { "disputed" } else { "accepted" }
+}
+
+// The content comes last, so that one long formula doesn't widen every row.
+fn history_row(book: Notebook, at: Size) -> List<Text> {
+  node = book.lineage.nodes[at]
+  if node.is_definition() {
+    return [
+      short_id(book, at),
+      standing(book.heads(node.name), at),
+      authors(book, at),
+      content(book, at),
+    ]
   }
 
-  operands =
-    node.uses[1..].map(used => "{book.pages[used].version.name} #{book.pages[used].id.short()}")
-  sources = "from formula #{book.pages[node.uses[0]].id.short()}, {operands.join(", ")}"
-  row + [book.label(at).name, authors(book, at), sources]
+  operands = node.uses[1..].map(used => "{book.pages[used].version.name} {short_id(book, used)}")
+  sources = "formula {short_id(book, node.uses[0])}, {operands.join(", ")}"
+  [short_id(book, at), book.label(at).name, authors(book, at), "{content(book, at)} from {sources}"]
 }
 
 // A line for every version of a figure. A result's has its label, and the versions that it used.

@@ -58,13 +58,13 @@ test "the history has every version, and what each result used" {
   calculate(edit book, "resistance", "jun")
   ids = book.pages.map(page => "#{page.id.short()}")
   expect history(book, "speed").join("\n") == """
-    {ids[0]}  14  replaced  by minji
-    {ids[5]}  10  accepted  by minji
+    {ids[0]}  replaced  by minji  14
+    {ids[5]}  accepted  by minji  10
     """
   expect history(book, "resistance").join("\n") == """
-    {ids[1]}  2 * speed^2  accepted  by minji
-    {ids[3]}  392          stale     by minji  from formula {ids[1]}, speed {ids[0]}
-    {ids[6]}  200          current   by jun    from formula {ids[1]}, speed {ids[5]}
+    {ids[1]}  accepted  by minji  2 * speed^2
+    {ids[3]}  stale     by minji  392 from formula {ids[1]}, speed {ids[0]}
+    {ids[6]}  current   by jun    200 from formula {ids[1]}, speed {ids[5]}
     """
   expect history(book, "rpm") fails Obstacle { name: "rpm", problem: :undefined }
 }

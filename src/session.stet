@@ -71,7 +71,8 @@ fn describe_traffic(traffic: Traffic) -> Text {
   ticks = traffic.ticks.with_noun("tick", "ticks")
   messages = traffic.sent.with_noun("message", "messages")
   crashes = traffic.crashes.with_noun("crash", "crashes")
-  "{ticks}: {messages}, {traffic.lost} lost, {traffic.duplicated} duplicated, {crashes}"
+  faults = "{traffic.lost.with_commas()} lost, {traffic.duplicated.with_commas()} duplicated"
+  "{ticks}: {messages}, {faults}, {crashes}"
 }
 
 fn sync(edit network: Network, named: [Size]) -> List<Text> {
