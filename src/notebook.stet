@@ -36,10 +36,14 @@ fn Notebook.add_page(edit self, id: Id, version: Version) -> Size {
   match version.content {
     :definition(_, replaces) => {
       replaced = replaces.map(other => @position_of(other))
+
+      // allow(slow-guard): it only loops over this version's own links
       @lineage.add_definition(version.name, replaced)
     }
     :result(_, uses) => {
       used = uses.map(other => @position_of(other))
+
+      // allow(slow-guard): it only loops over this version's own links
       @lineage.add_result(version.name, used)
     }
   }
