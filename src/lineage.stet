@@ -98,7 +98,6 @@ fn refresh_results(nodes: [Node], edit is_fresh: List<Bool>, first: Size) {
   claim every at in 0..nodes.size { is_flag_right(nodes, is_fresh, at) }
 
   for at in first..nodes.size {
-    invariant is_fresh.size == nodes.size
     invariant every done in 0..nodes.size {
       if done < at or nodes[done].uses.size == 0 { is_flag_right(nodes, is_fresh, done) }
     }
@@ -120,7 +119,6 @@ pub fn Lineage.add_definition(edit self, name: Str, replaces: [Size]) {
   @heads[name] = heads
   @nodes.push(Node { name, replaces })
 
-  prove refers_backward(@nodes)
   prove lists_heads(@nodes, @heads)
   proof definition_keeps_flags(before, was_fresh, name, replaces, rivals, @is_fresh[before.size])
 
@@ -174,8 +172,6 @@ pub fn Lineage.beneath(self, top: Size) -> List<Size> {
     uses = @nodes[found[visited]].uses
     for index, used in uses {
       invariant visited < found.size and is_search_of(@nodes, top, found, is_found)
-      invariant uses == @nodes[found[visited]].uses
-      invariant every at in 0..visited { has_uses(@nodes, found[at], is_found) }
       invariant every done in 0..index { uses[done] <= top and is_found[uses[done]] }
 
       proof reaches_one_further(@nodes, top, found[visited], used)

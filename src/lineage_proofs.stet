@@ -43,16 +43,8 @@ proof fn flag_means_accepted(nodes: [Node], is_fresh: [Bool], top: Size) {
   claim is_fresh[top] == rests_on_accepted(nodes, top)
   decreases top
 
-  prove is_flag_right(nodes, is_fresh, top)
-  prove reaches(nodes, top, top)
   prove every used in nodes[top].uses { is_fresh[used] == rests_on_accepted(nodes, used) } by {
     flag_means_accepted(nodes, is_fresh, used)
-  }
-
-  prove every used in nodes[top].uses {
-    every below in 0..nodes.size {
-      if reaches(nodes, used, below) { reaches(nodes, top, below) }
-    }
   }
 }
 
@@ -77,8 +69,6 @@ proof fn reaches_one_further(nodes: [Node], top: Size, middle: Size, below: Size
   claim reaches(nodes, top, below)
   decreases top
 
-  prove reaches(nodes, below, below)
-
   if nodes[top].uses.first_where(used => reaches(nodes, used, middle)) is some(used) {
     reaches_one_further(nodes, used, middle, below)
   }
@@ -96,21 +86,6 @@ proof fn closed_has_all(nodes: [Node], is_found: [Bool], top: Size, below: Size)
   if nodes[top].uses.first_where(used => used < top and reaches(nodes, used, below)) is some(used) {
     closed_has_all(nodes, is_found, used, below)
   }
-}
-
-// A new definition takes the place of the heads that it replaces, and leaves the others.
-proof fn heads_after_definition(before: [Node], name: Str, replaces: [Size], at: Size, other: Str) {
-  require refers_backward(before) and every replaced in replaces { replaced < before.size }
-  claim is_head(before + [Node { name, replaces }], at, other)
-    == if at == before.size {
-      other == name
-    } else {
-      is_head(before, at, other) and not (other == name and replaces.has(at))
-    }
-
-  after = before + [Node { name, replaces }]
-  prove after[before.size] == Node { name, replaces }
-  prove every i in 0..before.size { after[i] == before[i] }
 }
 
 // The only definition that a new one can stop from being accepted is the lone head of its name.
@@ -133,17 +108,10 @@ proof fn accepted_after_definition(
 
   after = before + [Node { name, replaces }]
   own = after[at].name
-  heads_after_definition(before, name, replaces, at, own)
-  heads_after_definition(before, name, replaces, before.size, own)
   prove every head in 0..before.size {
     is_head(after, head, own)
       == (is_head(before, head, own) and not (own == name and replaces.has(head)))
-  } by {
-    heads_after_definition(before, name, replaces, head, own)
   }
-
-  prove every rival in rivals { rivals.has(rival) and is_head(before, rival, name) }
-  if rivals.size > 1 { prove rivals[0] < rivals[1] }
 }
 
 proof fn definition_keeps_flags(
@@ -169,11 +137,5 @@ proof fn definition_keeps_flags(
     }
   } by {
     accepted_after_definition(before, name, replaces, rivals, at)
-    prove if at < before.size { is_flag_right(before, was_fresh, at) }
-  }
-
-  if rivals.size == 1 {
-    prove rivals.has(rivals[0]) and is_head(before, rivals[0], name)
-    accepted_after_definition(before, name, replaces, rivals, rivals[0])
   }
 }
