@@ -22,3 +22,20 @@ SPEC.md is a brief. These are the guesses that its owner should look at first.
 5. Doing the listed recalculations in order works, and makes each of those results current.
 6. Nothing that a laptop has saved is lost, whatever crashes, and laptops that have caught up with
    each other show the same figures, labels and recalculations.
+
+## Other rules
+- A label says what one laptop knows. A result can be current on an offline laptop and stale elsewhere.
+- A figure's latest result is its current one if there is one, and otherwise the last one saved, by
+  logical time. `status` shows that one and `calc` builds on it. `history` has the others.
+- Entering what a figure already is changes nothing. Spaces and needless parentheses don't make a
+  formula different.
+- An input can be replaced by a formula, and a formula by an input. Nothing is ever deleted.
+- `status` shows `missing` for a formula with no result yet, and `disputed` for a disputed figure
+  with no result to show.
+- Formulas may name figures that don't exist yet, or form a circle. Their recalculations are listed
+  as blocked, as are those that wait on a dispute or would give no finite number.
+- Numbers are 64-bit floats with no units. Results are shown to six digits, and passed on in full.
+- `-x^2` is `-(x^2)`, and `2^3^2` is `2^(3^2)`. A formula can nest about 1,000 levels deep.
+- Messages move only during `run` and `sync`, and take 1 to 5 ticks. A laptop that the network
+  crashes restarts at once, while `crash` keeps one down until `restart`.
+- `sync` is refused if it names a laptop that's offline or down, or has fewer than two to sync.
