@@ -45,7 +45,7 @@ The exit code is 1 if a command was refused, and the rest of the script still ru
 script can't be read, and then nothing runs.
 
 ## Scripts
-Each line has one command, and `#` starts a comment. Names can be in any script, such as `선속`.
+Each line has one command, and `#` starts a comment. Names may be in Korean, such as `선속`.
 
 | Command | What it does |
 |-|-|

@@ -77,3 +77,4 @@ test "a written formula reads back the same" (tree: Tree) {
 }
 
 expect parsed("((a*b))+(c-(d-1.50))/(-e)^(2)").written() == "a * b + (c - (d - 1.5)) / (-e)^2"
+expect parsed("2*pi").written() == "2 * pi"

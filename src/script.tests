@@ -47,6 +47,7 @@ test complaint {
   "minji: pi = 3"            => "2:8: pi is a constant"
   "minji: x = 1 / 0"         => "2:12: this isn't a finite number"
   "minji: calc"              => "2:12: expected a figure's name"
+  "minji: calc 2x"           => "2:13: expected a figure's name"
   "minji: speed 14"          => "2:8: expected `NAME = ...`, calc, recalc, status or history"
 }
 
