@@ -1,27 +1,28 @@
 # Notes
 
 ## Open questions
-SPEC.md is a brief. These are the guesses that its owner should look at first.
-
-- **Is a result on a disputed input stale or mixed?** Stale, as long as it reaches only one of the
-  versions. If it reaches two, it's mixed, whatever else is wrong with it.
-- **Do formulas have versions too?** Yes. Changing one makes its results stale, two laptops can
-  dispute one, and a result that reaches two versions of one formula is mixed.
-- **Is an equal number the same version?** Only if it replaced the same versions. Two engineers who
-  both change 14 to 15 agree. If one went by way of 16, the two 15s are disputed until someone
-  enters the figure again. Going back from 15 to 14 doesn't revive the results of the first 14.
-- **May an engineer calculate from a stale result?** Yes, and the new result is labelled stale or
-  mixed on the spot. Calculating directly from a disputed figure is refused.
+None.
 
 ## Rules that must always hold
 1. A result is never called current unless everything beneath it is current and undisputed.
 2. A result that reaches two versions of one input by different paths is always called mixed.
 3. The same recalculation on two laptops gives one result, and no conflict.
 4. Nobody's change is overruled by someone who hadn't seen it. The figure is disputed until an
-   engineer who has seen both sides enters it again.
+   engineer who has seen every side enters it again. The same change made on two laptops is one
+   change, so whoever made it has seen it: if one laptop takes 14 to 15 and then 16, while another
+   takes 14 to 15 apart, the figure is 16 after a sync, with no dispute.
 5. Doing the listed recalculations in order works, and makes each of those results current.
 6. Nothing that a laptop has saved is lost, whatever crashes, and laptops that have caught up with
    each other show the same figures, labels and recalculations.
+7. A result on a disputed input is stale, as long as it reaches only one of the versions. If it
+   reaches two, it's mixed, whatever else is wrong with it.
+8. Formulas have versions too. Changing one makes its results stale, two laptops can dispute one,
+   and a result that reaches two versions of one formula is mixed.
+9. An equal number is the same version only if it replaced the same versions. Two engineers who both
+   change 14 to 15 agree. If one went by way of 16, the two 15s are disputed until someone enters
+   the figure again. Going back from 15 to 14 doesn't revive the results of the first 14.
+10. An engineer may calculate from a stale result, and the new result is labelled stale or mixed on
+    the spot. Calculating directly from a disputed figure is refused.
 
 ## Other rules
 - A label says what one laptop knows. A result can be current on an offline laptop and stale elsewhere.

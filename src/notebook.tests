@@ -43,6 +43,15 @@ test "the same change on two laptops is one version" {
   expect minji.heads("speed") is [only] and minji.pages[only].authors == ["jun", "minji"]
 }
 
+test "a change that two laptops made apart is replaced by either one's next change" {
+  var (minji, jun) = two_notebooks()
+  for speed in ["15", "16"] { enter(edit minji, "speed", speed) }
+  enter(edit jun, "speed", "15", "jun")
+  merge(edit minji, jun)
+  merge(edit jun, minji)
+  expect minji.speeds() == [16.0] and jun.speeds() == [16.0]
+}
+
 test "two laptops that settle a dispute the same way agree" {
   var (minji, jun) = two_notebooks()
   enter(edit minji, "speed", "15")
@@ -86,6 +95,24 @@ test "skipping a step after a change gives a mixed result, and doing it in order
 
   for name in ["resistance", "power"] { calculate(edit book, name) }
   expect book.shown("power") == "2000 current"
+}
+
+test "two versions of one formula make a result mixed" {
+  var book = ship()
+  enter(edit book, "load", "power + resistance")
+  enter(edit book, "resistance", "3 * speed^2")
+  expect book.shown("resistance") == "392 stale"
+
+  for name in ["resistance", "load"] { calculate(edit book, name) }
+  expect book.shown("load") == "6076 mixed"
+}
+
+test "a result that's calculated from one stale result is stale" {
+  var book = ship()
+  enter(edit book, "margin", "resistance + 8")
+  enter(edit book, "speed", "10")
+  calculate(edit book, "margin")
+  expect book.shown("margin") == "400 stale"
 }
 
 test "going back to an old number doesn't revive its results" {
@@ -133,4 +160,14 @@ test "a calculation that can't be done names the figure to blame" {
 
   merge(edit book, other)
   expect book.calculation("power") fails Obstacle { name: "speed", problem: :disputed }
+}
+
+test "a disputed formula can't be calculated, and nor can what uses its result" {
+  var book = ship(), other = Notebook.new()
+  enter(edit other, "resistance", "3 * speed^2", "jun")
+  merge(edit book, other)
+  expect book.calculation(each("resistance", "power")) fails Obstacle {
+    name: "resistance",
+    problem: :disputed,
+  }
 }
