@@ -35,6 +35,21 @@ test "changes made apart are disputed until someone who has seen both enters one
   expect jun.speeds() == [15.0]
 }
 
+test "one entry settles a dispute, however many laptops are in it" {
+  var (minji, _) = two_notebooks()
+  side_count = each(2, 3, 4, 20)
+  for side in 0..side_count {
+    var (other, _) = two_notebooks()
+    enter(edit other, "speed", "{15 + side}", "laptop {side}")
+    merge(edit minji, other)
+  }
+
+  expect minji.speeds().size == side_count
+
+  enter(edit minji, "speed", "15")
+  expect minji.speeds() == [15.0]
+}
+
 test "the same change on two laptops is one version" {
   var (minji, jun) = two_notebooks()
   enter(edit minji, "speed", "15")
@@ -83,6 +98,18 @@ test "a result records the exact versions that it used" {
   book = ship()
   expect book.shown("power") == "5488 current"
   expect book.pages[4].version.content == :result(5488.0, [2, 3, 0].map(at => book.pages[at].id))
+}
+
+test "a change to any operand of a long formula makes its result stale" {
+  var book = Notebook.new()
+  names = List.filled_by(12, index => "x{index}")
+  for name in names { enter(edit book, name, "1") }
+  enter(edit book, "total", names.join(" + "))
+  calculate(edit book, "total")
+  expect book.shown("total") == "12 current"
+
+  enter(edit book, names[each(0..12)], "2")
+  expect book.shown("total") == "12 stale"
 }
 
 test "skipping a step after a change gives a mixed result, and doing it in order mends that" {

@@ -36,6 +36,30 @@ test "the status shows both sides of a dispute, in the order of their ids" {
     """
 }
 
+test "a mixed result is shown as mixed even when its own formula is disputed" {
+  var book = ship(), other = Notebook.new()
+  enter(edit book, "speed", "10")
+  calculate(edit book, "power")
+  enter(edit other, "power", "1.1 * resistance", "jun")
+  merge(edit book, other)
+  expect status(book)[0]
+    == "power       3920  mixed  different versions of speed; a dispute over power"
+}
+
+test "a figure that's disputed between an input and a formula shows its result, if it has one" {
+  var book = ship(), other = Notebook.new()
+  enter(edit book, "torque", "power / 2")
+  enter(edit other, "power", "5000", "jun")
+  enter(edit other, "torque", "2500", "jun")
+  merge(edit book, other)
+  expect status(book)[..4].join("\n") == """
+    power       5488  stale     a dispute over power
+    resistance   392  current
+    speed         14  input
+    torque         -  disputed
+    """
+}
+
 test "an input can take a formula's place" {
   var book = ship()
   enter(edit book, "resistance", "400")
