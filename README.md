@@ -84,7 +84,7 @@ stale figures a status takes about a second, and with 20,000 about twenty.
 **Only tested:** building that record from what's entered and received, choosing which result to
 show, and printing it. So are the merging of identical recalculations, the order of recalculations,
 the arithmetic, recovery from crashes, and that laptops end up agreeing. Besides examples, random work
-on three laptops with every kind of fault is compared with a plain model after each step. That test
+on five laptops with every kind of fault is compared with a plain model after each step. That test
 also checks that a current result has the number that the accepted inputs give.
 
 **Checked at run time:** no entry is merged before its author's earlier ones, or before the versions

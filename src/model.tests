@@ -2,8 +2,8 @@
 // position in one list that's shared by all laptops, and a laptop's view is the saves that it
 // knows.
 
-// A formula is `left / right + left`, so that it can fail.
-pub type Meaning = number(Int) | formula(left: Text, right: Text) | result(F64)
+// A formula divides its first term by its last, so that it can fail, and then adds all its terms.
+pub type Meaning = number(Int) | formula(terms: List<Text>) | result(F64)
 
 // `links` has the definitions that a definition replaces, or the versions that a result used.
 pub data Item { name: Text, meaning: Meaning, links: List<Int> }
@@ -46,12 +46,17 @@ pub fn View.value(self, id: Int) -> F64 {
   match @items[id].meaning {
     :number(number) => F64(number)
     :result(value) => value
-    :formula(_, _) => panic("a formula has no value")
+    :formula(_) => panic("a formula has no value")
   }
 }
 
-pub fn apply(left: F64, right: F64) -> F64? {
-  if right == 0.0 { none } else { left / right + left }
+pub fn apply(terms: [F64]) -> F64? {
+  divisor = terms[terms.size - 1]
+  if divisor == 0.0 { return none }
+
+  var total = terms[0] / divisor
+  for term in terms { total += term }
+  total
 }
 
 // What a figure comes to from the undisputed inputs and formulas alone. A chain that's longer than
@@ -59,16 +64,22 @@ pub fn apply(left: F64, right: F64) -> F64? {
 pub fn View.true_value(self, name: Str, figure_count: Int) -> F64? {
   if figure_count == 0 { return none }
   [only] = @heads(name) else return none
-  :formula(left, right) = @items[only].meaning else return @value(only)
-  apply(try @true_value(left, figure_count - 1), try @true_value(right, figure_count - 1))
+  :formula(terms) = @items[only].meaning else return @value(only)
+
+  var values = List<F64>()
+  for term in terms { values.push(try @true_value(term, figure_count - 1)) }
+  apply(values)
 }
 
+// The terms of a figure's formula. There are none if it's an input, undefined or disputed.
+pub fn View.terms(self, name: Str) -> List<Text> {
+  if @heads(name) is [only] and @items[only].meaning is :formula(terms) { terms } else { [] }
+}
+
+// The terms, each once, in the order that the formula first names them.
 pub fn View.operands(self, name: Str) -> List<Text> {
-  if @heads(name) is [only] and @items[only].meaning is :formula(left, right) {
-    if left == right { [left] } else { [left, right] }
-  } else {
-    []
-  }
+  terms = @terms(name)
+  Set.of(terms.first_items(1) + terms.last_items(1) + terms).keys()
 }
 
 pub fn View.needs_recalculation(self, name: Str) -> Bool {

@@ -1,21 +1,26 @@
-// Random work on three laptops, with every kind of fault, compared with the model after each step.
+// Random work on five laptops, with every kind of fault, compared with the model after each step.
 import random { Rng }
 import ./helpers { definition }
 import ./model { Item, Meaning, View }
 import ./network { Faults }
 import ./versions { Id }
 
-const laptops: List<Text> = ["minji", "junho", "seoyeon"]
-const figures: List<Text> = ["a", "b", "c", "d", "e"]
+const laptops: List<Text> = ["minji", "junho", "seoyeon", "haneul", "doyun"]
+const figures: List<Text> = ["a", "b", "c", "d", "e", "f"]
+const input_count = 3
+const max_terms = 6
 
 type Trial {
   network: Network,
   rng: Rng,
   items: List<Item> = [],
   ids: List<Id> = [],  // the program's id for each item
-  saves: List<List<Int>> = [[], [], []],  // the items that each laptop has saved, in order
-  counts: List<List<Int>> = List.filled(3, [0, 0, 0]),  // how many of those each laptop knows
-  labels_seen: Set<Text> = Set(),
+  // the items that each laptop has saved, in order
+  saves: List<List<Int>> = List.filled(laptops.size, []),
+
+  // How many of those each laptop knows.
+  counts: List<List<Int>> = List.filled(laptops.size, List.filled(laptops.size, 0)),
+  cases_seen: Set<Text> = Set(),
 }
 
 fn Trial.book(self, laptop: Size) -> read Notebook { @network.machines[laptop].running().book }
@@ -48,7 +53,7 @@ fn Trial.record(edit self, laptop: Size, item: Item) {
 fn Trial.define(edit self, laptop: Size, name: Str, meaning: Meaning) {
   text = match meaning {
     :number(number) => "{number}"
-    :formula(left, right) => "{left} / {right} + {left}"
+    :formula(terms) => "{terms[0]} / {terms[terms.size - 1]} + {terms.join(" + ")}"
     :result(_) => panic("nobody types in a result")
   }
 
@@ -56,20 +61,30 @@ fn Trial.define(edit self, laptop: Size, name: Str, meaning: Meaning) {
   heads = @view(laptop).heads(name)
   if heads is [only] and @items[only].meaning == meaning { return }
   @record(laptop, Item { name, meaning, links: heads })
+  if heads.size == laptops.size { @cases_seen.add("a dispute among all laptops is settled") }
 }
 
-// Mostly the first two figures are inputs and the rest use earlier ones, but anything can happen.
+// Mostly the first few figures are inputs and the rest use earlier ones, but anything can happen.
 fn Trial.define_any(edit self, laptop: Size, figure: Size) {
   is_odd = @rng.below(8) == 0
-  if (figure < 2) != is_odd {
+  if (figure < input_count) != is_odd {
     number = @rng.below(6)
     @define(laptop, figures[figure], :number(number))
   } else {
-    choices = if figure < 2 or @rng.below(10) == 0 { figures.size } else { figure }
-    left = figures[@rng.below(choices)]
-    right = figures[@rng.below(choices)]
-    @define(laptop, figures[figure], :formula(left, right))
+    choices = if figure < input_count or @rng.below(10) == 0 { figures.size } else { figure }
+    var terms = List<Text>()
+    for _ in 0..@rng.between(1, max_terms) { terms.push(figures[@rng.below(choices)]) }
+    @define(laptop, figures[figure], :formula(terms))
   }
+}
+
+// Everyone enters the figure apart, and then one of them hears all the sides and enters it again.
+fn Trial.dispute_and_settle(edit self, laptop: Size, figure: Size) {
+  for other in 0..laptops.size { @define_any(other, figure) }
+  @exchange(:sync([]))
+  @check(laptop)
+  @define_any(laptop, figure)
+  expect @book(laptop).heads(figures[figure]).size == 1
 }
 
 // The result that calculating a figure should save, or none if that should be refused. Among
@@ -91,7 +106,8 @@ fn Trial.expected_result(self, laptop: Size, name: Str) -> Item? {
     }
   }
 
-  value = try model.apply(view.value(links[1]), view.value(links[links.size - 1]))
+  values = Map.of(links[1..], used => (@items[used].name, view.value(used)))
+  value = try model.apply(view.terms(name).map(term => values[term]))
   Item { name, meaning: :result(value), links }
 }
 
@@ -103,6 +119,8 @@ fn Trial.calc(edit self, laptop: Size, name: Str) {
 
   _ = execute(edit @network, :act(laptop, :calc(name)))
   @record(laptop, item)
+  if item.links.size > 4 { @cases_seen.add("a result has four operands or more") }
+
   shown = @book(laptop).latest_result(name) else panic("it was just calculated")
   expect @items[@item_at(laptop, shown)] == item
 }
@@ -137,7 +155,7 @@ fn Trial.check(edit self, laptop: Size) {
   for at, id in items {
     if not view.is_result(id) { continue }
     expect book.label(at).name == view.label(id)
-    @labels_seen.add(view.label(id))
+    @cases_seen.add(view.label(id))
 
     // The harm: an engineer trusts a number that the accepted inputs don't give.
     if book.label(at) is :current {
@@ -168,7 +186,7 @@ fn Trial.step(edit self) {
   other = (laptop + 1) % laptops.size
   figure = @rng.below(figures.size)
   ticks = @rng.below(10)
-  match @rng.below(16) {
+  match @rng.below(17) {
     0..=2 => @define_any(laptop, figure)
     3..=8 => @calc(laptop, figures[figure])
     9..=10 => @follow_plan(laptop)
@@ -177,6 +195,7 @@ fn Trial.step(edit self) {
       @exchange(:sync([laptop, other]))
       expect @everything_shown(laptop) == @everything_shown(other)
     }
+    15 => @dispute_and_settle(laptop, figure)
     else => {
       _ = execute(edit @network, :event(laptop, :crash))
       _ = execute(edit @network, :run(ticks))
@@ -192,7 +211,7 @@ fn Trial.everything_shown(self, laptop: Size) -> List<Text> {
   report.status(book) + book.names().flat_map(name => report.history(book, name))
 }
 
-// Returns the labels that came up.
+// Returns the labels and the rare cases that came up.
 fn run_trial(seed: Int) -> Set<Text> {
   var trial = Trial { network: Network(seed), rng: random.stream(seed, 1) }
   trial.exchange(:add_laptops(laptops))
@@ -208,13 +227,19 @@ fn run_trial(seed: Int) -> Set<Text> {
     trial.check(laptop)
   }
 
-  trial.labels_seen
+  trial.cases_seen
 }
 
 test "laptops on a faulty network agree with the model" (seed: Int) { _ = run_trial(seed) }
 
-test "the trials reach every label" {
-  var labels = Set<Text>()
-  for seed in 0..5 { labels.add_all(run_trial(seed)) }
-  expect labels == Set.of<Text>(["current", "stale", "mixed"])
+test "the trials reach every label, and the rare cases" {
+  var cases = Set<Text>()
+  for seed in 0..5 { cases.add_all(run_trial(seed)) }
+  expect cases == Set.of<Text>([
+    "current",
+    "stale",
+    "mixed",
+    "a dispute among all laptops is settled",
+    "a result has four operands or more",
+  ])
 }
