@@ -1,6 +1,7 @@
 // A slow, plain model of the spec's rules, which calls nothing of the program's. A version is its
 // position in one list that's shared by all laptops, and a laptop's view is the saves that it
 // knows.
+import printf
 
 // A formula divides its first term by its last, so that it can fail, and then adds all its terms.
 pub type Meaning = number(Int) | formula(terms: List<Text>) | result(F64)
@@ -8,7 +9,14 @@ pub type Meaning = number(Int) | formula(terms: List<Text>) | result(F64)
 // `links` has the definitions that a definition replaces, or the versions that a result used.
 pub data Item { name: Text, meaning: Meaning, links: List<Int> }
 
-pub data View { items: List<Item>, known: List<Int> }
+pub data Save { item: Int, author: Text, clock: Int }
+
+pub data View {
+  items: List<Item>,
+  hashes: List<Text>,  // the program's id for each item, which breaks ties in logical time
+  saves: List<Save>,
+  known: List<Int>,  // the items that those saved
+}
 
 pub fn View.is_result(self, id: Int) -> Bool { @items[id].meaning is :result(_) }
 
@@ -84,4 +92,73 @@ pub fn View.operands(self, name: Str) -> List<Text> {
 
 pub fn View.needs_recalculation(self, name: Str) -> Bool {
   not @operands(name).is_empty() and @current_results(name).is_empty()
+}
+
+pub fn View.next_clock(self) -> Int { @saves.map(save => save.clock + 1).max() else 0 }
+
+// Sorts versions by the logical time of their last saves.
+fn View.oldest_first(self, ids: [Int]) -> List<Int> {
+  ids.sorted_by(id => {
+    clock = @saves.filter(save => save.item == id).map(save => save.clock).max()
+    (clock else panic("someone saved it"), @hashes[id])
+  })
+}
+
+pub fn View.latest_result(self, name: Str) -> Int? {
+  @current_results(name).first() else @oldest_first(@results(name)).last()
+}
+
+// The rest is what the program should print, with one space between the columns.
+
+pub fn View.result_text(self, id: Int) -> Text { printf.format_double(@value(id), 'g', 6) }
+
+fn View.fault(self, name: Str, beneath: Set<Int>) -> Text {
+  reached = beneath.filter(id => @items[id].name == name).keys()
+  if reached.size > 1 { return "different versions of" }
+  if @heads(name).size > 1 { return "a dispute over" }
+  if @heads(name) != reached { "a change to" } else { "" }
+}
+
+pub fn View.note(self, id: Int) -> Text {
+  beneath = @definitions_beneath(id)
+  names = Set.of(beneath.map(each => @items[each].name)).keys().sorted()
+  var parts = List<Text>()
+  for fault in ["different versions of", "a dispute over", "a change to"] {
+    blamed = names.filter(name => @fault(name, beneath) == fault)
+    more = if blamed.size > 3 { " and {blamed.size - 3} more" } else { "" }
+    if not blamed.is_empty() {
+      parts.push("{fault} {blamed.first_items(3).join(", ")}{more}")
+    }
+  }
+
+  parts.join("; ")
+}
+
+pub fn View.status_row(self, name: Str) -> Text {
+  heads = @heads(name)
+  are_inputs = heads.all(id => @items[id].meaning is :number(_))
+  if are_inputs and heads is [only] { return "{name} {@value(only)} input" }
+  if not are_inputs and @latest_result(name) is some(id) {
+    return "{name} {@result_text(id)} {@label(id)} {@note(id)}".trim()
+  }
+
+  if heads.size > 1 { "{name} - disputed" } else { "{name} - missing" }
+}
+
+// How each row of a figure's history starts.
+pub fn View.history_starts(self, name: Str) -> List<Text> {
+  @oldest_first(@known.filter(id => @items[id].name == name)).map(id => {
+    standing = if @is_result(id) {
+      @label(id)
+    } else if @heads(name) == [id] {
+      "accepted"
+    } else if @heads(name).has(id) {
+      "disputed"
+    } else {
+      "replaced"
+    }
+
+    authors = Set.of(@saves.filter(save => save.item == id).map(save => save.author))
+    "#{@hashes[id][..8]} {standing} by {authors.keys().sorted().join(", ")} "
+  })
 }

@@ -1,7 +1,8 @@
 // Random work on five laptops, with every kind of fault, compared with the model after each step.
+import codec
 import random { Rng }
 import ./helpers { definition }
-import ./model { Item, Meaning, View }
+import ./model { Item, Meaning, Save, View }
 import ./network { Faults }
 import ./versions { Id }
 
@@ -15,8 +16,9 @@ type Trial {
   rng: Rng,
   items: List<Item> = [],
   ids: List<Id> = [],  // the program's id for each item
-  // the items that each laptop has saved, in order
-  saves: List<List<Int>> = List.filled(laptops.size, []),
+
+  // What each laptop has saved, in order.
+  saves: List<List<Save>> = List.filled(laptops.size, []),
 
   // How many of those each laptop knows.
   counts: List<List<Int>> = List.filled(laptops.size, List.filled(laptops.size, 0)),
@@ -26,9 +28,10 @@ type Trial {
 fn Trial.book(self, laptop: Size) -> read Notebook { @network.machines[laptop].running().book }
 
 fn Trial.view(self, laptop: Size) -> View {
-  var known = Set<Int>()
-  for author, saves in @saves { known.extend(saves[..@counts[laptop][author]]) }
-  View { items: @items, known: known.keys().sorted() }
+  var saves = List<Save>()
+  for author, own in @saves { saves.extend(own[..@counts[laptop][author]]) }
+  known = Set.of(saves.map(save => save.item)).keys().sorted()
+  View { items: @items, hashes: @ids.map(id => codec.hex(id.hash)), saves, known }
 }
 
 fn Trial.item_at(self, laptop: Size, at: Size) -> Int {
@@ -46,7 +49,8 @@ fn Trial.record(edit self, laptop: Size, item: Item) {
   id = @items.find(item) else panic("it was just added")
   expect @ids.find(version.id()) == id
 
-  @saves[laptop].push(id)
+  clock = @view(laptop).next_clock()
+  @saves[laptop].push(Save { item: id, author: laptops[laptop], clock })
   @counts[laptop][laptop] += 1
 }
 
@@ -57,9 +61,14 @@ fn Trial.define(edit self, laptop: Size, name: Str, meaning: Meaning) {
     :result(_) => panic("nobody types in a result")
   }
 
-  _ = execute(edit @network, :act(laptop, :define(name, definition(text))))
+  said = execute(edit @network, :act(laptop, :define(name, definition(text))))
   heads = @view(laptop).heads(name)
-  if heads is [only] and @items[only].meaning == meaning { return }
+  if heads is [only] and @items[only].meaning == meaning {
+    expect said == ["unchanged"]
+    return
+  }
+
+  expect said.join("") == if heads.size > 1 { "this settles the dispute over {name}" } else { "" }
   @record(laptop, Item { name, meaning, links: heads })
   if heads.size == laptops.size { @cases_seen.add("a dispute among all laptops is settled") }
 }
@@ -87,8 +96,7 @@ fn Trial.dispute_and_settle(edit self, laptop: Size, figure: Size) {
   expect @book(laptop).heads(figures[figure]).size == 1
 }
 
-// The result that calculating a figure should save, or none if that should be refused. Among
-// several results that aren't current the spec has no favorite, so this takes the program's.
+// The result that calculating a figure should save, or none if that should be refused.
 fn Trial.expected_result(self, laptop: Size, name: Str) -> Item? {
   view = @view(laptop)
   operands = view.operands(name)
@@ -97,13 +105,9 @@ fn Trial.expected_result(self, laptop: Size, name: Str) -> Item? {
   var links = view.heads(name)
   for operand in operands {
     [only] = view.heads(operand) else return none
-    if view.operands(operand).is_empty() {
-      links.push(only)
-    } else if view.current_results(operand) is [current] {
-      links.push(current)
-    } else {
-      links.push(@item_at(laptop, try @book(laptop).latest_result(operand)))
-    }
+    links.push(
+      if view.operands(operand).is_empty() { only } else { try view.latest_result(operand) }
+    )
   }
 
   values = Map.of(links[1..], used => (@items[used].name, view.value(used)))
@@ -117,12 +121,17 @@ fn Trial.calc(edit self, laptop: Size, name: Str) {
     return
   }
 
-  _ = execute(edit @network, :act(laptop, :calc(name)))
+  said = execute(edit @network, :act(laptop, :calc(name)))
   @record(laptop, item)
   if item.links.size > 4 { @cases_seen.add("a result has four operands or more") }
 
   shown = @book(laptop).latest_result(name) else panic("it was just calculated")
-  expect @items[@item_at(laptop, shown)] == item
+  id = @item_at(laptop, shown)
+  expect @items[id] == item
+
+  view = @view(laptop)
+  note = if view.label(id) == "current" { "" } else { " ({view.note(id)})" }
+  expect said == ["{name} = {view.result_text(id)}, {view.label(id)}{note}"]
 }
 
 fn Trial.follow_plan(edit self, laptop: Size) {
@@ -147,6 +156,33 @@ fn Trial.exchange(edit self, command: Command) {
   }
 }
 
+fn Trial.printed(edit self, laptop: Size, action: Action) -> List<Text> {
+  execute(edit @network, :act(laptop, action)).map(line => line.words().list().join(" "))
+}
+
+fn Trial.check_printed(edit self, laptop: Size) {
+  view = @view(laptop)
+  status = @printed(laptop, :status)
+  expect status[..figures.size] == figures.map(name => view.status_row(name))
+
+  for name in figures {
+    history = @printed(laptop, :history(name))
+    starts = view.history_starts(name)
+    expect history.size == starts.size
+    for at, start in starts { expect history[at].starts_with(start) }
+
+    heads = view.heads(name)
+    input_sides = heads.count(id => @items[id].meaning is :number(_))
+    if heads.size > 1 and view.status_row(name).contains("mixed") {
+      @cases_seen.add("a disputed formula has a mixed result")
+    }
+
+    if 0 < input_sides < heads.size and not view.results(name).is_empty() {
+      @cases_seen.add("a figure with a result is disputed between an input and a formula")
+    }
+  }
+}
+
 fn Trial.check(edit self, laptop: Size) {
   view = @view(laptop)
   book = copy @book(laptop)
@@ -163,14 +199,11 @@ fn Trial.check(edit self, laptop: Size) {
     }
   }
 
-  status = report.status(book)
+  @check_printed(laptop)
   for name in figures {
     expect book.heads(name).map(at => items[at]).sorted() == view.heads(name)
     expect view.current_results(name).size <= 1
-    expect (book.latest_result(name) is none) == view.results(name).is_empty()
-    is_shown_current =
-      status.any(line => line.words().get(0) == name[..] and line.words().get(2) == "current")
-    expect is_shown_current == not view.current_results(name).is_empty()
+    expect book.latest_result(name).map(at => items[at]) == view.latest_result(name)
   }
 
   work = plan.of(book)
@@ -241,5 +274,7 @@ test "the trials reach every label, and the rare cases" {
     "mixed",
     "a dispute among all laptops is settled",
     "a result has four operands or more",
+    "a disputed formula has a mixed result",
+    "a figure with a result is disputed between an input and a formula",
   ])
 }
