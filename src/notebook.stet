@@ -1,7 +1,9 @@
 // All the versions that one laptop knows. What a notebook says depends only on which versions were
 // added to it, and not on their order, so laptops that know the same things agree.
+part notebook_proofs
+
 import ./formula { NotFinite }
-import ./lineage { Label, Lineage }
+import ./lineage { Label, Lineage, Node, reaches_two_versions, rests_on_accepted }
 import ./versions { Definition, Id, Version }
 
 // A version, and who has saved it.
@@ -18,6 +20,30 @@ pub type Problem = undefined | disputed | is_input | not_calculated | not_finite
 // The figure to blame may be the one that was asked for, or one beneath it.
 pub data Obstacle { name: Text, problem: Problem }
 
+// Whether these are the positions of the pages that have these ids, in the same order.
+pub spec fn points_to(pages: [Page], positions: [Size], ids: [Id]) -> Bool {
+  positions.size == ids.size and every i in 0..ids.size {
+    positions[i] < pages.size and pages[positions[i]].id == ids[i]
+  }
+}
+
+// Whether a node has the name of a version, and just the links that the version records.
+pub spec fn mirrors(pages: [Page], node: Node, version: Version) -> Bool {
+  node.name == version.name and match version.content {
+    :definition(_, replaces) => node.uses.size == 0 and points_to(pages, node.replaces, replaces)
+    :result(_, uses) => {
+      node.uses.size > 0 and node.replaces.size == 0 and points_to(pages, node.uses, uses)
+    }
+  }
+}
+
+// Whether every page is still in its place, with the same version.
+pub spec fn keeps_versions(before: [Page], after: [Page]) -> Bool {
+  before.size <= after.size and every at in 0..before.size {
+    after[at].id == before[at].id and identical(after[at].version, before[at].version)
+  }
+}
+
 // A page and its node in the lineage have the same position, which means nothing on another laptop.
 pub type Notebook {
   pub readonly pages: List<Page> = [],
@@ -25,14 +51,29 @@ pub type Notebook {
   positions: Map<Id, Size> = Map(),
   by_name: Map<Text, List<Size>> = Map(),
 }
+  // The lineage, from which the labels come, says just what the saved versions say.
+  claim @lineage.nodes.size == @pages.size
+  claim every at in 0..@pages.size { mirrors(@pages, @lineage.nodes[at], @pages[at].version) }
+
+  // A page has its version's id, and no other page has that id.
+  claim every at in 0..@pages.size { @pages[at].id == @pages[at].version.id() }
+  claim indexes_ids(@pages, @positions)
+  claim indexes_names(@pages, @by_name)
+  claim every method { keeps_versions(old @pages, @pages) }
 
 pub fn Notebook.new() -> Notebook { Notebook {} }
 
 fn Notebook.position_of(self, id: Id) -> Size {
+  claim result < @pages.size and @pages[result].id == id
+
   @positions.get(id) else panic("a version is added after those that it refers to")
 }
 
 fn Notebook.add_page(edit self, id: Id, version: Version) -> Size {
+  proved require id == version.id() and not @positions.has(id)
+  claim result == old @pages.size and identical(@pages, old @pages + [Page { id, version }])
+  claim @lineage.nodes[..result] == old @lineage.nodes
+
   match version.content {
     :definition(_, replaces) => {
       replaced = replaces.map(other => @position_of(other))
@@ -58,6 +99,16 @@ fn Notebook.add_page(edit self, id: Id, version: Version) -> Size {
 // Records that someone saved a version, and returns its position. If the notebook has that version
 // already, the two saves share its page.
 pub fn Notebook.add(edit self, version: Version, author: Str, clock: Size) -> ignorable Size {
+  claim result < @pages.size and @pages[result].id == version.id()
+  claim if (old @pages).any(page => page.id == version.id()) {
+    @pages.size == old @pages.size and identical(@lineage, old @lineage)
+  } else {
+    result == old @pages.size
+      and @pages.size == result + 1
+      and identical(@pages[result].version, version)
+      and @lineage.nodes[..result] == old @lineage.nodes
+  }
+
   id = version.id()
   at = if @positions.get(id) is some(known) { known } else { @add_page(id, version) }
   edit page = @pages[at]
@@ -69,7 +120,12 @@ pub fn Notebook.add(edit self, version: Version, author: Str, clock: Size) -> ig
 
 pub fn Notebook.names(self) -> List<Text> { @by_name.keys().sorted() }
 
-pub fn Notebook.label(self, at: Size) -> Label { @lineage.label(at) }
+pub fn Notebook.label(self, at: Size) -> Label {
+  claim (result is :current) == rests_on_accepted(@lineage.nodes, at)
+  claim (result is :mixed) == reaches_two_versions(@lineage.nodes, at)
+
+  @lineage.label(at)
+}
 
 // The definitions of a name that nothing has replaced, in the order of their ids.
 pub fn Notebook.heads(self, name: Str) -> List<Size> {
