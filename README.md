@@ -88,4 +88,4 @@ on five laptops with every kind of fault is compared with a plain model after ea
 also checks that a current result has the number that the accepted inputs give.
 
 **Checked at run time:** no entry is merged before its author's earlier ones, or before the versions
-that it refers to. **Assumed:** no two versions share a SHA-256 hash, and laptops don't lie.
+that it refers to, and no two versions share a hash. **Assumed:** laptops don't lie.

@@ -3,7 +3,7 @@
 part notebook_proofs
 
 import ./formula { NotFinite }
-import ./lineage { Label, Lineage, Node, reaches_two_versions, rests_on_accepted }
+import ./lineage { Label, Lineage, Node, is_head, reaches_two_versions, rests_on_accepted }
 import ./versions { Definition, Id, Version }
 
 // A version, and who has saved it.
@@ -57,9 +57,30 @@ pub type Notebook {
 
   // A page has its version's id, and no other page has that id.
   claim every at in 0..@pages.size { @pages[at].id == @pages[at].version.id() }
+  claim every at in 0..@pages.size {
+    every earlier in 0..at { @pages[earlier].id != @pages[at].id }
+  }
+
   claim indexes_ids(@pages, @positions)
   claim indexes_names(@pages, @by_name)
   claim every method { keeps_versions(old @pages, @pages) }
+
+// Whether `after` is `before` with this version on the page at `at`. If that page isn't new, no
+// label or dispute has changed.
+pub spec fn is_added(before: Notebook, after: Notebook, version: Version, at: Int) -> Bool {
+  keeps_versions(before.pages, after.pages)
+    and 0 <= at < after.pages.size
+    and after.pages[at].id == version.id()
+    and if at < before.pages.size {
+      before.pages[at].version == version
+        and after.pages.size == before.pages.size
+        and identical(after.lineage, before.lineage)
+    } else {
+      identical(after.pages[at].version, version)
+        and after.pages.size == before.pages.size + 1
+        and after.lineage.nodes[..at] == before.lineage.nodes
+    }
+}
 
 pub fn Notebook.new() -> Notebook { Notebook {} }
 
@@ -99,18 +120,21 @@ fn Notebook.add_page(edit self, id: Id, version: Version) -> Size {
 // Records that someone saved a version, and returns its position. If the notebook has that version
 // already, the two saves share its page.
 pub fn Notebook.add(edit self, version: Version, author: Str, clock: Size) -> ignorable Size {
-  claim result < @pages.size and @pages[result].id == version.id()
-  claim if (old @pages).any(page => page.id == version.id()) {
-    @pages.size == old @pages.size and identical(@lineage, old @lineage)
-  } else {
-    result == old @pages.size
-      and @pages.size == result + 1
-      and identical(@pages[result].version, version)
-      and @lineage.nodes[..result] == old @lineage.nodes
+  claim is_added(old self, self, version, result)
+
+  // A result never starts or ends a dispute.
+  claim if version.content is :result(_, _) {
+    every at in 0..@pages.size {
+      is_head(@lineage.nodes, at, @pages[at].version.name)
+        == is_head(old @lineage.nodes, at, @pages[at].version.name)
+    }
   }
 
   id = version.id()
-  at = if @positions.get(id) is some(known) { known } else { @add_page(id, version) }
+  known = @positions.get(id)
+  if known is some(at) and @pages[at].version != version { panic("no two versions share a hash") }
+
+  at = known else @add_page(id, version)
   edit page = @pages[at]
   page.authors.push_unique(author)
   page.authors.sort()
