@@ -3,7 +3,9 @@
 part notebook_proofs
 
 import ./formula { NotFinite }
-import ./lineage { Label, Lineage, Node, is_head, reaches_two_versions, rests_on_accepted }
+import ./lineage {
+  Label, Lineage, Node, defines, is_accepted, is_head, reaches_two_versions, rests_on_accepted,
+}
 import ./versions { Definition, Id, Version }
 
 // A version, and who has saved it.
@@ -122,6 +124,19 @@ fn Notebook.add_page(edit self, id: Id, version: Version) -> Size {
 pub fn Notebook.add(edit self, version: Version, author: Str, clock: Size) -> ignorable Size {
   claim is_added(old self, self, version, result)
 
+  // A definition stays in play unless the new version names it as replaced.
+  claim every at, page in old @pages {
+    if is_head(old @lineage.nodes, at, page.version.name) {
+      is_head(@lineage.nodes, at, page.version.name)
+        or (version.content is :definition(_, replaces) and replaces.has(page.id))
+    }
+  }
+
+  // Entering a figure settles any dispute over it.
+  claim if (old self).is_redefinition(version) { @accepts(result, version.name) } by {
+    redefinition_is_accepted(old self, self, version, result)
+  }
+
   // A result never starts or ends a dispute.
   claim if version.content is :result(_, _) {
     every at in 0..@pages.size {
@@ -153,6 +168,11 @@ pub fn Notebook.label(self, at: Size) -> Label {
 
 // The definitions of a name that nothing has replaced, in the order of their ids.
 pub fn Notebook.heads(self, name: Str) -> List<Size> {
+  claim every at: Size { result.has(at) == is_head(@lineage.nodes, at, name) }
+  claim every j in 0..result.size {
+    every i in 0..j { @pages[result[i]].id < @pages[result[j]].id }
+  }
+
   @lineage.heads_of(name).sorted_by(at => @pages[at].id)
 }
 
@@ -161,9 +181,43 @@ pub fn Notebook.definition_at(self, at: Size) -> read Definition {
   definition
 }
 
+// Whether this page has the one definition of the name that's in play.
+pub spec fn Notebook.accepts(self, at: Int, name: Str) -> Bool {
+  is_accepted(@lineage.nodes, at) and @lineage.nodes[at].name == name
+}
+
+pub spec fn Notebook.defines_as(self, name: Str, definition: Definition) -> Bool {
+  any at, page in @pages {
+    @accepts(at, name) and page.version.content is :definition(own, _) and own == definition
+  }
+}
+
+// Whether a version is a definition that replaces every side that this notebook has for its name,
+// and nothing else. Its ids are in order, so that the same change has the same id on any laptop.
+pub spec fn Notebook.is_redefinition(self, version: Version) -> Bool {
+  :definition(_, replaces) = version.content else return false
+  (every at, page in @pages {
+    if is_head(@lineage.nodes, at, version.name) { replaces.has(page.id) }
+  })
+    and (every id in replaces {
+      any at, page in @pages { page.id == id and is_head(@lineage.nodes, at, version.name) }
+    })
+    and every j in 0..replaces.size {
+      every i in 0..j { replaces[i] < replaces[j] }
+    }
+}
+
 // The version that gives a name this definition in place of all that it has now, which settles any
 // dispute. It's none if the name has just that definition already.
 pub fn Notebook.redefinition(self, name: Str, definition: Definition) -> Version? {
+  claim (result is none) == @defines_as(name, definition)
+  claim if result is some(version) {
+    version.name == name
+      and version.content is :definition(given, _)
+      and identical(given, definition)
+      and @is_redefinition(version)
+  }
+
   heads = @heads(name)
   if heads is [only] and @definition_at(only) == definition { return none }
 
