@@ -157,7 +157,13 @@ pub fn Notebook.add(edit self, version: Version, author: Str, clock: Size) -> ig
   at
 }
 
-pub fn Notebook.names(self) -> List<Text> { @by_name.keys().sorted() }
+pub fn Notebook.names(self) -> List<Text> {
+  claim every name: Text {
+    result.has(name) == any page in @pages { page.version.name == name }
+  }
+
+  @by_name.keys().sorted()
+}
 
 pub fn Notebook.label(self, at: Size) -> Label {
   claim (result is :current) == rests_on_accepted(@lineage.nodes, at)
@@ -235,13 +241,40 @@ pub fn Notebook.accepted(self, name: Str) -> Size {
 
 // Every input, formula and result of a name, oldest first.
 pub fn Notebook.history(self, name: Str) -> List<Size> {
+  claim every at: Size {
+    result.has(at) == (at < @pages.size and @pages[at].version.name == name)
+  }
+
   positions = @by_name.get(name) else return []
   positions.sorted_by(at => (@pages[at].clock, @pages[at].id))
+}
+
+pub spec fn Notebook.is_result_of(self, at: Int, name: Str) -> Bool {
+  0 <= at < @pages.size
+    and @pages[at].version.name == name
+    and @pages[at].version.content is :result(_, _)
+}
+
+// Whether no other result of the name beats this one, by being current when it isn't, or else by
+// being saved later. The ids break a tie.
+pub spec fn Notebook.is_latest(self, at: Int, name: Str) -> Bool {
+  @is_result_of(at, name) and every other in 0..@pages.size {
+    if @is_result_of(other, name) {
+      if rests_on_accepted(@lineage.nodes, other) == rests_on_accepted(@lineage.nodes, at) {
+        (@pages[other].clock, @pages[other].id) <= (@pages[at].clock, @pages[at].id)
+      } else {
+        rests_on_accepted(@lineage.nodes, at)
+      }
+    }
+  }
 }
 
 // The result that stands for a name: the current one if there is one, or else the last one saved.
 // So a colleague who calculates later, but from old inputs, can't hide a current result.
 pub fn Notebook.latest_result(self, name: Str) -> Size? {
+  claim (result is none) == every at in 0..@pages.size { not @is_result_of(at, name) }
+  claim if result is some(at) { @is_latest(at, name) }
+
   positions = try @by_name.get(name)
   results = positions.filter(at => @pages[at].version.content is :result(_, _))
   results.max_by(at => (@lineage.is_current(at), @pages[at].clock, @pages[at].id))
