@@ -139,10 +139,33 @@ pub fn parse(edit input: scan.Scanner) -> Formula {
   Formula { steps }
 }
 
+spec fn figures_in(steps: [Step]) -> [Text] {
+  claim every step in steps {
+    if step is :figure(name) { result.has(name) }
+  }
+
+  claim every j in 0..result.size {
+    every i in 0..j { result[i] != result[j] }
+  }
+
+  last = steps.last() else return []
+  earlier = figures_in(steps[..steps.size - 1])
+  if last is :figure(name) and not earlier.has(name) { earlier + [name] } else { earlier }
+}
+
+pub spec fn Formula.figures(self) -> [Text] { figures_in(@steps) }
+
 // The figures that the formula names, each once, in the order that they first appear.
 pub fn Formula.operands(self) -> List<Text> {
+  claim result == @figures()
+  claim every name: Text {
+    result.has(name) == any step in @steps { step is :figure(own) and own == name }
+  }
+
   var names = Set<Text>()
-  for step in @steps {
+  for at, step in @steps {
+    invariant names.keys() == figures_in(@steps[..at])
+
     if step is :figure(name) { names.add(name) }
   }
 
@@ -199,6 +222,14 @@ pub fn Formula.evaluate(self, values: Map<Text, F64>) -> F64 {
 
   // Adding 0 turns -0 into 0, which would otherwise be saved as a different number.
   pop(edit stack) + 0.0
+}
+
+// Works out the formula from the numbers of its `operands`, in their order. It's none if a step
+// isn't finite.
+pub fn Formula.value_with(self, numbers: [F64]) -> F64? {
+  var values = Map<Text, F64>()
+  for at, name in @operands() { values[name] = numbers[at] }
+  @evaluate(values) catch NotFinite {} { return none }
 }
 
 // Part of a formula as it's written, with the precedence of its outermost operator.

@@ -2,7 +2,6 @@
 // added to it, and not on their order, so laptops that know the same things agree.
 part notebook_proofs
 
-import ./formula { NotFinite }
 import ./lineage {
   Label, Lineage, Node, defines, is_accepted, is_head, reaches_two_versions, rests_on_accepted,
 }
@@ -232,6 +231,12 @@ pub fn Notebook.redefinition(self, name: Str, definition: Definition) -> Version
 
 // The one definition of a name. It fails if there's none, or a dispute.
 pub fn Notebook.accepted(self, name: Str) -> Size {
+  claim if succeeds {
+    @accepts(result, name)
+  } else {
+    every at in 0..@pages.size { not @accepts(at, name) }
+  }
+
   match @lineage.heads_of(name) {
     [only] => only
     [] => fail Obstacle { name, problem: :undefined }
@@ -280,30 +285,91 @@ pub fn Notebook.latest_result(self, name: Str) -> Size? {
   results.max_by(at => (@lineage.is_current(at), @pages[at].clock, @pages[at].id))
 }
 
+// Whether this page is the name's undisputed input, or the latest result of its undisputed formula.
+pub spec fn Notebook.supplies(self, at: Int, name: Str) -> Bool {
+  any accepted, page in @pages {
+    @accepts(accepted, name)
+      and if page.version.content is :definition(:input(_), _) {
+        at == accepted
+      } else {
+        @is_latest(at, name)
+      }
+  }
+}
+
 // The input or result that a formula gets when it names this figure.
 fn Notebook.operand(self, name: Str) -> Size {
+  claim if succeeds {
+    @supplies(result, name)
+  } else {
+    every at in 0..@pages.size { not @supplies(at, name) }
+  }
+
   at = @accepted(name)
   if @definition_at(at) is :input(_) { return at }
 
   @latest_result(name) else fail Obstacle { name, problem: :not_calculated }
 }
 
+// The position of the page with this id, or -1.
+pub spec fn Notebook.place(self, id: Id) -> Int {
+  if @positions.get(id) is some(at) { at } else { -1 }
+}
+
+pub spec fn Notebook.number(self, id: Id) -> F64 {
+  if @positions.get(id) is some(at) { @pages[at].version.value() else 0.0 } else { 0.0 }
+}
+
+// Whether a version is a result that records its name's undisputed formula and then every operand
+// of that formula, and has the number that the formula gives for those very versions.
+pub spec fn Notebook.is_calculation(self, version: Version) -> Bool {
+  :result(value, uses) = version.content else return false
+  uses.size > 0
+    and @accepts(@place(uses[0]), version.name)
+    and @pages[@place(uses[0])].version.content is :definition(:formula(formula), _)
+    and uses.size == 1 + formula.figures().size
+    and (every i, name in formula.figures() { @supplies(@place(uses[i + 1]), name) })
+    and identical(formula.value_with(uses[1..].map(id => @number(id))), some(value))
+}
+
 // Works out one figure from the numbers at hand, even stale ones, and records exactly which it
 // used. It takes nothing from the laptop, so the same calculation anywhere gives the same version.
 pub fn Notebook.calculation(self, name: Str) -> Version {
+  claim if succeeds { result.name == name and @is_calculation(result) }
+
+  // It's only refused if there's no such result.
+  claim if fails {
+    every version: Version { not (version.name == name and @is_calculation(version)) }
+  }
+
   at = @accepted(name)
   :formula(formula) = @definition_at(at) else fail Obstacle { name, problem: :is_input }
 
-  var uses: List<Id> = [@pages[at].id], values = Map<Text, F64>()
-  for operand in formula.operands() {
+  var uses: List<Id> = [@pages[at].id], numbers = List<F64>()
+  operands = formula.operands()
+  for index, operand in operands {
+    invariant uses.size == index + 1 and uses[0] == @pages[at].id
+    invariant every i in 0..index { @supplies(@place(uses[i + 1]), operands[i]) }
+    invariant identical(numbers, uses[1..].map(id => @number(id)))
+
     page = @pages[@operand(operand)]
     uses.push(page.id)
-    values[operand] = page.version.value() else panic("an operand is an input or a result")
+    numbers.push(page.version.value() else panic("an operand is an input or a result"))
   }
 
-  value = formula.evaluate(values) catch NotFinite {} {
-    fail Obstacle { name, problem: :not_finite }
+  prove every version: Version {
+    if version.name == name and @is_calculation(version) {
+      version.content is :result(_, own) and own == uses
+    }
+  } by {
+    if version.content is :result(_, own) {
+      prove own[0] == uses[0]
+      prove every i in 1..uses.size { own[i] == uses[i] } by {
+        supplies_one(self, @place(own[i]), @place(uses[i]), operands[i - 1])
+      }
+    }
   }
 
+  value = formula.value_with(numbers) else fail Obstacle { name, problem: :not_finite }
   Version { name, content: :result(value, uses) }
 }

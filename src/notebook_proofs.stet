@@ -61,3 +61,8 @@ proof fn redefinition_is_accepted(before: Notebook, after: Notebook, version: Ve
     }
   }
 }
+
+proof fn supplies_one(book: Notebook, a: Int, b: Int, name: Str) {
+  require book.supplies(a, name) and book.supplies(b, name)
+  claim a == b
+}

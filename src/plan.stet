@@ -1,6 +1,6 @@
 // Which figures need recalculating, in what order, and what stands in the way of the rest.
 import graph { Graph }
-import ./formula { Formula, NotFinite }
+import ./formula { Formula }
 import ./notebook { Notebook, Obstacle }
 
 // A figure that needs recalculating, but has to wait for an engineer to deal with the obstacle.
@@ -37,18 +37,17 @@ fn dependencies(pending: [Pending]) -> Graph {
 // Tries the formula on the numbers that its operands will have, so that the plan never lists a
 // recalculation that would fail.
 fn Pending.rehearse(self, forecasts: Map<Text, Forecast>) -> Forecast {
-  var values = Map<Text, F64>()
+  var numbers = List<F64>()
   for operand in @formula.operands() {
     match forecasts.get(operand) {
-      some(:value(value)) => values[operand] = value
+      some(:value(value)) => numbers.push(value)
       some(:blocked(obstacle)) => return :blocked(obstacle)
       none => return :blocked(Obstacle { name: operand, problem: :undefined })
     }
   }
 
-  value = @formula.evaluate(values) catch NotFinite {} {
-    return :blocked(Obstacle { name: @name, problem: :not_finite })
-  }
+  value = @formula.value_with(numbers)
+    else return :blocked(Obstacle { name: @name, problem: :not_finite })
 
   :value(value)
 }
