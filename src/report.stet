@@ -1,6 +1,7 @@
 // What a notebook says, in words for an engineer.
 import printf
 import unicode
+import ./lineage { is_head, reaches_two_versions, rests_on_accepted }
 import ./notebook { Notebook, Obstacle }
 import ./plan { Plan }
 
@@ -74,7 +75,39 @@ pub fn note(book: Notebook, at: Size) -> Text {
   parts.join("; ")
 }
 
+// The word for a result. Being mixed comes before whatever else is wrong with it.
+pub spec fn label_word(book: Notebook, at: Int) -> Str {
+  if reaches_two_versions(book.lineage.nodes, at) { return "mixed" }
+  if rests_on_accepted(book.lineage.nodes, at) { "current" } else { "stale" }
+}
+
+spec fn has_formula_in_play(book: Notebook, name: Str) -> Bool {
+  any at, page in book.pages {
+    is_head(book.lineage.nodes, at, name) and page.version.content is :definition(:formula(_), _)
+  }
+}
+
+// Whether a row has the right word for the figure that it names, and the number that goes with it.
+spec fn is_status_row(book: Notebook, row: [Text]) -> Bool {
+  [name, number, word, ..] = row else return false
+  has_result = any at in 0..book.pages.size { book.is_result_of(at, name) }
+  if has_formula_in_play(book, name) and has_result {
+    any at in 0..book.pages.size {
+      book.is_latest(at, name) and word == label_word(book, at) and number == content(book, at)
+    }
+  } else if every at in 0..book.pages.size { not book.accepts(at, name) } {
+    word == "disputed" and number == "-"
+  } else if has_formula_in_play(book, name) {
+    word == "missing" and number == "-"
+  } else {
+    word == "input"
+      and any at in 0..book.pages.size { book.accepts(at, name) and number == content(book, at) }
+  }
+}
+
 fn status_row(book: Notebook, name: Str) -> List<Text> {
+  claim is_status_row(book, result) and result[0] == name
+
   heads = book.heads(name)
   has_formula = heads.any(at => book.definition_at(at) is :formula(_))
   if has_formula and book.latest_result(name) is some(at) {
@@ -114,6 +147,12 @@ fn table_lines(rows: [List<Text>], alignments: [unicode.Align]) -> List<Text> {
 
 // A line for each figure, with its label, and then the work that would bring them up to date.
 pub fn status(book: Notebook) -> List<Text> {
+  claim before table_lines(rows, _) {
+    (every row in rows { is_status_row(book, row) }) and every page in book.pages {
+      any row in rows { row[0] == page.version.name }
+    }
+  }
+
   rows = book.names().map(name => status_row(book, name))
   table_lines(rows, [:left, :right]) + work_to_do(book, plan.of(book))
 }
@@ -127,6 +166,18 @@ fn standing(heads: [Size], definition: Size) -> Text {
 
 // The content comes last, so that one long formula doesn't widen every row.
 fn history_row(book: Notebook, at: Size) -> List<Text> {
+  claim result.size == 4
+  claim result[1]
+    == if book.pages[at].version.content is :result(_, _) {
+      label_word(book, at)
+    } else if book.accepts(at, book.pages[at].version.name) {
+      "accepted"
+    } else if is_head(book.lineage.nodes, at, book.pages[at].version.name) {
+      "disputed"
+    } else {
+      "replaced"
+    }
+
   node = book.lineage.nodes[at]
   if node.is_definition() {
     return [

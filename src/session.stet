@@ -18,6 +18,8 @@ fn define(edit machine: Machine, name: Str, definition: Definition) -> List<Text
 }
 
 fn describe_result(book: Notebook, name: Str, at: Size) -> Text {
+  claim result.starts_with("{name} = {report.content(book, at)}, {report.label_word(book, at)}")
+
   labelled = "{name} = {report.content(book, at)}, {book.label(at).name}"
   note = report.note(book, at)
   if note.is_empty() { labelled } else { "{labelled} ({note})" }
