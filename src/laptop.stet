@@ -7,8 +7,10 @@
 //
 // An entry's place in a log is after all that its author had seen, and replies keep that order. So
 // a result never arrives before the versions that it used.
+part laptop_proofs
+
 import bytes { Bytes }
-import ./notebook { Notebook }
+import ./notebook { Notebook, is_added }
 import ./versions { Version }
 
 // One save, by one engineer.
@@ -23,6 +25,10 @@ pub Entry is Bytes
 
 pub type Message = request(counts: Map<Text, Size>) | reply(List<Entry>)
 
+pub spec fn extends(longer: [Entry], log: [Entry]) -> Bool {
+  log.size <= longer.size and identical(longer[..log.size], log)
+}
+
 // Whoever runs a Laptop has to put its new log entries on disk before it sends anything. If a peer
 // got an entry that a crash then erased, that sequence number would be used for two different
 // saves.
@@ -33,11 +39,33 @@ pub type Laptop {
   by_author: Map<Text, List<Size>> = Map(),  // positions in the log
   next_clock: Size = 0,
 }
+  // Nothing is ever taken out of the log, or changed there.
+  claim every method { extends(@log, old @log) }
+
+  // The notebook has the versions that the log has, and no others.
+  claim every entry in @log { @book.place(entry.version.id()) >= 0 }
+  claim every page in @book.pages {
+    any entry in @log { entry.version.id() == page.id }
+  }
+
+  claim every entry in @log { entry.clock < @next_clock }
+  claim indexes_authors(@log, @by_author)
+
+pub spec fn Laptop.has_entry(self, author: Str, sequence: Int) -> Bool {
+  any entry in @log { entry.author == author and entry.sequence == sequence }
+}
 
 // Starts a laptop from the log that it had saved, which is all that it needs to remember.
 pub fn Laptop.new(name: Str, take log: List<Entry> = []) -> Laptop {
+  claim result.name == name and identical(result.log, old log)
+
   var laptop = Laptop { name }
-  for entry in take log { laptop.append(entry) }
+  for at, entry in take log {
+    invariant laptop.name == name and identical(laptop.log, (old log)[..at])
+
+    laptop.append(entry)
+  }
+
   laptop
 }
 
@@ -45,6 +73,8 @@ fn Laptop.count_from(self, author: Str) -> Size { @by_author.get(author)?.size e
 
 fn Laptop.append(edit self, take entry: Entry) -> ignorable Size {
   require entry.sequence == @count_from(entry.author)
+  claim identical(@log, old @log + [old entry]) and @name == old @name
+  claim is_added(old @book, @book, (old entry).version, result)
 
   at = @book.add(entry.version, entry.author, entry.clock)
   @next_clock = max(@next_clock, entry.clock + 1)
@@ -55,11 +85,24 @@ fn Laptop.append(edit self, take entry: Entry) -> ignorable Size {
 
 // Saves a version that was made from this laptop's notebook, and returns its position there.
 pub fn Laptop.save(edit self, take version: Version) -> ignorable Size {
+  claim is_added(old @book, @book, old version, result)
+  claim @log.size == old @log.size + 1
+  claim @log.last() is some(entry)
+    and entry.author == @name
+    and identical(entry.version, old version)
+    and every earlier in old @log { earlier.clock < entry.clock }
+
   @append(Entry { author: @name, sequence: @count_from(@name), clock: @next_clock, version })
 }
 
 // How many of each author's entries the laptop has. Laptops with equal counts know the same things.
 pub fn Laptop.counts(self) -> Map<Text, Size> {
+  claim every author: Text {
+    every sequence: Size {
+      @has_entry(author, sequence) == (sequence < (result.get(author) else 0))
+    }
+  }
+
   var counts = Map<Text, Size>()
   for author, positions in @by_author { counts[author] = positions.size }
   counts
@@ -79,6 +122,16 @@ fn Laptop.news_for(self, counts: Map<Text, Size>, max_entries: Size) -> List<Ent
 
 // Handles a message, and returns the answer to it if there is one.
 pub fn Laptop.receive(edit self, take message: Message, max_entries: Size) -> Message? {
+  // Every entry of a reply is in the log afterward, and nothing else is added.
+  claim if old message is :reply(entries) {
+    (every entry in entries { @has_entry(entry.author, entry.sequence) })
+      and every added in @log[old @log.size..] {
+        any entry in entries { identical(entry, added) }
+      }
+  } else {
+    identical(self, old self)
+  }
+
   match take message {
     :request(counts) => {
       news = @news_for(counts, max_entries)
@@ -86,8 +139,19 @@ pub fn Laptop.receive(edit self, take message: Message, max_entries: Size) -> Me
     }
     :reply(entries) => {
       // The log has only grown since the request, so a reply can overlap it but can't leave a gap.
-      for entry in take entries {
+      spec sent = entries
+      for at, entry in take entries {
+        invariant extends(@log, old @log)
+        invariant every done in 0..at { sent[done].sequence < @count_from(sent[done].author) }
+        invariant every added in @log[old @log.size..] {
+          any other in sent { identical(other, added) }
+        }
+
         if entry.sequence >= @count_from(entry.author) { @append(entry) }
+      }
+
+      prove every entry in sent { @has_entry(entry.author, entry.sequence) } by {
+        counted_is_logged(self, entry.author, entry.sequence)
       }
 
       none
