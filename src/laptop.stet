@@ -108,15 +108,70 @@ pub fn Laptop.counts(self) -> Map<Text, Size> {
   counts
 }
 
+pub spec fn lacks(counts: Map<Text, Size>, entry: Entry) -> Bool {
+  entry.sequence >= (counts.get(entry.author) else 0)
+}
+
+// Whether these are the first entries of the log that a laptop with these counts lacks, in order
+// and with none skipped. There are as many as there's room for.
+pub spec fn are_news(news: [Entry], log: [Entry], counts: Map<Text, Size>, room: Int) -> Bool {
+  lacking = log.filter(entry => lacks(counts, entry))
+  news.size == min(room, lacking.size) and identical(news, lacking[..news.size])
+}
+
 // The first entries in the log that a laptop with these counts lacks.
 fn Laptop.news_for(self, counts: Map<Text, Size>, max_entries: Size) -> List<Entry> {
+  claim are_news(result, @log, counts, max_entries)
+
   var missing = List<Size>()
   for author, positions in @by_author {
+    invariant every at in missing {
+      at < @log.size and lacks(counts, @log[at]) and not _rest.has(@log[at].author)
+    }
+
+    invariant every j in 0..missing.size {
+      every i in 0..j { missing[i] != missing[j] }
+    }
+
+    invariant every at, entry in @log {
+      if lacks(counts, entry) and not _rest.has(entry.author) {
+        missing.has(at) or missing.count(other => other < at) >= max_entries
+      }
+    }
+
+    spec before = missing
     known = counts.get(author) else 0
     if known < positions.size { missing.extend(positions[known..].first_items(max_entries)) }
+
+    spec added = missing[before.size..]
+    prove missing == before + added
+    prove added.size == max(0, min(max_entries, positions.size - known))
+    prove every i in 0..added.size { added[i] == positions[known + i] }
+    prove every at, entry in @log {
+      if lacks(counts, entry) and entry.author == author {
+        added.has(at) or added.count(other => other < at) >= max_entries
+      }
+    } by {
+      prove positions[entry.sequence] == at
+      if entry.sequence - known < max_entries {
+        prove added[entry.sequence - known] == at
+      } else {
+        prove every other in added { other < at }
+      }
+    }
   }
 
+  spec unsorted = missing
   missing.sort()
+  prove every at, entry in @log {
+    if lacks(counts, entry) {
+      missing.has(at) or missing.count(other => other < at) >= max_entries
+    }
+  } by {
+    prove missing.count(other => other < at) == unsorted.count(other => other < at)
+  }
+
+  proof first_are_news(@log, counts, missing, max_entries)
   missing.first_items(max_entries).map(at => @log[at])
 }
 
@@ -130,6 +185,14 @@ pub fn Laptop.receive(edit self, take message: Message, max_entries: Size) -> Me
       }
   } else {
     identical(self, old self)
+  }
+
+  claim if old message is :request(counts) {
+    match result {
+      some(:reply(news)) => are_news(news, @log, counts, max_entries)
+      some(:request(_)) => false
+      none => are_news([], @log, counts, max_entries)
+    }
   }
 
   match take message {

@@ -28,3 +28,70 @@ proof fn counted_is_logged(laptop: Laptop, author: Str, sequence: Size) {
     prove laptop.log[listed[sequence]].author == author
   }
 }
+
+spec fn are_lacking(positions: [Size], log: [Entry], counts: Map<Text, Size>) -> Bool {
+  (every at in positions { at < log.size and lacks(counts, log[at]) })
+    and every j in 0..positions.size {
+      every i in 0..j { positions[i] < positions[j] }
+    }
+}
+
+// Positions that rise, and skip no lacking entry before `end`, give just what a filter would.
+proof fn positions_filter(log: [Entry], counts: Map<Text, Size>, positions: [Size], end: Size) {
+  require end <= log.size and are_lacking(positions, log, counts)
+  require every at in positions { at < end }
+  require every at in 0..end {
+    if lacks(counts, log[at]) { positions.has(at) }
+  }
+
+  claim identical(log[..end].filter(entry => lacks(counts, entry)), positions.map(at => log[at]))
+  decreases end
+
+  if end > 0 {
+    prove identical(log[..end], log[..end - 1] + [log[end - 1]])
+    if lacks(counts, log[end - 1]) {
+      prove positions[positions.size - 1] == end - 1
+      positions_filter(log, counts, positions[..positions.size - 1], end - 1)
+    } else {
+      positions_filter(log, counts, positions, end - 1)
+    }
+  }
+}
+
+proof fn few_below(rising: [Size], index: Size, bound: Int) {
+  require index < rising.size and bound <= rising[index]
+  require every j in 0..rising.size {
+    every i in 0..j { rising[i] < rising[j] }
+  }
+
+  claim rising.count(other => other < bound) <= index
+
+  count_join(rising[..index], rising[index..], other => other < bound)
+  count_range(rising[index..], other => other < bound)
+}
+
+// An entry may be missing from `positions`, if a whole reply's worth come before it.
+proof fn first_are_news(log: [Entry], counts: Map<Text, Size>, positions: [Size], room: Size) {
+  require are_lacking(positions, log, counts) and log.size <= 1 << 48
+  require every at, entry in log {
+    if lacks(counts, entry) {
+      positions.has(at) or positions.count(other => other < at) >= room
+    }
+  }
+
+  claim are_news(positions[..min(room, positions.size)].map(at => log[at]), log, counts, room)
+
+  if positions.size < room {
+    positions_filter(log, counts, positions, log.size)
+  } else if room > 0 {
+    end = positions[room - 1] + 1
+    prove every at in 0..end {
+      if lacks(counts, log[at]) { positions[..room].has(at) }
+    } by {
+      few_below(positions, room - 1, at)
+    }
+
+    positions_filter(log, counts, positions[..room], end)
+    prove identical(log, log[..end] + log[end..])
+  }
+}
