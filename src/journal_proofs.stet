@@ -44,3 +44,22 @@ proof fn next_record(disk: [u8], entries: [Entry], at: Size) {
     prove identical(entries[..at + 1], entries)
   }
 }
+
+// Entries that are added to the end of an intact disk follow those that it had.
+pub proof fn append_follows(disk: [u8], entries: [Entry], more_bytes: [u8], more: [Entry]) {
+  require end_of(disk, entries) == disk.size and end_of(more_bytes, more) >= 0
+  claim end_of(disk + more_bytes, entries + more) == disk.size + end_of(more_bytes, more)
+  decreases more.size
+
+  if more.last() is some(last) {
+    earlier = more[..more.size - 1]
+    append_follows(disk, entries, more_bytes, earlier)
+    start = end_of(more_bytes, earlier)
+    end = end_of(more_bytes, more)
+    prove (disk + more_bytes)[disk.size + start..disk.size + end] == more_bytes[start..end]
+    one_more_record(disk + more_bytes, entries + earlier, last, disk.size + end)
+    prove identical(entries + more, entries + earlier + [last])
+  } else {
+    rest_is_ignored(disk, disk + more_bytes, entries)
+  }
+}
