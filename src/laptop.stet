@@ -85,6 +85,7 @@ fn Laptop.append(edit self, take entry: Entry) -> ignorable Size {
 
 // Saves a version that was made from this laptop's notebook, and returns its position there.
 pub fn Laptop.save(edit self, take version: Version) -> ignorable Size {
+  proved require @book.is_redefinition(version) or @book.is_calculation(version)
   claim is_added(old @book, @book, old version, result)
   claim @log.size == old @log.size + 1
   claim @log.last() is some(entry)

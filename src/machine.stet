@@ -2,6 +2,7 @@
 import random { Rng }
 import ./journal { end_of }
 import ./laptop { Entry, Laptop, Message, extends }
+import ./notebook { is_added }
 import ./versions { Version }
 
 // The most entries in one reply.
@@ -43,7 +44,16 @@ fn write_log(edit disk: List<u8>, log: [Entry], written_count: Size) {
 
 // Saves an engineer's work, which is on the disk once this returns. Returns its page's position.
 pub fn Machine.save(edit self, take version: Version) -> ignorable Size {
-  claim @laptop is some(laptop)
+  proved require if @laptop is some(laptop) {
+    laptop.book.is_redefinition(version) or laptop.book.is_calculation(version)
+  }
+
+  claim old @laptop is some(before)
+    and @laptop is some(laptop)
+    and is_added(before.book, laptop.book, old version, result)
+    and (if before.book.is_redefinition(old version) {
+      laptop.book.accepts(result, (old version).name)
+    })
     and laptop.log.last() is some(entry)
     and identical(entry.version, old version)
 

@@ -11,6 +11,10 @@ import ./versions { Definition }
 pub data Refusal { reason: Text }
 
 fn define(edit machine: Machine, name: Str, definition: Definition) -> List<Text> {
+  // Whatever dispute there was, the figure is now just what was entered. The `if` leaves out a
+  // NaN, which no script can enter.
+  claim if definition == definition { machine.running().book.defines_as(name, definition) }
+
   was_disputed = machine.running().book.heads(name).size > 1
   version = machine.running().book.redefinition(name, definition) else return ["unchanged"]
   machine.save(version)
