@@ -139,3 +139,36 @@ proof fn definition_keeps_flags(
     accepted_after_definition(before, name, replaces, rivals, at)
   }
 }
+
+pub proof fn rests_through_uses(lineage: Lineage, at: Size) {
+  require at < lineage.nodes.size
+  claim rests_on_accepted(lineage.nodes, at)
+    == if lineage.nodes[at].uses.size == 0 {
+      is_accepted(lineage.nodes, at)
+    } else {
+      every used in lineage.nodes[at].uses { used < at and rests_on_accepted(lineage.nodes, used) }
+    }
+
+  flag_means_accepted(lineage.nodes, lineage.is_fresh, at)
+  prove every used in lineage.nodes[at].uses {
+    lineage.is_fresh[used] == rests_on_accepted(lineage.nodes, used)
+  } by {
+    flag_means_accepted(lineage.nodes, lineage.is_fresh, used)
+  }
+}
+
+// A new result doesn't change whether anything else is current.
+pub proof fn result_keeps_current(before: Lineage, after: Lineage, node: Node, at: Size) {
+  require after.nodes == before.nodes + [node] and node.uses.size > 0 and node.replaces.size == 0
+  require at < before.nodes.size
+  claim rests_on_accepted(after.nodes, at) == rests_on_accepted(before.nodes, at)
+  decreases at
+
+  rests_through_uses(before, at)
+  rests_through_uses(after, at)
+  prove every used in before.nodes[at].uses {
+    rests_on_accepted(after.nodes, used) == rests_on_accepted(before.nodes, used)
+  } by {
+    result_keeps_current(before, after, node, used)
+  }
+}

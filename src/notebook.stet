@@ -2,6 +2,7 @@
 // added to it, and not on their order, so laptops that know the same things agree.
 part notebook_proofs
 
+import ./formula { Formula }
 import ./lineage {
   Label, Lineage, Node, defines, is_accepted, is_head, reaches_two_versions, rests_on_accepted,
 }
@@ -74,6 +75,7 @@ pub spec fn is_added(before: Notebook, after: Notebook, version: Version, at: In
     and after.pages[at].id == version.id()
     and if at < before.pages.size {
       before.pages[at].version == version
+        and identical(before.pages[at].version.value(), version.value())
         and after.pages.size == before.pages.size
         and identical(after.lineage, before.lineage)
     } else {
@@ -81,6 +83,16 @@ pub spec fn is_added(before: Notebook, after: Notebook, version: Version, at: In
         and after.pages.size == before.pages.size + 1
         and after.lineage.nodes[..at] == before.lineage.nodes
     }
+}
+
+// Whether the page at `at` is now the last that was saved, and no other page's time has changed.
+pub spec fn is_saved_last(before: Notebook, after: Notebook, at: Int) -> Bool {
+  0 <= at < after.pages.size and every other, page in after.pages {
+    other == at
+      or (other < before.pages.size
+        and page.clock == before.pages[other].clock
+        and page.clock < after.pages[at].clock)
+  }
 }
 
 pub fn Notebook.new() -> Notebook { Notebook {} }
@@ -122,6 +134,10 @@ fn Notebook.add_page(edit self, id: Id, version: Version) -> Size {
 // already, the two saves share its page.
 pub fn Notebook.add(edit self, version: Version, author: Str, clock: Size) -> ignorable Size {
   claim is_added(old self, self, version, result)
+  claim every at, page in @pages {
+    was = if at < old @pages.size { (old @pages)[at].clock } else { 0 }
+    page.clock == if at == result { max(was, clock) } else { was }
+  }
 
   // A definition stays in play unless the new version names it as replaced.
   claim every at, page in old @pages {
@@ -146,7 +162,9 @@ pub fn Notebook.add(edit self, version: Version, author: Str, clock: Size) -> ig
 
   id = version.id()
   known = @positions.get(id)
-  if known is some(at) and @pages[at].version != version { panic("no two versions share a hash") }
+  if known is some(at) and not @pages[at].version.is_same(version) {
+    panic("no two versions share a hash")
+  }
 
   at = known else @add_page(id, version)
   edit page = @pages[at]
@@ -337,12 +355,15 @@ pub spec fn Notebook.is_calculation(self, version: Version) -> Bool {
 pub fn Notebook.calculation(self, name: Str) -> Version {
   claim if succeeds { result.name == name and @is_calculation(result) }
 
-  // It's only refused if there's no such result.
+  // It's only refused if there's no such result, so never when its operands are current and the
+  // formula gives a finite number for them.
+  claim if @fresh_number(name) is not none { succeeds }
   claim if fails {
     every version: Version { not (version.name == name and @is_calculation(version)) }
   }
 
   at = @accepted(name)
+  proof formula_is(self, at, name)
   :formula(formula) = @definition_at(at) else fail Obstacle { name, problem: :is_input }
 
   var uses: List<Id> = [@pages[at].id], numbers = List<F64>()
@@ -370,8 +391,27 @@ pub fn Notebook.calculation(self, name: Str) -> Version {
     }
   }
 
+  proof numbers_are_current(self, uses, operands)
   value = formula.value_with(numbers) else fail Obstacle { name, problem: :not_finite }
   Version { name, content: :result(value, uses) }
+}
+
+pub spec fn Notebook.formula_of(self, name: Str) -> Formula? {
+  at = try range_list(0, @pages.size).first_where(at => @accepts(at, name))
+  if @pages[at].version.content is :definition(:formula(formula), _) { formula } else { none }
+}
+
+// The number that a formula gets for this figure, if that's an input or a current result.
+pub spec fn Notebook.current_number(self, name: Str) -> F64? {
+  at = try range_list(0, @pages.size).first_where(at => @supplies(at, name))
+  if rests_on_accepted(@lineage.nodes, at) { @pages[at].version.value() } else { none }
+}
+
+// What a figure's formula gives, if every one of its operands has a current number.
+pub spec fn Notebook.fresh_number(self, name: Str) -> F64? {
+  formula = try @formula_of(name)
+  if any operand in formula.figures() { @current_number(operand) is none } { return none }
+  formula.value_with(formula.figures().map(operand => @current_number(operand) else 0.0))
 }
 
 // Two laptops that calculate from the same versions get the same version, whatever else each knows

@@ -66,3 +66,175 @@ proof fn supplies_one(book: Notebook, a: Int, b: Int, name: Str) {
   require book.supplies(a, name) and book.supplies(b, name)
   claim a == b
 }
+
+pub proof fn formula_is(book: Notebook, at: Size, name: Str) {
+  require book.accepts(at, name)
+  claim if book.pages[at].version.content is :definition(:formula(formula), _) {
+    identical(book.formula_of(name), some(formula))
+  } else {
+    book.formula_of(name) is none
+  }
+}
+
+pub proof fn current_number_is(book: Notebook, at: Int, name: Str) {
+  require book.supplies(at, name)
+  claim 0 <= at < book.pages.size and book.pages[at].version.value() is not none
+  claim if rests_on_accepted(book.lineage.nodes, at) {
+    identical(book.current_number(name), book.pages[at].version.value())
+  } else {
+    book.current_number(name) is none
+  }
+
+  prove every other in 0..book.pages.size {
+    if book.supplies(other, name) { other == at }
+  } by {
+    supplies_one(book, at, other, name)
+  }
+}
+
+proof fn numbers_are_current(book: Notebook, uses: [Id], operands: [Text]) {
+  require uses.size == operands.size + 1
+  require every i, operand in operands { book.supplies(book.place(uses[i + 1]), operand) }
+  claim if every operand in operands { book.current_number(operand) is not none } {
+    identical(
+      uses[1..].map(id => book.number(id)),
+      operands.map(operand => book.current_number(operand) else 0.0),
+    ) and every i in 1..uses.size { rests_on_accepted(book.lineage.nodes, book.place(uses[i])) }
+  }
+
+  prove every i in 1..uses.size {
+    if book.current_number(operands[i - 1]) is some(number) {
+      identical(book.number(uses[i]), number)
+        and rests_on_accepted(book.lineage.nodes, book.place(uses[i]))
+    }
+  } by {
+    current_number_is(book, book.place(uses[i]), operands[i - 1])
+  }
+}
+
+// Saving a result leaves the definitions in play, and what's current, as they were.
+proof fn result_keeps_standing(before: Notebook, after: Notebook, version: Version, at: Size) {
+  require version.content is :result(_, _) and is_added(before, after, version, at)
+  claim after.is_result_of(at, version.name)
+  claim every name: Text {
+    every other in 0..after.pages.size { after.accepts(other, name) == before.accepts(other, name) }
+  }
+
+  claim every other in 0..before.pages.size {
+    rests_on_accepted(after.lineage.nodes, other) == rests_on_accepted(before.lineage.nodes, other)
+  } by {
+    if at >= before.pages.size {
+      prove mirrors(after.pages, after.lineage.nodes[at], version)
+      lineage.result_keeps_current(before.lineage, after.lineage, after.lineage.nodes[at], other)
+    }
+  }
+
+  prove mirrors(after.pages, after.lineage.nodes[at], after.pages[at].version)
+  prove every name: Text {
+    every other in 0..after.pages.size {
+      is_head(after.lineage.nodes, other, name) == is_head(before.lineage.nodes, other, name)
+    }
+  }
+}
+
+proof fn fresh_result_is_current(before: Notebook, after: Notebook, version: Version, at: Size) {
+  require before.is_calculation(version) and is_added(before, after, version, at)
+  require before.fresh_number(version.name) is not none
+  claim rests_on_accepted(after.lineage.nodes, at)
+  claim identical(version.value(), before.fresh_number(version.name))
+
+  result_keeps_standing(before, after, version, at)
+  if version.content is :result(_, uses) {
+    accepted = before.place(uses[0])
+    formula_is(before, accepted, version.name)
+    if before.formula_of(version.name) is some(formula) {
+      numbers_are_current(before, uses, formula.figures())
+    }
+
+    lineage.rests_through_uses(before.lineage, accepted)
+    node = after.lineage.nodes[at]
+    prove mirrors(after.pages, node, after.pages[at].version)
+    prove points_to(after.pages, node.uses, uses)
+    prove every i in 0..uses.size { before.place(uses[i]) >= 0 }
+    prove every i in 0..uses.size { node.uses[i] == before.place(uses[i]) }
+    lineage.rests_through_uses(after.lineage, at)
+  }
+}
+
+proof fn result_keeps_formula(
+  before: Notebook,
+  after: Notebook,
+  version: Version,
+  at: Size,
+  name: Str,
+) {
+  require version.content is :result(_, _) and is_added(before, after, version, at)
+  claim identical(after.formula_of(name), before.formula_of(name))
+
+  result_keeps_standing(before, after, version, at)
+  if range_list(0, after.pages.size).first_where(other => after.accepts(other, name))
+      is some(accepted) {
+    formula_is(before, accepted, name)
+    formula_is(after, accepted, name)
+  } else {
+    prove every other in 0..after.pages.size { not after.accepts(other, name) }
+    prove every other in 0..before.pages.size { not before.accepts(other, name) }
+  }
+}
+
+proof fn result_keeps_number(
+  before: Notebook,
+  after: Notebook,
+  version: Version,
+  at: Size,
+  name: Str,
+) {
+  require version.content is :result(_, _) and name != version.name
+  require is_added(before, after, version, at) and is_saved_last(before, after, at)
+  claim identical(after.current_number(name), before.current_number(name))
+
+  result_keeps_standing(before, after, version, at)
+  size = after.pages.size
+  prove every other in 0..size {
+    after.is_result_of(other, name) == before.is_result_of(other, name)
+  }
+
+  prove every other in 0..size {
+    after.is_latest(other, name) == before.is_latest(other, name)
+  }
+
+  prove every other in 0..size { after.supplies(other, name) == before.supplies(other, name) }
+  if range_list(0, size).first_where(other => after.supplies(other, name)) is some(supplier) {
+    current_number_is(before, supplier, name)
+    current_number_is(after, supplier, name)
+  } else {
+    prove every other in 0..size { not after.supplies(other, name) }
+    prove every other in 0..before.pages.size { not before.supplies(other, name) }
+  }
+}
+
+// Calculating from current numbers gives that figure a current number, and changes no other's.
+pub proof fn fresh_step(before: Notebook, after: Notebook, version: Version, at: Size) {
+  require before.is_calculation(version) and before.fresh_number(version.name) is not none
+  require is_added(before, after, version, at) and is_saved_last(before, after, at)
+  claim every name: Text { identical(after.formula_of(name), before.formula_of(name)) } by {
+    result_keeps_formula(before, after, version, at, name)
+  }
+
+  claim every name: Text {
+    if name != version.name {
+      identical(after.current_number(name), before.current_number(name))
+    }
+  } by {
+    result_keeps_number(before, after, version, at, name)
+  }
+
+  claim identical(after.current_number(version.name), before.fresh_number(version.name))
+
+  result_keeps_standing(before, after, version, at)
+  fresh_result_is_current(before, after, version, at)
+  prove after.is_latest(at, version.name)
+  prove after.supplies(at, version.name)
+  current_number_is(after, at, version.name)
+  prove identical(after.pages[at].version.value(), version.value())
+}
