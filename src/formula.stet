@@ -140,6 +140,7 @@ pub fn parse(edit input: scan.Scanner) -> Formula {
 }
 
 spec fn figures_in(steps: [Step]) -> [Text] {
+  claim result.size <= steps.size
   claim every step in steps {
     if step is :figure(name) { result.has(name) }
   }
@@ -153,7 +154,11 @@ spec fn figures_in(steps: [Step]) -> [Text] {
   if last is :figure(name) and not earlier.has(name) { earlier + [name] } else { earlier }
 }
 
-pub spec fn Formula.figures(self) -> [Text] { figures_in(@steps) }
+pub spec fn Formula.figures(self) -> [Text] {
+  claim result.size <= Size.max_items()
+
+  figures_in(@steps)
+}
 
 // The figures that the formula names, each once, in the order that they first appear.
 pub fn Formula.operands(self) -> List<Text> {

@@ -1,6 +1,9 @@
 // Which figures need recalculating, in what order, and what stands in the way of the rest.
+part plan_proofs
+
 import graph { Graph }
 import ./formula { Formula }
+import ./lineage
 import ./notebook { Notebook, Obstacle }
 
 // A figure that needs recalculating, but has to wait for an engineer to deal with the obstacle.
@@ -13,6 +16,28 @@ pub data Plan {
   blocked: List<Blocked> = [],
 }
 
+// The current number that a figure should have after these recalculations. It's none if it should
+// have none, as when its own turn came before one of its operands had a current number.
+pub spec fn number_after(book: Notebook, steps: [Text], name: Str) -> F64? {
+  last = steps.last() else return book.current_number(name)
+  earlier = steps[..steps.size - 1]
+  if name != last { return number_after(book, earlier, name) }
+
+  formula = try book.formula_of(name)
+  if any operand in formula.figures() { number_after(book, earlier, operand) is none } {
+    return none
+  }
+
+  formula.value_with(
+    formula.figures().map(operand => number_after(book, earlier, operand) else 0.0)
+  )
+}
+
+// Whether each figure's operands are current when its turn comes, and give a finite number.
+pub spec fn is_workable(book: Notebook, steps: [Text]) -> Bool {
+  every at, name in steps { number_after(book, steps[..at + 1], name) is not none }
+}
+
 // What a figure will be once the plan has been followed.
 type Forecast = value(F64) | blocked(Obstacle)
 
@@ -20,7 +45,11 @@ type Forecast = value(F64) | blocked(Obstacle)
 type Pending { name: Text, formula: Formula }
 
 fn current_result(book: Notebook, name: Str) -> F64? {
+  claim if book.formula_of(name) is not none { identical(result, book.current_number(name)) }
+
   latest = try book.latest_result(name)
+  prove if book.formula_of(name) is not none { book.supplies(latest, name) }
+  proof if book.formula_of(name) is not none { notebook.current_number_is(book, latest, name) }
   if book.lineage.is_current(latest) { book.pages[latest].version.value() } else { none }
 }
 
@@ -37,8 +66,25 @@ fn dependencies(pending: [Pending]) -> Graph {
 // Tries the formula on the numbers that its operands will have, so that the plan never lists a
 // recalculation that would fail.
 fn Pending.rehearse(self, forecasts: Map<Text, Forecast>) -> Forecast {
+  claim if result is :value(value) {
+    (every operand in @formula.figures() { forecast_number(forecasts, operand) is not none })
+      and identical(
+        @formula.value_with(
+          @formula.figures().map(operand => forecast_number(forecasts, operand) else 0.0)
+        ),
+        some(value),
+      )
+  }
+
   var numbers = List<F64>()
-  for operand in @formula.operands() {
+  operands = @formula.operands()
+  for at, operand in operands {
+    invariant every done in operands[..at] { forecast_number(forecasts, done) is not none }
+    invariant identical(
+      numbers,
+      operands[..at].map(done => forecast_number(forecasts, done) else 0.0),
+    )
+
     match forecasts.get(operand) {
       some(:value(value)) => numbers.push(value)
       some(:blocked(obstacle)) => return :blocked(obstacle)
@@ -53,12 +99,30 @@ fn Pending.rehearse(self, forecasts: Map<Text, Forecast>) -> Forecast {
 }
 
 pub fn of(book: Notebook) -> Plan {
+  claim is_workable(book, result.ready)
+
+  // Nothing is listed that's current already.
+  claim every name in result.ready { book.current_number(name) is none }
+
   var plan = Plan {}, forecasts = Map<Text, Forecast>(), pending = List<Pending>()
   for name in book.names() {
+    invariant plan.ready.size == 0 and forecasts_hold(book, [], forecasts)
+    invariant every figure in pending {
+      identical(book.formula_of(figure.name), some(figure.formula))
+        and book.current_number(figure.name) is none
+    }
+
     [accepted] = book.heads(name) else {
       plan.disputed.push(name)
       forecasts[name] = :blocked(Obstacle { name, problem: :disputed })
       continue
+    }
+
+    prove book.accepts(accepted, name)
+    proof notebook.formula_is(book, accepted, name)
+    proof if book.definition_at(accepted) is :input(_) {
+      lineage.rests_through_uses(book.lineage, accepted)
+      notebook.current_number_is(book, accepted, name)
     }
 
     match book.definition_at(accepted) {
@@ -72,11 +136,18 @@ pub fn of(book: Notebook) -> Plan {
   uses = dependencies(pending)
   components = uses.strongly_connected_components()
   for at in components.order {
+    invariant is_workable(book, plan.ready) and forecasts_hold(book, plan.ready, forecasts)
+    invariant every name in plan.ready { book.current_number(name) is none }
+
     name = pending[at].name
     forecast: Forecast = if uses.is_on_cycle(components, at) {
       :blocked(Obstacle { name, problem: :circular })
     } else {
       pending[at].rehearse(forecasts)
+    }
+
+    proof if forecast is :value(value) {
+      one_more_step(book, plan.ready, forecasts, pending[at], value)
     }
 
     match forecast {
