@@ -237,6 +237,13 @@ pub fn Formula.value_with(self, numbers: [F64]) -> F64? {
   @evaluate(values) catch NotFinite {} { return none }
 }
 
+pub spec fn Formula.value_if_known(self, numbers: [F64?]) -> F64? {
+  opaque
+
+  if numbers.size > Size.max_items() or numbers.any(number => number is none) { return none }
+  @value_with(numbers.map(number => number else 0.0))
+}
+
 // Part of a formula as it's written, with the precedence of its outermost operator.
 type Written { text: Text, precedence: Int = operand_precedence }
 

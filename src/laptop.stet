@@ -10,7 +10,7 @@
 part laptop_proofs
 
 import bytes { Bytes }
-import ./notebook { Notebook, is_added }
+import ./notebook { Notebook, is_added, is_saved_last }
 import ./versions { Version }
 
 // One save, by one engineer.
@@ -49,6 +49,7 @@ pub type Laptop {
   }
 
   claim every entry in @log { entry.clock < @next_clock }
+  claim every page in @book.pages { page.clock < @next_clock }
   claim indexes_authors(@log, @by_author)
 
 pub spec fn Laptop.has_entry(self, author: Str, sequence: Int) -> Bool {
@@ -75,6 +76,7 @@ fn Laptop.append(edit self, take entry: Entry) -> ignorable Size {
   require entry.sequence == @count_from(entry.author)
   claim identical(@log, old @log + [old entry]) and @name == old @name
   claim is_added(old @book, @book, (old entry).version, result)
+  claim if (old entry).clock >= old @next_clock { is_saved_last(old @book, @book, result) }
 
   at = @book.add(entry.version, entry.author, entry.clock)
   @next_clock = max(@next_clock, entry.clock + 1)
@@ -86,7 +88,7 @@ fn Laptop.append(edit self, take entry: Entry) -> ignorable Size {
 // Saves a version that was made from this laptop's notebook, and returns its position there.
 pub fn Laptop.save(edit self, take version: Version) -> ignorable Size {
   proved require @book.is_redefinition(version) or @book.is_calculation(version)
-  claim is_added(old @book, @book, old version, result)
+  claim is_added(old @book, @book, old version, result) and is_saved_last(old @book, @book, result)
   claim @log.size == old @log.size + 1
   claim @log.last() is some(entry)
     and entry.author == @name

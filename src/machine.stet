@@ -2,7 +2,7 @@
 import random { Rng }
 import ./journal { end_of }
 import ./laptop { Entry, Laptop, Message, extends }
-import ./notebook { is_added }
+import ./notebook { is_added, is_saved_last }
 import ./versions { Version }
 
 // The most entries in one reply.
@@ -51,6 +51,7 @@ pub fn Machine.save(edit self, take version: Version) -> ignorable Size {
   claim old @laptop is some(before)
     and @laptop is some(laptop)
     and is_added(before.book, laptop.book, old version, result)
+    and is_saved_last(before.book, laptop.book, result)
     and (if before.book.is_redefinition(old version) {
       laptop.book.accepts(result, (old version).name)
     })

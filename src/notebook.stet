@@ -410,8 +410,7 @@ pub spec fn Notebook.current_number(self, name: Str) -> F64? {
 // What a figure's formula gives, if every one of its operands has a current number.
 pub spec fn Notebook.fresh_number(self, name: Str) -> F64? {
   formula = try @formula_of(name)
-  if any operand in formula.figures() { @current_number(operand) is none } { return none }
-  formula.value_with(formula.figures().map(operand => @current_number(operand) else 0.0))
+  formula.value_if_known(formula.figures().map(operand => @current_number(operand)))
 }
 
 // Two laptops that calculate from the same versions get the same version, whatever else each knows

@@ -95,10 +95,10 @@ pub proof fn current_number_is(book: Notebook, at: Int, name: Str) {
 proof fn numbers_are_current(book: Notebook, uses: [Id], operands: [Text]) {
   require uses.size == operands.size + 1
   require every i, operand in operands { book.supplies(book.place(uses[i + 1]), operand) }
-  claim if every operand in operands { book.current_number(operand) is not none } {
+  claim if operands.map(operand => book.current_number(operand)).all(number => number is not none) {
     identical(
       uses[1..].map(id => book.number(id)),
-      operands.map(operand => book.current_number(operand) else 0.0),
+      operands.map(operand => book.current_number(operand)).map(number => number else 0.0),
     ) and every i in 1..uses.size { rests_on_accepted(book.lineage.nodes, book.place(uses[i])) }
   }
 

@@ -24,13 +24,7 @@ pub spec fn number_after(book: Notebook, steps: [Text], name: Str) -> F64? {
   if name != last { return number_after(book, earlier, name) }
 
   formula = try book.formula_of(name)
-  if any operand in formula.figures() { number_after(book, earlier, operand) is none } {
-    return none
-  }
-
-  formula.value_with(
-    formula.figures().map(operand => number_after(book, earlier, operand) else 0.0)
-  )
+  formula.value_if_known(formula.figures().map(operand => number_after(book, earlier, operand)))
 }
 
 // Whether each figure's operands are current when its turn comes, and give a finite number.
@@ -67,13 +61,12 @@ fn dependencies(pending: [Pending]) -> Graph {
 // recalculation that would fail.
 fn Pending.rehearse(self, forecasts: Map<Text, Forecast>) -> Forecast {
   claim if result is :value(value) {
-    (every operand in @formula.figures() { forecast_number(forecasts, operand) is not none })
-      and identical(
-        @formula.value_with(
-          @formula.figures().map(operand => forecast_number(forecasts, operand) else 0.0)
-        ),
-        some(value),
-      )
+    identical(
+      @formula.value_if_known(
+        @formula.figures().map(operand => forecast_number(forecasts, operand))
+      ),
+      some(value),
+    )
   }
 
   var numbers = List<F64>()
@@ -92,6 +85,10 @@ fn Pending.rehearse(self, forecasts: Map<Text, Forecast>) -> Forecast {
     }
   }
 
+  prove identical(
+    numbers,
+    operands.map(operand => forecast_number(forecasts, operand)).map(number => number else 0.0),
+  )
   value = @formula.value_with(numbers)
     else return :blocked(Obstacle { name: @name, problem: :not_finite })
 

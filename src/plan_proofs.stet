@@ -20,16 +20,13 @@ proof fn one_more_step(
 ) {
   require is_workable(book, steps) and forecasts_hold(book, steps, forecasts)
   require identical(book.formula_of(figure.name), some(figure.formula))
-  require every operand in figure.formula.figures() {
-    forecast_number(forecasts, operand) is not none
-  }
-
   require identical(
-    figure.formula.value_with(
-      figure.formula.figures().map(operand => forecast_number(forecasts, operand) else 0.0)
+    figure.formula.value_if_known(
+      figure.formula.figures().map(operand => forecast_number(forecasts, operand))
     ),
     some(value),
   )
+
   claim identical(number_after(book, steps + [figure.name], figure.name), some(value))
   claim every name: Text {
     if name != figure.name {
@@ -41,13 +38,81 @@ proof fn one_more_step(
 
   operands = figure.formula.figures()
   prove (steps + [figure.name])[..steps.size] == steps
+  prove every number in operands.map(operand => forecast_number(forecasts, operand)) {
+    number is not none
+  }
+
+  prove every i in 0..operands.size { forecast_number(forecasts, operands[i]) is not none }
   prove every operand in operands {
     identical(forecast_number(forecasts, operand), number_after(book, steps, operand))
   }
 
   prove identical(
-    operands.map(operand => forecast_number(forecasts, operand) else 0.0),
-    operands.map(operand => number_after(book, steps, operand) else 0.0),
+    operands.map(operand => forecast_number(forecasts, operand)),
+    operands.map(operand => number_after(book, steps, operand)),
   )
   prove every at in 0..steps.size { (steps + [figure.name])[..at + 1] == steps[..at + 1] }
+}
+
+// Whether `now` is what `book` should come to after these recalculations.
+pub spec fn is_reached(book: Notebook, steps: [Text], now: Notebook) -> Bool {
+  every name: Text {
+    identical(now.formula_of(name), book.formula_of(name))
+      and identical(now.current_number(name), number_after(book, steps, name))
+  }
+}
+
+pub proof fn next_is_fresh(book: Notebook, steps: [Text], at: Size, now: Notebook) {
+  require at < steps.size and is_reached(book, steps[..at], now)
+  claim identical(now.fresh_number(steps[at]), number_after(book, steps[..at + 1], steps[at]))
+
+  prove steps[..at + 1][..at] == steps[..at]
+
+  if book.formula_of(steps[at]) is some(formula) {
+    prove every operand in formula.figures() {
+      identical(now.current_number(operand), number_after(book, steps[..at], operand))
+    }
+
+    prove identical(
+      formula.figures().map(operand => now.current_number(operand)),
+      formula.figures().map(operand => number_after(book, steps[..at], operand)),
+    )
+    prove identical(now.formula_of(steps[at]), some(formula))
+  }
+}
+
+pub proof fn next_is_reached(
+  book: Notebook,
+  steps: [Text],
+  at: Size,
+  now: Notebook,
+  next: Notebook,
+) {
+  require at < steps.size and is_reached(book, steps[..at], now)
+  require every name: Text {
+    identical(next.formula_of(name), now.formula_of(name))
+      and identical(
+        next.current_number(name),
+        if name == steps[at] { now.fresh_number(steps[at]) } else { now.current_number(name) },
+      )
+  }
+
+  claim is_reached(book, steps[..at + 1], next)
+
+  next_is_fresh(book, steps, at, now)
+  prove steps[..at + 1][..at] == steps[..at]
+}
+
+pub proof fn stays_current(book: Notebook, steps: [Text], name: Str) {
+  require is_workable(book, steps) and steps.has(name)
+  claim number_after(book, steps, name) is not none
+  decreases steps.size
+
+  earlier = steps[..steps.size - 1]
+  if name == steps[steps.size - 1] {
+    prove steps[..steps.size] == steps
+  } else {
+    prove every at in 0..earlier.size { earlier[..at + 1] == steps[..at + 1] }
+    stays_current(book, earlier, name)
+  }
 }

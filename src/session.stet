@@ -2,7 +2,7 @@
 import ./machine { Machine }
 import ./network { Network, Traffic }
 import ./notebook { Notebook, Obstacle }
-import ./plan { Plan }
+import ./plan { Plan, number_after }
 import ./report
 import ./script { Action, Command, Event }
 import ./versions { Definition }
@@ -30,15 +30,53 @@ fn describe_result(book: Notebook, name: Str, at: Size) -> Text {
 }
 
 fn calculate(edit machine: Machine, name: Str) -> Text {
+  spec before = (old machine).running().book
+
+  // From current operands it gives a current result, and leaves every other figure as it was.
+  claim if before.fresh_number(name) is not none {
+    succeeds and machine.laptop is some(laptop) and every other: Text {
+      identical(laptop.book.formula_of(other), before.formula_of(other))
+        and identical(
+          laptop.book.current_number(other),
+          if other == name { before.fresh_number(name) } else { before.current_number(other) },
+        )
+    }
+  }
+
   version = machine.running().book.calculation(name)
+  spec saved = version
   at = machine.save(version)
+  proof if before.fresh_number(name) is not none {
+    notebook.fresh_step(before, machine.running().book, saved, at)
+  }
+
   describe_result(machine.running().book, name, at)
 }
 
 fn recalculate(edit machine: Machine) -> List<Text> {
+  // Every recalculation that the plan lists works, and they all end up current.
+  claim calculate never failed
+  claim any plan.of(book) returned work {
+    identical(book, (old machine).running().book)
+      and every name in work.ready { machine.running().book.current_number(name) is not none }
+  }
+
+  spec start = machine.running().book
   var lines = List<Text>()
-  for name in plan.of(machine.running().book).ready {
+  steps = plan.of(machine.running().book).ready
+  for at, name in steps {
+    invariant calculate never failed
+    invariant machine.laptop is some(laptop) and plan.is_reached(start, steps[..at], laptop.book)
+
+    spec before = machine.running().book
+    proof plan.next_is_fresh(start, steps, at, before)
     lines.push(calculate(edit machine, name) catch _ { panic("the plan rehearsed this step") })
+    proof plan.next_is_reached(start, steps, at, before, machine.running().book)
+  }
+
+  prove steps[..steps.size] == steps
+  prove every name in steps { number_after(start, steps, name) is not none } by {
+    plan.stays_current(start, steps, name)
   }
 
   book = machine.running().book
