@@ -1,10 +1,11 @@
 // All the versions that one laptop knows. What a notebook says depends only on which versions were
 // added to it, and not on their order, so laptops that know the same things agree.
-part notebook_proofs
+part notebook_agreement, notebook_proofs
 
 import ./formula { Formula }
 import ./lineage {
-  Label, Lineage, Node, defines, is_accepted, is_head, reaches_two_versions, rests_on_accepted,
+  Label, Lineage, Node, are_two_versions, defines, is_accepted, is_head, reaches,
+  reaches_two_versions, rests_on_accepted,
 }
 import ./versions { Definition, Id, Version }
 
@@ -411,37 +412,4 @@ pub spec fn Notebook.current_number(self, name: Str) -> F64? {
 pub spec fn Notebook.fresh_number(self, name: Str) -> F64? {
   formula = try @formula_of(name)
   formula.value_if_known(formula.figures().map(operand => @current_number(operand)))
-}
-
-// Two laptops that calculate from the same versions get the same version, whatever else each knows
-// and in whatever order it learned it.
-pub proof fn same_calculation_is_one_version(a: Notebook, b: Notebook, x: Version, y: Version) {
-  require a.is_calculation(x) and b.is_calculation(y)
-  require x.content is :result(_, x_uses)
-    and y.content is :result(_, y_uses)
-    and (every id in x_uses { y_uses.has(id) })
-
-  // No two versions share a hash.
-  require every p in a.pages {
-    every q in b.pages {
-      if p.id == q.id { identical(p.version, q.version) }
-    }
-  }
-
-  claim identical(x, y) and x.id() == y.id()
-
-  if x.content is :result(_, x_uses) and y.content is :result(_, y_uses) {
-    prove every i in 0..x_uses.size {
-      identical(a.pages[a.place(x_uses[i])].version, b.pages[b.place(x_uses[i])].version)
-    }
-
-    prove every j in 1..y_uses.size {
-      b.pages[b.place(y_uses[j])].version.content is not :definition(:formula(_), _)
-    }
-
-    prove x_uses[0] == y_uses[0]
-    prove x_uses.size == y_uses.size
-    prove every i in 1..x_uses.size { x_uses[i] == y_uses[i] }
-    prove identical(x_uses[1..].map(id => a.number(id)), y_uses[1..].map(id => b.number(id)))
-  }
 }
