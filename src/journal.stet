@@ -43,13 +43,9 @@ pub fn encode(entries: [Entry]) -> List<u8> {
     encoded.extend(body)
 
     spec record = encoded[before.size..]
-    prove record[header_size..] == body
     prove little_endian(record[..8]) == body.size
     prove little_endian(record[8..header_size]) == crc.crc32c_of(0, body)
-    prove is_record(record, entry)
     proof rest_is_ignored(before, encoded, entries[..at])
-    proof one_more_record(encoded, entries[..at], entry, encoded.size)
-    prove identical(entries[..at + 1], entries[..at] + [entry])
   }
 
   encoded
@@ -93,8 +89,6 @@ pub fn recover(edit disk: List<u8>) -> List<Entry> {
       if end_of(disk, saved) >= 0 { extends(entries, saved) or extends(saved, entries) }
     }
 
-    prove disk[intact_size..][..size] == disk[intact_size..intact_size + size]
-    proof one_more_record(disk, entries, entry, intact_size + size)
     prove every saved: List<Entry> {
       if end_of(disk, saved) >= 0 and extends(saved, entries) and entries.size < saved.size {
         identical(saved[entries.size], entry)

@@ -61,12 +61,7 @@ pub fn Laptop.new(name: Str, take log: List<Entry> = []) -> Laptop {
   claim result.name == name and identical(result.log, old log)
 
   var laptop = Laptop { name }
-  for at, entry in take log {
-    invariant laptop.name == name and identical(laptop.log, (old log)[..at])
-
-    laptop.append(entry)
-  }
-
+  for entry in take log { laptop.append(entry) }
   laptop
 }
 
@@ -145,23 +140,7 @@ fn Laptop.news_for(self, counts: Map<Text, Size>, max_entries: Size) -> List<Ent
     spec before = missing
     known = counts.get(author) else 0
     if known < positions.size { missing.extend(positions[known..].first_items(max_entries)) }
-
-    spec added = missing[before.size..]
-    prove missing == before + added
-    prove added.size == max(0, min(max_entries, positions.size - known))
-    prove every i in 0..added.size { added[i] == positions[known + i] }
-    prove every at, entry in @log {
-      if lacks(counts, entry) and entry.author == author {
-        added.has(at) or added.count(other => other < at) >= max_entries
-      }
-    } by {
-      prove positions[entry.sequence] == at
-      if entry.sequence - known < max_entries {
-        prove added[entry.sequence - known] == at
-      } else {
-        prove every other in added { other < at }
-      }
-    }
+    proof author_is_covered(self, counts, author, positions, missing[before.size..], max_entries)
   }
 
   spec unsorted = missing
@@ -207,7 +186,6 @@ pub fn Laptop.receive(edit self, take message: Message, max_entries: Size) -> Me
       // The log has only grown since the request, so a reply can overlap it but can't leave a gap.
       spec sent = entries
       for at, entry in take entries {
-        invariant extends(@log, old @log)
         invariant every done in 0..at { sent[done].sequence < @count_from(sent[done].author) }
         invariant every added in @log[old @log.size..] {
           any other in sent { identical(other, added) }

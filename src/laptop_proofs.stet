@@ -1,4 +1,4 @@
-// What a Laptop's index of its log holds.
+// What a Laptop's index of its log holds, and why that gives the right reply to a request.
 part of laptop
 
 // Each author's entries are listed in the order of their sequence numbers, with no gap.
@@ -29,6 +29,29 @@ proof fn counted_is_logged(laptop: Laptop, author: Str, sequence: Size) {
   }
 }
 
+// Each entry of the author's that's lacking is either taken, or comes after a reply's worth that
+// are.
+proof fn author_is_covered(
+  laptop: Laptop,
+  counts: Map<Text, Size>,
+  author: Str,
+  positions: [Size],
+  taken: [Size],
+  room: Size,
+) {
+  spec known = counts.get(author) else 0
+
+  require laptop.by_author.get(author) is some(listed) and listed == positions
+  require taken.size == max(0, min(room, positions.size - known))
+  require every i in 0..taken.size { taken[i] == positions[known + i] }
+
+  claim every at, entry in laptop.log {
+    if lacks(counts, entry) and entry.author == author {
+      taken.has(at) or taken.count(other => other < at) >= room
+    }
+  }
+}
+
 spec fn are_lacking(positions: [Size], log: [Entry], counts: Map<Text, Size>) -> Bool {
   (every at in positions { at < log.size and lacks(counts, log[at]) })
     and every j in 0..positions.size {
@@ -48,9 +71,7 @@ proof fn positions_filter(log: [Entry], counts: Map<Text, Size>, positions: [Siz
   decreases end
 
   if end > 0 {
-    prove identical(log[..end], log[..end - 1] + [log[end - 1]])
     if lacks(counts, log[end - 1]) {
-      prove positions[positions.size - 1] == end - 1
       positions_filter(log, counts, positions[..positions.size - 1], end - 1)
     } else {
       positions_filter(log, counts, positions, end - 1)
@@ -58,21 +79,9 @@ proof fn positions_filter(log: [Entry], counts: Map<Text, Size>, positions: [Siz
   }
 }
 
-proof fn few_below(rising: [Size], index: Size, bound: Int) {
-  require index < rising.size and bound <= rising[index]
-  require every j in 0..rising.size {
-    every i in 0..j { rising[i] < rising[j] }
-  }
-
-  claim rising.count(other => other < bound) <= index
-
-  count_join(rising[..index], rising[index..], other => other < bound)
-  count_range(rising[index..], other => other < bound)
-}
-
 // An entry may be missing from `positions`, if a whole reply's worth come before it.
 proof fn first_are_news(log: [Entry], counts: Map<Text, Size>, positions: [Size], room: Size) {
-  require are_lacking(positions, log, counts) and log.size <= 1 << 48
+  require are_lacking(positions, log, counts) and log.size <= Size.max_items()
   require every at, entry in log {
     if lacks(counts, entry) {
       positions.has(at) or positions.count(other => other < at) >= room
@@ -85,13 +94,6 @@ proof fn first_are_news(log: [Entry], counts: Map<Text, Size>, positions: [Size]
     positions_filter(log, counts, positions, log.size)
   } else if room > 0 {
     end = positions[room - 1] + 1
-    prove every at in 0..end {
-      if lacks(counts, log[at]) { positions[..room].has(at) }
-    } by {
-      few_below(positions, room - 1, at)
-    }
-
     positions_filter(log, counts, positions[..room], end)
-    prove identical(log, log[..end] + log[end..])
   }
 }

@@ -171,7 +171,6 @@ pub fn Lineage.beneath(self, top: Size) -> List<Size> {
 
     uses = @nodes[found[visited]].uses
     for index, used in uses {
-      invariant visited < found.size and is_search_of(@nodes, top, found, is_found)
       invariant every done in 0..index { uses[done] <= top and is_found[uses[done]] }
 
       proof reaches_one_further(@nodes, top, found[visited], used)

@@ -105,13 +105,6 @@ proof fn accepted_after_definition(
     } else {
       is_accepted(before, at) and not (rivals.size == 1 and rivals[0] == at)
     }
-
-  after = before + [Node { name, replaces }]
-  own = after[at].name
-  prove every head in 0..before.size {
-    is_head(after, head, own)
-      == (is_head(before, head, own) and not (own == name and replaces.has(head)))
-  }
 }
 
 proof fn definition_keeps_flags(
@@ -148,13 +141,6 @@ pub proof fn rests_through_uses(lineage: Lineage, at: Size) {
     } else {
       every used in lineage.nodes[at].uses { used < at and rests_on_accepted(lineage.nodes, used) }
     }
-
-  flag_means_accepted(lineage.nodes, lineage.is_fresh, at)
-  prove every used in lineage.nodes[at].uses {
-    lineage.is_fresh[used] == rests_on_accepted(lineage.nodes, used)
-  } by {
-    flag_means_accepted(lineage.nodes, lineage.is_fresh, used)
-  }
 }
 
 // A new result doesn't change whether anything else is current.
@@ -165,7 +151,6 @@ pub proof fn result_keeps_current(before: Lineage, after: Lineage, node: Node, a
   decreases at
 
   rests_through_uses(before, at)
-  rests_through_uses(after, at)
   prove every used in before.nodes[at].uses {
     rests_on_accepted(after.nodes, used) == rests_on_accepted(before.nodes, used)
   } by {

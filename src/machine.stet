@@ -38,7 +38,6 @@ fn write_log(edit disk: List<u8>, log: [Entry], written_count: Size) {
 
   unwritten = journal.encode(log[written_count..])
   proof journal.append_follows(disk, log[..written_count], unwritten, log[written_count..])
-  prove identical(log, log[..written_count] + log[written_count..])
   disk.append(unwritten)
 }
 

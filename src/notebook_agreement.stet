@@ -24,10 +24,6 @@ pub proof fn same_calculation_is_one_version(a: Notebook, b: Notebook, x: Versio
       identical(a.pages[a.place(x_uses[i])].version, b.pages[b.place(x_uses[i])].version)
     }
 
-    prove every j in 1..y_uses.size {
-      b.pages[b.place(y_uses[j])].version.content is not :definition(:formula(_), _)
-    }
-
     prove x_uses[0] == y_uses[0]
     prove x_uses.size == y_uses.size
     prove every i in 1..x_uses.size { x_uses[i] == y_uses[i] }
@@ -54,12 +50,12 @@ pub proof fn order_is_ignored(a: Notebook, at: Size, b: Notebook, twin: Size, na
   claim reaches_two_versions(a.lineage.nodes, at) == reaches_two_versions(b.lineage.nodes, twin)
   claim is_head(a.lineage.nodes, at, name) == is_head(b.lineage.nodes, twin, name)
 
-  head_carries_over(a, at, b, twin, name)
-  head_carries_over(b, twin, a, at, name)
-  current_carries_over(a, at, b, twin)
-  current_carries_over(b, twin, a, at)
-  mixed_carries_over(a, at, b, twin)
-  mixed_carries_over(b, twin, a, at)
+  head_carries_over(a, at, b, twin, name)  // from a to b
+  head_carries_over(b, twin, a, at, name)  // and back
+  current_carries_over(a, at, b, twin)     // from a to b
+  current_carries_over(b, twin, a, at)     // and back
+  mixed_carries_over(a, at, b, twin)       // from a to b
+  mixed_carries_over(b, twin, a, at)       // and back
 }
 
 // If they have the same times for their saves too, they show the same result for a figure.
@@ -68,14 +64,11 @@ pub proof fn same_result_is_shown(a: Notebook, at: Size, b: Notebook, twin: Size
   require every page in b.pages { a.pages[a.place(page.id)].clock == page.clock }
   claim if a.is_latest(at, name) { b.is_latest(twin, name) }
 
-  current_carries_over(a, at, b, twin)
-  current_carries_over(b, twin, a, at)
   prove every other in 0..b.pages.size {
     are_twins(a, twin_of(b, other, a), b, other)
       and rests_on_accepted(a.lineage.nodes, twin_of(b, other, a))
         == rests_on_accepted(b.lineage.nodes, other)
   } by {
-    current_carries_over(a, twin_of(b, other, a), b, other)
     current_carries_over(b, other, a, twin_of(b, other, a))
   }
 }
@@ -94,16 +87,13 @@ proof fn links_carry_over(a: Notebook, at: Int, b: Notebook, twin: Int) {
   claim every i, used in node.uses { are_twins(a, used, b, other.uses[i]) }
   claim every i, replaced in node.replaces { are_twins(a, replaced, b, other.replaces[i]) }
 
-  prove identical(a.pages[at].version, b.pages[twin].version)
   prove mirrors(a.pages, node, a.pages[at].version)
-  prove mirrors(b.pages, other, a.pages[at].version)
 }
 
 proof fn head_carries_over(a: Notebook, at: Int, b: Notebook, twin: Int, name: Str) {
   require is_within(a, b) and is_within(b, a) and are_twins(a, at, b, twin)
   claim if is_head(a.lineage.nodes, at, name) { is_head(b.lineage.nodes, twin, name) }
 
-  links_carry_over(a, at, b, twin)
   if is_head(a.lineage.nodes, at, name) {
     prove every other, node in b.lineage.nodes {
       if node.name == name {
@@ -141,7 +131,6 @@ proof fn current_carries_over(a: Notebook, top: Int, b: Notebook, twin: Int) {
       at = twin_of(b, below, a)
       reach_carries_over(b, twin, a, top, below)
       links_carry_over(b, below, a, at)
-      prove is_accepted(a.lineage.nodes, at)
       head_carries_over(a, at, b, below, node.name)
       prove every rival in 0..b.pages.size {
         rival == below or not is_head(b.lineage.nodes, rival, node.name)
@@ -170,8 +159,5 @@ proof fn mixed_carries_over(a: Notebook, top: Int, b: Notebook, twin: Int) {
   } by {
     reach_carries_over(a, top, b, twin, one)
     reach_carries_over(a, top, b, twin, two)
-    links_carry_over(a, one, b, twin_of(a, one, b))
-    links_carry_over(a, two, b, twin_of(a, two, b))
-    prove are_two_versions(b.lineage.nodes, twin_of(a, one, b), twin_of(a, two, b))
   }
 }

@@ -1,4 +1,4 @@
-// What a Notebook's indexes hold.
+// What a Notebook's indexes hold, and how a new version changes what it says.
 part of notebook
 
 spec fn indexes_ids(pages: [Page], positions: Map<Id, Size>) -> Bool {
@@ -23,10 +23,7 @@ proof fn has_head(book: Notebook, at: Size, name: Str) {
 
   nodes = book.lineage.nodes
   if nodes.find_where(node => node.name == name and node.replaces.has(at)) is some(later) {
-    prove mirrors(book.pages, nodes[later], book.pages[later].version)
     has_head(book, later, name)
-  } else {
-    prove is_head(nodes, at, name)
   }
 }
 
@@ -35,13 +32,8 @@ proof fn redefinition_is_new(book: Notebook, version: Version, at: Size) {
   require book.is_redefinition(version) and at < book.pages.size
   claim book.pages[at].version != version
 
-  nodes = book.lineage.nodes
-  prove mirrors(book.pages, nodes[at], book.pages[at].version)
   if book.pages[at].version == version and version.content is :definition(_, replaces) {
     has_head(book, at, version.name)
-    prove replaces.size > 0
-    prove points_to(book.pages, nodes[at].replaces, replaces)
-    prove is_head(nodes, nodes[at].replaces[0], version.name)
   }
 }
 
@@ -50,16 +42,6 @@ proof fn redefinition_is_accepted(before: Notebook, after: Notebook, version: Ve
   claim after.accepts(at, version.name)
 
   if at < before.pages.size { redefinition_is_new(before, version, at) }
-  nodes = after.lineage.nodes
-  prove mirrors(after.pages, nodes[at], version)
-  prove is_head(nodes, at, version.name)
-  prove every rival in 0..at { not is_head(nodes, rival, version.name) } by {
-    if is_head(nodes, rival, version.name) and version.content is :definition(_, replaces) {
-      prove is_head(before.lineage.nodes, rival, version.name)
-      prove replaces.has(before.pages[rival].id)
-      prove nodes[at].replaces.has(rival)
-    }
-  }
 }
 
 proof fn supplies_one(book: Notebook, a: Int, b: Int, name: Str) {
@@ -84,12 +66,6 @@ pub proof fn current_number_is(book: Notebook, at: Int, name: Str) {
   } else {
     book.current_number(name) is none
   }
-
-  prove every other in 0..book.pages.size {
-    if book.supplies(other, name) { other == at }
-  } by {
-    supplies_one(book, at, other, name)
-  }
 }
 
 proof fn numbers_are_current(book: Notebook, uses: [Id], operands: [Text]) {
@@ -107,8 +83,6 @@ proof fn numbers_are_current(book: Notebook, uses: [Id], operands: [Text]) {
       identical(book.number(uses[i]), number)
         and rests_on_accepted(book.lineage.nodes, book.place(uses[i]))
     }
-  } by {
-    current_number_is(book, book.place(uses[i]), operands[i - 1])
   }
 }
 
@@ -124,15 +98,7 @@ proof fn result_keeps_standing(before: Notebook, after: Notebook, version: Versi
     rests_on_accepted(after.lineage.nodes, other) == rests_on_accepted(before.lineage.nodes, other)
   } by {
     if at >= before.pages.size {
-      prove mirrors(after.pages, after.lineage.nodes[at], version)
       lineage.result_keeps_current(before.lineage, after.lineage, after.lineage.nodes[at], other)
-    }
-  }
-
-  prove mirrors(after.pages, after.lineage.nodes[at], after.pages[at].version)
-  prove every name: Text {
-    every other in 0..after.pages.size {
-      is_head(after.lineage.nodes, other, name) == is_head(before.lineage.nodes, other, name)
     }
   }
 }
@@ -172,14 +138,6 @@ proof fn result_keeps_formula(
   claim identical(after.formula_of(name), before.formula_of(name))
 
   result_keeps_standing(before, after, version, at)
-  if range_list(0, after.pages.size).first_where(other => after.accepts(other, name))
-      is some(accepted) {
-    formula_is(before, accepted, name)
-    formula_is(after, accepted, name)
-  } else {
-    prove every other in 0..after.pages.size { not after.accepts(other, name) }
-    prove every other in 0..before.pages.size { not before.accepts(other, name) }
-  }
 }
 
 proof fn result_keeps_number(
@@ -204,13 +162,6 @@ proof fn result_keeps_number(
   }
 
   prove every other in 0..size { after.supplies(other, name) == before.supplies(other, name) }
-  if range_list(0, size).first_where(other => after.supplies(other, name)) is some(supplier) {
-    current_number_is(before, supplier, name)
-    current_number_is(after, supplier, name)
-  } else {
-    prove every other in 0..size { not after.supplies(other, name) }
-    prove every other in 0..before.pages.size { not before.supplies(other, name) }
-  }
 }
 
 // Calculating from current numbers gives that figure a current number, and changes no other's.
@@ -233,8 +184,5 @@ pub proof fn fresh_step(before: Notebook, after: Notebook, version: Version, at:
 
   result_keeps_standing(before, after, version, at)
   fresh_result_is_current(before, after, version, at)
-  prove after.is_latest(at, version.name)
-  prove after.supplies(at, version.name)
   current_number_is(after, at, version.name)
-  prove identical(after.pages[at].version.value(), version.value())
 }

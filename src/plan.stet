@@ -42,7 +42,6 @@ fn current_result(book: Notebook, name: Str) -> F64? {
   claim if book.formula_of(name) is not none { identical(result, book.current_number(name)) }
 
   latest = try book.latest_result(name)
-  prove if book.formula_of(name) is not none { book.supplies(latest, name) }
   proof if book.formula_of(name) is not none { notebook.current_number_is(book, latest, name) }
   if book.lineage.is_current(latest) { book.pages[latest].version.value() } else { none }
 }

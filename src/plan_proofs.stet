@@ -37,15 +37,6 @@ proof fn one_more_step(
   claim is_workable(book, steps + [figure.name])
 
   operands = figure.formula.figures()
-  prove (steps + [figure.name])[..steps.size] == steps
-  prove every number in operands.map(operand => forecast_number(forecasts, operand)) {
-    number is not none
-  }
-
-  prove every i in 0..operands.size { forecast_number(forecasts, operands[i]) is not none }
-  prove every operand in operands {
-    identical(forecast_number(forecasts, operand), number_after(book, steps, operand))
-  }
 
   prove identical(
     operands.map(operand => forecast_number(forecasts, operand)),
@@ -66,18 +57,11 @@ pub proof fn next_is_fresh(book: Notebook, steps: [Text], at: Size, now: Noteboo
   require at < steps.size and is_reached(book, steps[..at], now)
   claim identical(now.fresh_number(steps[at]), number_after(book, steps[..at + 1], steps[at]))
 
-  prove steps[..at + 1][..at] == steps[..at]
-
   if book.formula_of(steps[at]) is some(formula) {
-    prove every operand in formula.figures() {
-      identical(now.current_number(operand), number_after(book, steps[..at], operand))
-    }
-
     prove identical(
       formula.figures().map(operand => now.current_number(operand)),
       formula.figures().map(operand => number_after(book, steps[..at], operand)),
     )
-    prove identical(now.formula_of(steps[at]), some(formula))
   }
 }
 
@@ -100,7 +84,6 @@ pub proof fn next_is_reached(
   claim is_reached(book, steps[..at + 1], next)
 
   next_is_fresh(book, steps, at, now)
-  prove steps[..at + 1][..at] == steps[..at]
 }
 
 pub proof fn stays_current(book: Notebook, steps: [Text], name: Str) {
@@ -108,11 +91,5 @@ pub proof fn stays_current(book: Notebook, steps: [Text], name: Str) {
   claim number_after(book, steps, name) is not none
   decreases steps.size
 
-  earlier = steps[..steps.size - 1]
-  if name == steps[steps.size - 1] {
-    prove steps[..steps.size] == steps
-  } else {
-    prove every at in 0..earlier.size { earlier[..at + 1] == steps[..at + 1] }
-    stays_current(book, earlier, name)
-  }
+  if name != steps[steps.size - 1] { stays_current(book, steps[..steps.size - 1], name) }
 }
