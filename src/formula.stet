@@ -232,6 +232,12 @@ pub fn Formula.evaluate(self, values: Map<Text, F64>) -> F64 {
 // Works out the formula from the numbers of its `operands`, in their order. It's none if a step
 // isn't finite.
 pub fn Formula.value_with(self, numbers: [F64]) -> F64? {
+  claim before Formula.evaluate(_, given) {
+    every at, name in @figures() {
+      at < numbers.size and identical(given.get(name), some(numbers[at]))
+    }
+  }
+
   var values = Map<Text, F64>()
   for at, name in @operands() { values[name] = numbers[at] }
   @evaluate(values) catch NotFinite {} { return none }

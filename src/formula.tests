@@ -34,6 +34,12 @@ expect parsed("b * a + b").operands() == ["b", "a"]
 expect parsed("( a*b )+1.0") == parsed("a * b + 1")
 expect parsed(unicode.nfd("선속")) == parsed("선속")
 
+test "each operand gets its own number" {
+  formula = parsed("h / g / f / e / d / c / b / a - h")
+  expect formula.value_with([40320.0, 7.0, 6.0, 5.0, 4.0, 3.0, 2.0, 1.0]) == -40312.0
+  expect formula.value_with([40320.0, 7.0, 6.0, 5.0, 4.0, 3.0, 2.0, 0.0]) is none
+}
+
 test "a step with no finite value fails the whole formula" {
   expect value_of(
     each("1 / 0", "sqrt(-1)", "ln(0)", "1e308 * 10", "min(1 / 0, 5)")

@@ -17,6 +17,16 @@ test "a figure comes after those that it uses, whatever their names" {
   expect of(book) == Plan { ready: ["power", "load"] }
 }
 
+test "a figure comes after every operand of a long formula" {
+  var book = Notebook.new()
+  names = List.filled_by(12, index => "x{index}")
+  enter(edit book, "speed", "14")
+  for name in names { enter(edit book, name, "2 * speed") }
+  total = each("sum", "yield")  // One sorts before its operands, and the other after.
+  enter(edit book, total, names.join(" + "))
+  expect of(book).ready.size == 13 and of(book).ready[12] == total
+}
+
 test "a dispute blocks only what's built on it" {
   var book = ship(), other = Notebook.new()
   enter(edit other, "speed", "15")

@@ -14,6 +14,7 @@ const max_terms = 6
 type Trial {
   network: Network,
   rng: Rng,
+  chain: List<Text>,  // the figures, shuffled so that their names say nothing of their order
   items: List<Item> = [],
   ids: List<Id> = [],  // the program's id for each item
 
@@ -78,12 +79,12 @@ fn Trial.define_any(edit self, laptop: Size, figure: Size) {
   is_odd = @rng.below(8) == 0
   if (figure < input_count) != is_odd {
     number = @rng.below(6)
-    @define(laptop, figures[figure], :number(number))
+    @define(laptop, @chain[figure], :number(number))
   } else {
     choices = if figure < input_count or @rng.below(10) == 0 { figures.size } else { figure }
     var terms = List<Text>()
-    for _ in 0..@rng.between(1, max_terms) { terms.push(figures[@rng.below(choices)]) }
-    @define(laptop, figures[figure], :formula(terms))
+    for _ in 0..@rng.between(1, max_terms) { terms.push(@chain[@rng.below(choices)]) }
+    @define(laptop, @chain[figure], :formula(terms))
   }
 }
 
@@ -93,7 +94,7 @@ fn Trial.dispute_and_settle(edit self, laptop: Size, figure: Size) {
   @exchange(:sync([]))
   @check(laptop)
   @define_any(laptop, figure)
-  expect @book(laptop).heads(figures[figure]).size == 1
+  expect @book(laptop).heads(@chain[figure]).size == 1
 }
 
 // The result that calculating a figure should save, or none if that should be refused.
@@ -221,7 +222,7 @@ fn Trial.step(edit self) {
   ticks = @rng.below(10)
   match @rng.below(17) {
     0..=2 => @define_any(laptop, figure)
-    3..=8 => @calc(laptop, figures[figure])
+    3..=8 => @calc(laptop, @chain[figure])
     9..=10 => @follow_plan(laptop)
     11..=12 => @exchange(:run(ticks))
     13..=14 => {
@@ -246,7 +247,9 @@ fn Trial.everything_shown(self, laptop: Size) -> List<Text> {
 
 // Returns the labels and the rare cases that came up.
 fn run_trial(seed: Int) -> Set<Text> {
-  var trial = Trial { network: Network(seed), rng: random.stream(seed, 1) }
+  var rng = random.stream(seed, 1), chain = copy figures
+  rng.shuffle(edit chain)
+  var trial = Trial { network: Network(seed), rng, chain }
   trial.exchange(:add_laptops(laptops))
   trial.exchange(:set_faults(Faults { loss: 30, duplicates: 20, crashes: 20 }))
   for figure in 0..figures.size { trial.define_any(0, figure) }
