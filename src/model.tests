@@ -110,7 +110,22 @@ pub fn View.latest_result(self, name: Str) -> Int? {
 
 // The rest is what the program should print, with one space between the columns.
 
-pub fn View.result_text(self, id: Int) -> Text { printf.format_double(@value(id), 'g', 6) }
+pub fn written(meaning: Meaning) -> Text {
+  match meaning {
+    :number(number) => "{number}"
+    :formula(terms) => "{terms[0]} / {terms[terms.size - 1]} + {terms.join(" + ")}"
+    :result(value) => printf.format_double(value, 'g', 6)
+  }
+}
+
+pub fn View.content(self, id: Int) -> Text { written(@items[id].meaning) }
+
+fn View.tag(self, id: Int) -> Text { "#{@hashes[id][..8]}" }
+
+fn View.authors(self, id: Int) -> Text {
+  authors = Set.of(@saves.filter(save => save.item == id).map(save => save.author))
+  "by {authors.keys().sorted().join(", ")}"
+}
 
 fn View.fault(self, name: Str, beneath: Set<Int>) -> Text {
   reached = beneath.filter(id => @items[id].name == name).keys()
@@ -139,14 +154,13 @@ pub fn View.status_row(self, name: Str) -> Text {
   are_inputs = heads.all(id => @items[id].meaning is :number(_))
   if are_inputs and heads is [only] { return "{name} {@value(only)} input" }
   if not are_inputs and @latest_result(name) is some(id) {
-    return "{name} {@result_text(id)} {@label(id)} {@note(id)}".trim()
+    return "{name} {@content(id)} {@label(id)} {@note(id)}".trim()
   }
 
   if heads.size > 1 { "{name} - disputed" } else { "{name} - missing" }
 }
 
-// How each row of a figure's history starts.
-pub fn View.history_starts(self, name: Str) -> List<Text> {
+pub fn View.history(self, name: Str) -> List<Text> {
   @oldest_first(@known.filter(id => @items[id].name == name)).map(id => {
     standing = if @is_result(id) {
       @label(id)
@@ -158,7 +172,42 @@ pub fn View.history_starts(self, name: Str) -> List<Text> {
       "replaced"
     }
 
-    authors = Set.of(@saves.filter(save => save.item == id).map(save => save.author))
-    "#{@hashes[id][..8]} {standing} by {authors.keys().sorted().join(", ")} "
+    row = "{@tag(id)} {standing} {@authors(id)} {@content(id)}"
+    if not @is_result(id) { return row }
+
+    links = @items[id].links
+    operands = links[1..].map(used => "{@items[used].name} {@tag(used)}")
+    "{row} from formula {@tag(links[0])}, {operands.join(", ")}"
+  })
+}
+
+pub fn View.dispute_line(self, name: Str) -> Text {
+  sides = @heads(name).sorted_by(id => @hashes[id][..])
+  "settle {name}: {sides.map(id => "{@content(id)} ({@authors(id)})").join(" or ")}"
+}
+
+// The figures that a figure's formula names, directly or through other undisputed formulas.
+fn View.figures_beneath(self, name: Str) -> List<Text> {
+  var found = @operands(name), visited = 0
+  while visited < found.size {
+    for operand in @operands(found[visited]) { found.push_unique(operand) }
+    visited += 1
+  }
+
+  found
+}
+
+// Every true reason why a figure can't be recalculated. The program may give any one.
+pub fn View.excuses(self, name: Str, figure_count: Int) -> List<Text> {
+  (@figures_beneath(name) + [Text(name)]).filter_map(blamed => {
+    if @heads(blamed).size > 1 { return "{blamed} is disputed" }
+    if @figures_beneath(blamed).has(blamed) { return "{blamed} depends on itself" }
+
+    has_numbers = @operands(blamed).all(operand => @true_value(operand, figure_count) is not none)
+    if has_numbers and @true_value(blamed, figure_count) is none {
+      return "the formula for {blamed} gives no finite number"
+    }
+
+    none
   })
 }

@@ -67,6 +67,16 @@ test "an input can take a formula's place" {
     == ["power       5488  stale  a change to resistance", "resistance   400  input"]
 }
 
+test "an input is shown in full, and a result is rounded but passed on in full" {
+  var book = Notebook.new()
+  enter(edit book, "a", "1.00000025")
+  enter(edit book, "b", "2 * a")
+  enter(edit book, "c", "(b - 2) * 1e7")
+  for name in ["b", "c"] { calculate(edit book, name) }
+  expect status(book)[..3]
+    == ["a  1.00000025  input", "b           2  current", "c           5  current"]
+}
+
 test "a note counts the figures that it has no room to name" {
   var book = Notebook.new()
   for name in ["e", "d", "c", "b", "a"] { enter(edit book, name, "1") }

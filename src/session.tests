@@ -56,12 +56,7 @@ fn Trial.record(edit self, laptop: Size, item: Item) {
 }
 
 fn Trial.define(edit self, laptop: Size, name: Str, meaning: Meaning) {
-  text = match meaning {
-    :number(number) => "{number}"
-    :formula(terms) => "{terms[0]} / {terms[terms.size - 1]} + {terms.join(" + ")}"
-    :result(_) => panic("nobody types in a result")
-  }
-
+  text = model.written(meaning)
   said = execute(edit @network, :act(laptop, :define(name, definition(text))))
   heads = @view(laptop).heads(name)
   if heads is [only] and @items[only].meaning == meaning {
@@ -132,16 +127,28 @@ fn Trial.calc(edit self, laptop: Size, name: Str) {
 
   view = @view(laptop)
   note = if view.label(id) == "current" { "" } else { " ({view.note(id)})" }
-  expect said == ["{name} = {view.result_text(id)}, {view.label(id)}{note}"]
+  expect said == ["{name} = {view.content(id)}, {view.label(id)}{note}"]
 }
 
+// Follows the plan by hand, and checks that `recalc` would have saved and said the same.
 fn Trial.follow_plan(edit self, laptop: Size) {
+  var twin = copy @network
+  said = execute(edit twin, :act(laptop, :recalc))
+
+  var lines = List<Text>()
   for name in plan.of(@book(laptop)).ready {
     @calc(laptop, name)
-    expect @view(laptop).current_results(name).size == 1
+    view = @view(laptop)
+    [current] = view.current_results(name) else panic("a listed recalculation is current")
+    lines.push("{name} = {view.content(current)}, current")
   }
 
   expect plan.of(@book(laptop)).ready == []
+  expect twin.machines[laptop].running().log == @network.machines[laptop].running().log
+
+  left = @work_to_do(laptop)
+  if lines.is_empty() or left != ["nothing to recalculate"] { lines.append(left) }
+  expect said.map(line => Text(line.trim())) == lines
 }
 
 // The network decides how much each laptop hears, but none may forget anything.
@@ -161,16 +168,33 @@ fn Trial.printed(edit self, laptop: Size, action: Action) -> List<Text> {
   execute(edit @network, :act(laptop, action)).map(line => line.words().list().join(" "))
 }
 
+// What a status should end with. The plan's order is the program's to choose, and is checked by
+// following it.
+fn Trial.work_to_do(self, laptop: Size) -> List<Text> {
+  view = @view(laptop)
+  work = plan.of(@book(laptop))
+  var lines = work.disputed.map(name => view.dispute_line(name))
+  if not work.ready.is_empty() { lines.push("recalculate in this order:") }
+  for at, name in work.ready { lines.push("{at + 1}. {name}") }
+
+  if not work.blocked.is_empty() { lines.push("can't recalculate yet:") }
+  for each in work.blocked {
+    reason = report.obstacle(each.obstacle)
+    expect view.excuses(each.name, figures.size).has(reason)
+    lines.push("{each.name}, because {reason}")
+  }
+
+  if lines.is_empty() { ["nothing to recalculate"] } else { lines }
+}
+
 fn Trial.check_printed(edit self, laptop: Size) {
   view = @view(laptop)
   status = @printed(laptop, :status)
   expect status[..figures.size] == figures.map(name => view.status_row(name))
+  expect status[figures.size..] == @work_to_do(laptop)
 
   for name in figures {
-    history = @printed(laptop, :history(name))
-    starts = view.history_starts(name)
-    expect history.size == starts.size
-    for at, start in starts { expect history[at].starts_with(start) }
+    expect @printed(laptop, :history(name)) == view.history(name)
 
     heads = view.heads(name)
     input_sides = heads.count(id => @items[id].meaning is :number(_))
