@@ -100,8 +100,27 @@ pub fn of(book: Notebook) -> Plan {
   // Nothing is listed that's current already.
   claim every name in result.ready { book.current_number(name) is none }
 
+  // Every figure with two definitions in play is listed as disputed, and none with just one.
+  claim every name in result.disputed {
+    every at in 0..book.pages.size { not book.accepts(at, name) }
+  }
+
+  claim every page in book.pages {
+    result.disputed.has(page.version.name)
+      or any at in 0..book.pages.size { book.accepts(at, page.version.name) }
+  }
+
   var plan = Plan {}, forecasts = Map<Text, Forecast>(), pending = List<Pending>()
-  for name in book.names() {
+  names = book.names()
+  for index, name in names {
+    invariant every listed in plan.disputed {
+      every at in 0..book.pages.size { not book.accepts(at, listed) }
+    }
+
+    invariant every done in names[..index] {
+      plan.disputed.has(done) or any at in 0..book.pages.size { book.accepts(at, done) }
+    }
+
     invariant plan.ready.size == 0 and forecasts_hold(book, [], forecasts)
     invariant every figure in pending {
       identical(book.formula_of(figure.name), some(figure.formula))
@@ -109,6 +128,7 @@ pub fn of(book: Notebook) -> Plan {
     }
 
     [accepted] = book.heads(name) else {
+      proof none_is_accepted(book, name, book.heads(name))
       plan.disputed.push(name)
       forecasts[name] = :blocked(Obstacle { name, problem: :disputed })
       continue

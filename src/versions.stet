@@ -41,7 +41,7 @@ pub fn Version.value(self) -> F64? {
 
 // Like `==`, but it also tells a number of 0 from one of -0, as the id does.
 pub fn Version.is_same(self, other: Version) -> Bool {
-  claim if result { self == other and identical(@value(), other.value()) }
+  claim result == (self == other and identical(@value(), other.value()))
 
   self == other and @value().map(value => value.bits()) == other.value().map(value => value.bits())
 }
