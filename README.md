@@ -69,23 +69,54 @@ A version's id is the hash of its content and of the versions that it replaced o
 calculation has the same id on any laptop (src/versions.stet). The rules that each laptop follows are
 in src/laptop.stet for the exchange, src/notebook.stet for merging and calculating, src/lineage.stet
 for the labels and src/plan.stet for the order. src/machine.stet and src/network.stet simulate the rest.
+The files that end in _proofs.stet, and src/notebook_agreement.stet, hold only proofs.
 
 Labelling a result that isn't current walks all that's beneath it. With a single chain of 5,000
 stale figures a status takes about a second, and with 20,000 about twenty.
 
 ## What's proved, and what's tested
-**Proved,** for any record of which versions used and replaced which:
-- A result is labelled current exactly when every input and formula beneath it is neither replaced
-  nor disputed.
-- A result is labelled mixed exactly when it reaches two versions of one input or formula.
-- A version of an input or formula stays in play until another names it as replaced, so a rival is
-  never dropped.
+The numbers are those of the rules in NOTES.md. The proofs are about calls that return, so they don't
+rule out a panic, or show that a `sync` ends.
 
-**Only tested:** building that record from what's entered and received, choosing which result to
-show, and printing it. So are the merging of identical recalculations, the order of recalculations,
-the arithmetic, recovery from crashes, and that laptops end up agreeing. Besides examples, random work
-on five laptops with every kind of fault is compared with a plain model after each step. That test
-also checks that a current result has the number that the accepted inputs give.
+**Proved**
+- **What's saved.** A calculation records its figure's undisputed formula and every operand, and has
+  the number that the formula gives for those very versions. An operand is the undisputed input, or
+  the latest result of an undisputed formula. A calculation is refused only if there's no such
+  result to save (10). A laptop's own saves are only such calculations, and entries as described below.
+- **Labels (1, 2, 7, 8).** A result is current exactly when every input and formula beneath it is
+  neither replaced nor disputed, and mixed exactly when it reaches two versions of one input or
+  formula. "Beneath" follows just the links that the saved versions record. That label is the word
+  in the result's row in `status` and `history`, and in the line that describes a calculation.
+  `status` has a row for every figure, and the result that it shows is the latest.
+- **Merging (3).** Two laptops that calculate from the same versions get the same version. Saving it
+  again adds no second result, and no result ever starts or ends a dispute.
+- **Disputes (4).** An entry replaces exactly the versions that are in play on its author's laptop,
+  however many, and is then the only one in play there. A version stays in play until another names
+  it as replaced. The plan has exactly the disputed figures.
+- **Recalculations (5).** Done in order, every listed recalculation succeeds, and afterward all
+  those figures are current. None is listed that's current already.
+- **Crashes (6).** Whatever a laptop has finished saving or receiving is on its disk, and is in its
+  log and its notebook after any later crash and restart, whatever junk follows a torn write.
+- **The exchange (6).** A reply has the first entries that the asker lacks, in the log's order and
+  with none skipped, and a laptop that has handled a reply has each of them. Laptops with the same
+  versions have the same labels and disputes. If they also know the same times for the saves, they
+  show the same results.
+
+**Only tested**
+- Reading scripts and formulas, the arithmetic, and how numbers are written.
+- That every recalculation which could be done is listed, and the reasons given for the blocked ones.
+- The printing around a label: the columns, the notes, the list of work, and which rows a history has.
+- That an equal number is the same version only if it replaced the same versions (9), and that the
+  same change on two laptops is one change (4).
+- The simulated network, that a `sync` leaves its laptops with the same versions and times, and that
+  they then list the same recalculations (6).
+
+Besides examples, random work on five laptops with every kind of fault is compared with a plain model
+after each step, as is all that `status`, `history`, `calc` and `recalc` print. That test also checks
+that a current result has the number that the accepted inputs give.
 
 **Checked at run time:** no entry is merged before its author's earlier ones, or before the versions
-that it refers to, and no two versions share a hash. **Assumed:** laptops don't lie.
+that it refers to, and no two versions on one laptop share an id.
+
+**Assumed:** no two versions on different laptops share a SHA-256 hash, and laptops don't lie, so a
+result that's received isn't calculated again.
