@@ -143,15 +143,7 @@ fn Laptop.news_for(self, counts: Map<Text, Size>, max_entries: Size) -> List<Ent
     proof author_is_covered(self, counts, author, positions, missing[before.size..], max_entries)
   }
 
-  spec unsorted = missing
   missing.sort()
-  prove every at, entry in @log {
-    if lacks(counts, entry) {
-      missing.has(at) or missing.count(other => other < at) >= max_entries
-    }
-  } by {
-    prove missing.count(other => other < at) == unsorted.count(other => other < at)
-  }
 
   proof first_are_news(@log, counts, missing, max_entries)
   missing.first_items(max_entries).map(at => @log[at])

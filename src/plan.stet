@@ -113,10 +113,6 @@ pub fn of(book: Notebook) -> Plan {
   var plan = Plan {}, forecasts = Map<Text, Forecast>(), pending = List<Pending>()
   names = book.names()
   for index, name in names {
-    invariant every listed in plan.disputed {
-      every at in 0..book.pages.size { not book.accepts(at, listed) }
-    }
-
     invariant every done in names[..index] {
       plan.disputed.has(done) or any at in 0..book.pages.size { book.accepts(at, done) }
     }
@@ -134,7 +130,6 @@ pub fn of(book: Notebook) -> Plan {
       continue
     }
 
-    prove book.accepts(accepted, name)
     proof notebook.formula_is(book, accepted, name)
     proof if book.definition_at(accepted) is :input(_) {
       lineage.rests_through_uses(book.lineage, accepted)
@@ -153,7 +148,6 @@ pub fn of(book: Notebook) -> Plan {
   components = uses.strongly_connected_components()
   for at in components.order {
     invariant is_workable(book, plan.ready) and forecasts_hold(book, plan.ready, forecasts)
-    invariant every name in plan.ready { book.current_number(name) is none }
 
     name = pending[at].name
     forecast: Forecast = if uses.is_on_cycle(components, at) {

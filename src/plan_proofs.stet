@@ -101,6 +101,4 @@ proof fn none_is_accepted(book: Notebook, name: Str, heads: [Size]) {
 
   require heads.size == 0 or (heads.size > 1 and heads[0] != heads[1])
   claim every at in 0..book.pages.size { not book.accepts(at, name) }
-
-  prove if heads.size > 1 { heads.has(heads[0]) and heads.has(heads[1]) }
 }

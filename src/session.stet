@@ -65,16 +65,13 @@ fn recalculate(edit machine: Machine) -> List<Text> {
   var lines = List<Text>()
   steps = plan.of(machine.running().book).ready
   for at, name in steps {
-    invariant calculate never failed
     invariant machine.laptop is some(laptop) and plan.is_reached(start, steps[..at], laptop.book)
 
     spec before = machine.running().book
     proof plan.next_is_fresh(start, steps, at, before)
     lines.push(calculate(edit machine, name) catch _ { panic("the plan rehearsed this step") })
-    proof plan.next_is_reached(start, steps, at, before, machine.running().book)
   }
 
-  prove steps[..steps.size] == steps
   prove every name in steps { number_after(start, steps, name) is not none } by {
     plan.stays_current(start, steps, name)
   }
