@@ -62,6 +62,13 @@ test "each command says what it did, or why it couldn't" with scenarios {
   })
 }
 
+test "a carriage return ends a comment, so the change after it isn't skipped" with scenarios {
+  with_tool(() => {
+    expect last_output("a: x = 1\na: y = 2 * x\na: recalc\n# sea trials\ra: x = 5\na: calc y")
+      == "y = 10, current"
+  })
+}
+
 test "a refusal doesn't stop the script, but sets the exit code" with scenarios {
   with_tool(() => {
     expect run_command("", input: "laptops a\na: calc x\na: x = 1") == CommandResult {
