@@ -28,6 +28,31 @@ test "comments, blank lines and a Windows editor's marks are skipped" {
     == [Line { number: 3, text: "sync", command: :sync([]) }]
 }
 
+table LineEnd | text: Str {
+  lf          | "\n"
+  cr_lf       | "\r\n"
+  cr          | "\r"
+}
+
+// A line with a command, a comment, both or neither.
+type DrawnLine { ticks: u8?, comment: Text?, end: LineEnd }
+
+test "every command is found on its own line, however the lines end" (drawn: List<DrawnLine>) {
+  var script = "", expected = List<Line>()
+  for index, line in drawn {
+    script.add(" ")  // Otherwise an empty line's LF would join the CR before it.
+    if line.ticks is some(ticks) {
+      script.add("run {ticks}")
+      expected.push(Line { number: index + 1, text: "run {ticks}", command: :run(ticks) })
+    }
+
+    if line.comment is some(comment) { script.add("#{comment.words().list().join(" ")}") }
+    script.add(line.end.text)
+  }
+
+  expect parse(script) == expected
+}
+
 fn complaint(line: Str) -> Text {
   _ = command(line) catch e { return "{e.line}:{e.column}: {e.message}" }
   "none"
