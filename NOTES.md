@@ -37,6 +37,7 @@ None.
   as blocked, as are those that wait on a dispute or would give no finite number.
 - Numbers are 64-bit floats with no units. Results are shown to six digits, and passed on in full.
 - `-x^2` is `-(x^2)`, and `2^3^2` is `2^(3^2)`. A formula can nest about 1,000 levels deep.
+- A script's lines may end with LF, CR LF or CR.
 - Messages move only during `run` and `sync`, and take 1 to 5 ticks. A laptop that the network
   crashes restarts at once, while `crash` keeps one down until `restart`.
 - `sync` is refused if it names a laptop that's offline or down, or has fewer than two to sync.

@@ -156,10 +156,13 @@ fn parse_command(edit input: Scanner, edit laptops: Set<Text>) -> Command {
   }
 }
 
+// A line ends with LF, CR LF or CR, as it does in an editor.
+fn with_lf_endings(script: Str) -> Text { script.replace("\r\n", "\n").replace("\r", "\n") }
+
 // Reads a whole script, so that a mistake near its end is found before anything runs.
 pub fn parse(script: Str) -> List<Line> {
   var lines = List<Line>(), laptops = Set<Text>()
-  for index, line in script.trim_prefix("\u{feff}").lines() {
+  for index, line in with_lf_endings(script).trim_prefix("\u{feff}").lines() {
     (text, _) = line.cut('#')
     if text.is_blank() { continue }
 
