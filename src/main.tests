@@ -69,6 +69,13 @@ test "a carriage return ends a comment, so the change after it isn't skipped" wi
   })
 }
 
+test "a command that's laid out with tabs is repeated with spaces" with scenarios {
+  with_tool(() => {
+    expect run_command("", input: "laptops\ta\na:\t선속\t= 14")
+      == CommandResult { stdout: "> laptops a\n> a: 선속 = 14\n" }
+  })
+}
+
 test "a refusal doesn't stop the script, but sets the exit code" with scenarios {
   with_tool(() => {
     expect run_command("", input: "laptops a\na: calc x\na: x = 1") == CommandResult {
