@@ -76,6 +76,21 @@ test "a command that's laid out with tabs is repeated with spaces" with scenario
   })
 }
 
+test "whatever can separate a command's words is repeated as a space" with scenarios {
+  with_tool(() => {
+    var separators = ""
+    for byte in u8(0)..128 {
+      result = run_command("", input: "laptops a\na:{Char(byte)}x{Char(byte)}={Char(byte)}14")
+      if result.exit_code == 2 { continue }
+
+      separators.push_char(Char(byte))
+      expect result == CommandResult { stdout: "> laptops a\n> a: x = 14\n" }
+    }
+
+    expect separators == "\t\u{c} "
+  })
+}
+
 test "a refusal doesn't stop the script, but sets the exit code" with scenarios {
   with_tool(() => {
     expect run_command("", input: "laptops a\na: calc x\na: x = 1") == CommandResult {
