@@ -80,11 +80,11 @@ test "whatever can separate a command's words is repeated as a space" with scena
   with_tool(() => {
     var separators = ""
     for byte in u8(0)..128 {
-      result = run_command("", input: "laptops a\na:{Char(byte)}x{Char(byte)}={Char(byte)}14")
+      result = run_command("", input: "laptops{Char(byte)}a{Char(byte)}{Char(byte)}b")
       if result.exit_code == 2 { continue }
 
       separators.push_char(Char(byte))
-      expect result == CommandResult { stdout: "> laptops a\n> a: x = 14\n" }
+      expect result == CommandResult { stdout: "> laptops a  b\n" }
     }
 
     expect separators == "\t\u{c} "

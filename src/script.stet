@@ -24,9 +24,11 @@ pub type Command =
   | run(ticks: Size)
   | sync(laptops: List<Size>)  // none stands for all that can be reached
 
+// `text` is the command as it was written, but with spaces for its other blanks.
 pub data Line { number: Int, text: Text, command: Command }
 
 const digits = ascii_set("0123456789")
+const blanks = ascii_set_where(byte => byte.is_space())
 
 fn next_offset(edit input: Scanner) -> Size {
   _ = input.skip_to_token()
@@ -175,7 +177,7 @@ pub fn parse(script: Str) -> List<Line> {
       fail ParseError { ..e, line: index + 1 }
     }
 
-    lines.push(Line { number: index + 1, text: text.trim(), command })
+    lines.push(Line { number: index + 1, text: text.trim().split_in(blanks).join(" "), command })
   }
 
   lines
