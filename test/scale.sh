@@ -1,11 +1,38 @@
 #!/bin/sh
-# Changes each of 100,000 inputs once. That takes about a second, unless each change visits the
-# whole notebook.
+# Work on one figure mustn't take longer because the notebook has many that are unrelated to it. So
+# this does each kind of work to each of 100,000 unrelated pairs of figures. Every run takes a few
+# seconds, but would take minutes if each command visited the whole notebook.
 set -eu
+count=100000
 
-awk 'BEGIN {
-  print "laptops a"
-  for (i = 0; i < 100000; i++) print "a: x" i " = 1\na: y" i " = 2 * x" i "\na: calc y" i
-  for (i = 0; i < 100000; i++) print "a: x" i " = 2"
-}' > script
-(ulimit -t 20; "$PROGRAM" script > out) || { echo "it failed, or took over 20 s of CPU"; exit 1; }
+# Prints the commands once for each pair, with its number in place of N.
+for_each() {
+  awk -v count=$count -v commands="$1" 'BEGIN {
+    parts = split(commands, part, "N")
+    for (i = 1; i <= count; i++) {
+      line = part[1]
+      for (at = 2; at <= parts; at++) line = line i part[at]
+      print line
+    }
+  }'
+}
+
+{ echo 'laptops a b'; for_each 'a: xN = 1\na: yN = 2 * xN\na: calc yN'; } > start
+
+# Runs standard input after the start, and expects a line like $2 for each pair.
+check() {
+  cat start - > script
+  (ulimit -t 30; "$PROGRAM" script > out) || { echo "$1: failed, or took 30 s of CPU"; exit 1; }
+  found=$(grep -cE -- "$2" out || true)
+  [ "$found" = $count ] || { echo "$1: expected $count lines like '$2', but got $found"; exit 1; }
+}
+
+{ for_each 'a: xN = 2'; echo 'a: status'; } | check 'new inputs' '^    [0-9]+\. y[0-9]+$'
+{ for_each 'a: yN = 3 * xN'; echo 'a: recalc'; } | check 'new formulas' ' = 3, current$'
+for_each 'a: xN = 2\na: calc yN\na: history yN' | check 'histories' ' stale +by a +2 from '
+
+{ for_each 'a: xN = 2'; printf 'crash a\nrestart a\na: status\n'; } \
+  | check 'a restart' ' stale +a change to x[0-9]+$'
+
+{ for_each 'b: xN = 2'; echo sync; for_each 'b: xN = 3'; } \
+  | check 'disputes' '^  this settles the dispute over x[0-9]+$'
