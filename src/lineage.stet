@@ -69,11 +69,15 @@ pub type Lineage {
   // For each name, the definitions that nothing has replaced. Two or more are a dispute.
   heads: Map<Text, List<Size>> = Map(),
 
+  // For each node, the results that use it directly.
+  users: List<List<Size>> = [],
+
   // For each node, whether all the definitions beneath it are the only heads of their names.
   is_fresh: List<Bool> = [],
 }
   claim refers_backward(@nodes)
   claim lists_heads(@nodes, @heads)
+  claim lists_users(@nodes, @users)
   claim @is_fresh.size == @nodes.size
   claim every at in 0..@nodes.size { is_flag_right(@nodes, @is_fresh, at) }
 
@@ -86,23 +90,27 @@ pub fn Lineage.heads_of(self, name: Str) -> List<Size> {
   if @heads.get(name) is some(heads) { heads } else { [] }
 }
 
-// Works out freshness again for the results from `first` on. A result comes after all that it
-// uses, so one pass is enough.
-fn refresh_results(nodes: [Node], edit is_fresh: List<Bool>, first: Size) {
-  proved require refers_backward(nodes) and is_fresh.size == nodes.size
-  proved require every at in 0..nodes.size {
-    if at < first or nodes[at].uses.size == 0 { is_flag_right(nodes, is_fresh, at) }
-  }
-
+// Clears the flags of a definition that's no longer accepted, and of all that was built on it. A
+// flag is never set again, so each link is followed at most once, however many changes there are.
+fn spoil(nodes: [Node], users: [List<Size>], edit is_fresh: List<Bool>, displaced: Size) {
+  proved require refers_backward(nodes) and lists_users(nodes, users)
+  proved require is_fresh.size == nodes.size and is_spoiled(nodes, is_fresh, displaced)
+  proved require every at in 0..nodes.size { at == displaced or is_flag_right(nodes, is_fresh, at) }
   claim is_fresh.size == nodes.size
   claim every at in 0..nodes.size { is_flag_right(nodes, is_fresh, at) }
 
-  for at in first..nodes.size {
-    invariant every done in 0..nodes.size {
-      if done < at or nodes[done].uses.size == 0 { is_flag_right(nodes, is_fresh, done) }
+  var waiting: List<Size> = [displaced]
+  while waiting.pop() is some(at) {
+    invariant is_fresh.size == nodes.size
+    invariant every other in waiting { is_spoiled(nodes, is_fresh, other) }
+    invariant every other in 0..nodes.size {
+      waiting.has(other) or is_flag_right(nodes, is_fresh, other)
     }
 
-    if not nodes[at].is_definition() { is_fresh[at] = nodes[at].uses.all(used => is_fresh[used]) }
+    if is_fresh[at] {
+      is_fresh[at] = false
+      waiting.extend(users[at])
+    }
   }
 }
 
@@ -117,27 +125,14 @@ pub fn Lineage.add_definition(edit self, name: Str, replaces: [Size]) {
   @is_fresh.push(heads.is_empty())
   heads.push(@nodes.size)
   @heads[name] = heads
+  @users.push([])
   @nodes.push(Node { name, replaces })
 
   prove lists_heads(@nodes, @heads)
   proof definition_keeps_flags(before, was_fresh, name, replaces, rivals, @is_fresh[before.size])
 
   // A lone head is now either replaced or disputed. Several heads were disputed already.
-  if rivals is [displaced] {
-    spec pushed = @is_fresh
-    @is_fresh[displaced] = false
-    prove rivals.has(displaced) and defines(@nodes, displaced, name)
-    prove is_flag_right(@nodes, @is_fresh, displaced)
-    prove every at in 0..@nodes.size {
-      if at != displaced and (at < displaced or @nodes[at].uses.size == 0) {
-        is_flag_right(@nodes, @is_fresh, at)
-      }
-    } by {
-      prove is_flag_right(@nodes, pushed, at)
-    }
-
-    refresh_results(@nodes, edit @is_fresh, displaced)
-  }
+  if rivals is [displaced] { spoil(@nodes, @users, edit @is_fresh, displaced) }
 }
 
 pub fn Lineage.add_result(edit self, name: Str, uses: [Size]) {
@@ -147,6 +142,8 @@ pub fn Lineage.add_result(edit self, name: Str, uses: [Size]) {
 
   is_fresh = uses.all(used => @is_fresh[used])
   @is_fresh.push(is_fresh)
+  for used in uses { @users[used].push(@nodes.size) }
+  @users.push([])
   @nodes.push(Node { name, uses })
 }
 

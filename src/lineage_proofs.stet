@@ -25,6 +25,18 @@ spec fn lists_heads(nodes: [Node], heads: Map<Text, List<Size>>) -> Bool {
     }
 }
 
+spec fn lists_users(nodes: [Node], users: [List<Size>]) -> Bool {
+  users.size == nodes.size
+    and (every at, listed in users {
+      every user in listed {
+        user < nodes.size and nodes[user].uses.any(used => used == at)
+      }
+    })
+    and every at, node in nodes {
+      every used in node.uses { used < users.size and users[used].any(user => user == at) }
+    }
+}
+
 // A flag only has to agree with the flags just below it. `flag_means_accepted` does the rest.
 spec fn is_flag_right(nodes: [Node], is_fresh: [Bool], at: Int) -> Bool {
   0 <= at < nodes.size
@@ -35,6 +47,16 @@ spec fn is_flag_right(nodes: [Node], is_fresh: [Bool], at: Int) -> Bool {
       } else {
         every used in nodes[at].uses { used < is_fresh.size and is_fresh[used] }
       }
+}
+
+// Whether a node's flag should be clear, going by the flags just below it.
+spec fn is_spoiled(nodes: [Node], is_fresh: [Bool], at: Int) -> Bool {
+  0 <= at < nodes.size
+    and if nodes[at].uses.size == 0 {
+      not is_accepted(nodes, at)
+    } else {
+      any used in nodes[at].uses { used < is_fresh.size and not is_fresh[used] }
+    }
 }
 
 proof fn flag_means_accepted(nodes: [Node], is_fresh: [Bool], top: Size) {
