@@ -100,9 +100,11 @@ pub fn of(book: Notebook) -> Plan {
   // Nothing is listed that's current already.
   claim every name in result.ready { book.current_number(name) is none }
 
-  // Every figure with two definitions in play is listed as disputed, and none with just one.
+  // Every figure with two definitions in play is listed as disputed, and none with just one, nor
+  // any name that the notebook doesn't have.
   claim every name in result.disputed {
-    every at in 0..book.pages.size { not book.accepts(at, name) }
+    (any page in book.pages { page.version.name == name })
+      and every at in 0..book.pages.size { not book.accepts(at, name) }
   }
 
   claim every page in book.pages {

@@ -32,6 +32,14 @@ fn describe_result(book: Notebook, name: Str, at: Size) -> Text {
 fn calculate(edit machine: Machine, name: Str) -> Text {
   spec before = (old machine).running().book
 
+  // The reply has the number and the label of the very result that it saved.
+  claim if succeeds {
+    book = machine.running().book
+    any Machine.save returned page {
+      result.starts_with("{name} = {report.content(book, page)}, {report.label_word(book, page)}")
+    }
+  }
+
   // From current operands it gives a current result, and leaves every other figure as it was.
   claim if before.fresh_number(name) is not none {
     succeeds and machine.laptop is some(laptop) and every other: Text {
