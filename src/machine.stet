@@ -25,6 +25,9 @@ pub type Machine {
     laptop.name == @name and identical(laptop.log, @saved) and end_of(@disk, @saved) == @disk.size
   }
 
+// Whether this machine still has all that `earlier` had saved.
+pub spec fn Machine.keeps(self, earlier: Machine) -> Bool { extends(@saved, earlier.saved) }
+
 pub fn Machine.new(name: Str) -> Machine { Machine { name, laptop: Laptop(name) } }
 
 pub fn Machine.is_running(self) -> Bool { @laptop is not none }

@@ -38,6 +38,11 @@ pub type Network {
   rng: Rng,
 }
 
+// Whether every machine is still in its place, with all that it had saved.
+pub spec fn keeps_saves(before: [Machine], after: [Machine]) -> Bool {
+  before.size <= after.size and every at, machine in before { after[at].keeps(machine) }
+}
+
 pub fn Network.new(seed: Int) -> Network { Network { rng: random.new(seed) } }
 
 // The laptops that are running and online.
@@ -73,6 +78,8 @@ fn Network.send(edit self, from: Size, to: Size, take message: Message, edit tra
 }
 
 fn Network.deliver(edit self, take packet: Packet, group: [Size], edit traffic: Traffic) {
+  claim keeps_saves(old @machines, @machines)
+
   Packet { from, to, message, .. } = take packet
   if not (group.has(from) and group.has(to)) {
     traffic.lost += 1
@@ -87,6 +94,8 @@ fn Network.deliver(edit self, take packet: Packet, group: [Size], edit traffic: 
 
 // One tick, in which only the laptops of the group can reach each other.
 fn Network.tick(edit self, group: [Size], edit traffic: Traffic) {
+  claim keeps_saves(old @machines, @machines)
+
   @now += 1
   traffic.ticks += 1
   packets = replace(edit @in_flight, [])
@@ -108,6 +117,8 @@ fn Network.tick(edit self, group: [Size], edit traffic: Traffic) {
 
 // Lets some time pass, which may leave an exchange half done.
 pub fn Network.run(edit self, ticks: Size) -> Traffic {
+  claim keeps_saves(old @machines, @machines)
+
   group = @reachable()
   var traffic = Traffic {}
   for _ in 0..ticks { @tick(group, edit traffic) }
@@ -123,6 +134,7 @@ fn Network.is_caught_up(self, group: [Size]) -> Bool {
 // Runs until each laptop of the group has all that the others have. The rest hear nothing.
 pub fn Network.sync(edit self, group: [Size]) -> Traffic {
   require group.all(at => @reachable().has(at))
+  claim keeps_saves(old @machines, @machines)
 
   var traffic = Traffic {}
   while not @is_caught_up(group) { @tick(group, edit traffic) }

@@ -1,6 +1,6 @@
 // Carries out a script's commands on a simulated network, and says what each one did.
 import ./machine { Machine }
-import ./network { Network, Traffic }
+import ./network { Network, Traffic, keeps_saves }
 import ./notebook { Notebook, Obstacle }
 import ./plan { Plan, number_after }
 import ./report
@@ -32,6 +32,8 @@ fn describe_result(book: Notebook, name: Str, at: Size) -> Text {
 fn calculate(edit machine: Machine, name: Str) -> Text {
   spec before = (old machine).running().book
 
+  claim machine.keeps(old machine)
+
   // The reply has the number and the label of the very result that it saved.
   claim if succeeds {
     book = machine.running().book
@@ -62,6 +64,8 @@ fn calculate(edit machine: Machine, name: Str) -> Text {
 }
 
 fn recalculate(edit machine: Machine) -> List<Text> {
+  claim machine.keeps(old machine)
+
   // Every recalculation that the plan lists works, and they all end up current.
   claim calculate never failed
   claim any plan.of(book) returned work {
@@ -73,6 +77,7 @@ fn recalculate(edit machine: Machine) -> List<Text> {
   var lines = List<Text>()
   steps = plan.of(machine.running().book).ready
   for at, name in steps {
+    invariant machine.keeps(old machine)
     invariant machine.laptop is some(laptop) and plan.is_reached(start, steps[..at], laptop.book)
 
     spec before = machine.running().book
@@ -97,6 +102,8 @@ fn refuse_if_down(machine: Machine) {
 }
 
 fn act(edit machine: Machine, action: Action) -> List<Text> {
+  claim machine.keeps(old machine)
+
   refuse_if_down(machine)
   match action {
     :define(name, definition) => define(edit machine, name, definition)
@@ -143,6 +150,9 @@ fn sync(edit network: Network, named: [Size]) -> List<Text> {
 
 // Returns the lines to show.
 pub fn execute(edit network: Network, command: Command) -> List<Text> fails Refusal {
+  // No command, and no fault of the network, loses anything that any laptop has saved.
+  claim keeps_saves(old network.machines, network.machines)
+
   match command {
     :add_laptops(names) => for name in names { network.machines.push(Machine(name)) }
     :set_faults(faults) => network.faults = faults
