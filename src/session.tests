@@ -305,3 +305,41 @@ test "the trials reach every label, and the rare cases" {
     "a figure with a result is disputed between an input and a formula",
   ])
 }
+
+type FleetPosition = Int where 0 <= it < 5
+
+// The trials keep every laptop online, so this covers who takes part in an exchange.
+test "an event changes only its own laptop, and work reaches just those that are up and online" (
+  events: List<(FleetPosition, Event)>,
+) {
+  var network = Network(1), down = Set<Text>(), offline = Set<Text>()
+  _ = execute(edit network, :add_laptops(laptops))
+  for laptop, name in laptops {
+    _ = execute(edit network, :act(laptop, :define(name, :input(1.0))))
+  }
+
+  for (laptop, event) in events {
+    _ = execute(edit network, :event(laptop, event))
+    match event {
+      :offline => offline.add(laptops[laptop])
+      :online => offline.swap_remove(laptops[laptop])
+      :crash => down.add(laptops[laptop])
+      :restart => down.swap_remove(laptops[laptop])
+    }
+  }
+
+  group = laptops.filter(name => not down.has(name) and not offline.has(name))
+  if group.size < 2 {
+    expect execute(edit network, :sync([])) fails Refusal { .. }
+  } else {
+    _ = execute(edit network, :sync([]))
+  }
+
+  for laptop, name in laptops {
+    expect network.machines[laptop].is_running() != down.has(name)
+
+    _ = execute(edit network, :event(laptop, :restart))
+    expect network.machines[laptop].running().book.names()
+      == if group.has(name) { group.sorted() } else { [name] }
+  }
+}
