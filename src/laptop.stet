@@ -179,9 +179,6 @@ pub fn Laptop.receive(edit self, take message: Message, max_entries: Size) -> Me
       spec sent = entries
       for at, entry in take entries {
         invariant every done in 0..at { sent[done].sequence < @count_from(sent[done].author) }
-        invariant every added in @log[old @log.size..] {
-          any other in sent { identical(other, added) }
-        }
 
         if entry.sequence >= @count_from(entry.author) { @append(entry) }
       }

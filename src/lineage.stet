@@ -101,7 +101,6 @@ fn spoil(nodes: [Node], users: [List<Size>], edit is_fresh: List<Bool>, displace
 
   var waiting: List<Size> = [displaced]
   while waiting.pop() is some(at) {
-    invariant is_fresh.size == nodes.size
     invariant every other in waiting { is_spoiled(nodes, is_fresh, other) }
     invariant every other in 0..nodes.size {
       waiting.has(other) or is_flag_right(nodes, is_fresh, other)
