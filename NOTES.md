@@ -1,7 +1,14 @@
 # Notes
 
 ## Open questions
-None.
+- **Does `status` have to be quick on a chain that's thousands of figures deep?** The spec gives no
+  sizes, so each stale or mixed row is worked out by itself, and the time grows with the square of the
+  depth (README.md has the times). Working out all the rows together would be quicker, but would take
+  more memory, or notes that don't count the figures to blame.
+- **Should names that look alike be one figure?** They're different figures now, as with `Speed` and
+  `speed`, the micro sign and the Greek mu, or `선속` with and without the invisible filler U+3164. So
+  a change under the wrong one adds a figure, and the results on the old one stay current. The
+  alternative is to refuse a new name that looks like one in use.
 
 ## Rules that must always hold
 1. A result is never called current unless everything beneath it is current and undisputed.
@@ -37,6 +44,8 @@ None.
   as blocked, as are those that wait on a dispute or would give no finite number.
 - Numbers are 64-bit floats with no units. Results are shown to six digits, and passed on in full.
 - `-x^2` is `-(x^2)`, and `2^3^2` is `2^(3^2)`. A formula can nest about 1,000 levels deep.
+- A name has letters, the digits 0 to 9 and `_`, and doesn't start with a digit. It can't have a
+  combining mark, which rules out most Thai and Hindi words.
 - A script's lines may end with LF, CR LF or CR.
 - Messages move only during `run` and `sync`, and take 1 to 5 ticks. A laptop that the network
   crashes restarts at once, while `crash` keeps one down until `restart`.

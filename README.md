@@ -10,7 +10,8 @@ and results. Every result records the exact versions that it used, so it can be 
 | stale | It's neither: something beneath it has changed or is disputed. |
 
 The program runs a script on simulated laptops, over a simulated network that loses, repeats and
-reorders messages, and crashes laptops as they write to disk. It keeps nothing between runs.
+reorders messages, and crashes laptops as they write what they receive to disk. It keeps nothing
+between runs.
 
 ## Running it
 `stet build` writes tmp/main. It takes `[--seed N] [SCRIPT]`, and reads standard input if no script
@@ -71,8 +72,9 @@ in src/laptop.stet for the exchange, src/notebook.stet for merging and calculati
 for the labels and src/plan.stet for the order. src/machine.stet and src/network.stet simulate the rest.
 The files that end in _proofs.stet, and src/notebook_agreement.stet, hold only proofs.
 
-Labelling a result that isn't current walks all that's beneath it. With a single chain of 5,000
-stale figures a status takes about a second, and with 20,000 about twenty.
+A change visits only the results that it makes stale. Labelling a result that isn't current walks all
+that's beneath it, so with a single chain of 5,000 stale figures a status takes about a second, and
+with 20,000 about twenty. A laptop reads its whole log again after each crash.
 
 ## What's proved, and what's tested
 The numbers are those of the rules in NOTES.md. The proofs are about calls that return, so they don't
@@ -86,7 +88,7 @@ rule out a panic, or show that a `sync` ends.
 - **Labels (1, 2, 7, 8).** A result is current exactly when every input and formula beneath it is
   neither replaced nor disputed, and mixed exactly when it reaches two versions of one input or
   formula. "Beneath" follows just the links that the saved versions record. That label is the word
-  in the result's row in `status` and `history`, and in the line that describes a calculation.
+  in the result's row in `status` and `history`, and in a calculation's line for the result it saved.
   `status` has a row for every figure, and the result that it shows is the latest.
 - **Merging (3).** Two laptops that calculate from the same versions get the same version. Saving it
   again adds no second result, and no result ever starts or ends a dispute.
@@ -97,6 +99,7 @@ rule out a panic, or show that a `sync` ends.
   those figures are current. None is listed that's current already.
 - **Crashes (6).** Whatever a laptop has finished saving or receiving is on its disk, and is in its
   log and its notebook after any later crash and restart, whatever junk follows a torn write.
+  No command, and no fault of the network, takes any of it away.
 - **The exchange (6).** A reply has the first entries that the asker lacks, in the log's order and
   with none skipped, and a laptop that has handled a reply has each of them. Laptops with the same
   versions have the same labels and disputes. If they also know the same times for the saves, they
@@ -104,12 +107,14 @@ rule out a panic, or show that a `sync` ends.
 
 **Only tested**
 - Reading scripts and formulas, the arithmetic, and how numbers are written.
+- That each command uses the rules above on the laptop that it names, and prints their answer.
 - That every recalculation which could be done is listed, and the reasons given for the blocked ones.
 - The printing around a label: the columns, the notes, the list of work, and which rows a history has.
 - That an equal number is the same version only if it replaced the same versions (9), and that the
   same change on two laptops is one change (4).
 - The simulated network, that a `sync` leaves its laptops with the same versions and times, and that
   they then list the same recalculations (6).
+- That work on a figure stays quick among 100,000 others that are unrelated to it.
 
 Besides examples, random work on five laptops with every kind of fault is compared with a plain model
 after each step, as is all that `status`, `history`, `calc` and `recalc` print. That test also checks

@@ -43,7 +43,7 @@ pub Formula is Bytes
 // Part of a formula had no finite value, as after a division by zero.
 pub data NotFinite {}
 
-// Reads a name in any script, such as `shaft_load` or `선속`. It's empty if none comes next.
+// Reads a name, such as `shaft_load` or `선속`. It's empty if none comes next.
 pub fn eat_name(edit input: scan.Scanner) -> Text {
   _ = input.skip_to_token()
   if input.peek() is some(first) and first.is_digit() { return "" }
