@@ -1,14 +1,10 @@
 # Notes
 
 ## Open questions
-- **Does `status` have to be quick on a chain that's thousands of figures deep?** The spec gives no
-  sizes, so each stale or mixed row is worked out by itself, and the time grows with the square of the
-  depth (README.md has the times). Working out all the rows together would be quicker, but would take
-  more memory, or notes that don't count the figures to blame.
-- **Should names that look alike be one figure?** They're different figures now, as with `Speed` and
-  `speed`, the micro sign and the Greek mu, or `선속` with and without the invisible filler U+3164. So
-  a change under the wrong one adds a figure, and the results on the old one stay current. The
-  alternative is to refuse a new name that looks like one in use.
+- **May `calc` use an old estimate while a figure waits for its first record?** Say that RT was
+  calculated, and is then declared external. Using RT before it has a record is to be refused, but
+  rule 10 lets an engineer calculate from a stale result. Rule 10 is kept: `status` shows the old
+  result as stale, and `calc` builds on it. The plan still waits for the record.
 
 ## Rules that must always hold
 1. A result is never called current unless everything beneath it is current and undisputed.
@@ -30,22 +26,45 @@
    the figure again. Going back from 15 to 14 doesn't revive the results of the first 14.
 10. An engineer may calculate from a stale result, and the new result is labelled stale or mixed on
     the spot. Calculating directly from a disputed figure is refused.
+11. Nothing is current if it rests on a record that's corrected, disputed or made on outdated
+    versions. A result that reaches two records of one figure is mixed.
+12. No recorded number is overruled by someone who hadn't seen it. A record replaces those that its
+    laptop has on exactly the same versions, and rules 4 and 9 apply among them as to an input.
+    Records on different versions never conflict.
+13. A late report on old versions never displaces a current record.
+14. `recalc` never makes a record, and the plan asks for one only if every figure that it's found
+    from is current, or will be after the numbered recalculations.
+15. A version's id never changes from one release to the next, since scripts name versions by id.
 
 ## Other rules
 - A label says what one laptop knows. A result can be current on an offline laptop and stale elsewhere.
 - A figure's latest result is its current one if there is one, and otherwise the last one saved, by
-  logical time. `status` shows that one and `calc` builds on it. `history` has the others.
+  logical time, but never a replaced record. `status` shows that one and `calc` builds on it.
+  `history` has the others.
 - Entering what a figure already is changes nothing. Spaces and needless parentheses don't make a
   formula different.
 - An input can be replaced by a formula, and a formula by an input. Nothing is ever deleted.
 - `status` shows `missing` for a formula with no result yet, and `disputed` for a disputed figure
-  with no result to show.
+  with no result to show or with disputed records.
 - Formulas may name figures that don't exist yet, or form a circle. Their recalculations are listed
   as blocked, as are those that wait on a dispute or would give no finite number.
-- Numbers are 64-bit floats with no units. Results are shown to six digits, and passed on in full.
+- Numbers are 64-bit floats with no units. Calculated results are shown to six digits, and passed on
+  in full. Inputs and records are shown in full.
 - `-x^2` is `-(x^2)`, and `2^3^2` is `2^(3^2)`. A formula can nest about 1,000 levels deep.
 - A name has letters, the digits 0 to 9 and `_`, and doesn't start with a digit. It can't have a
   combining mark, which rules out most Thai and Hindi words.
+- `external(...)` is a formula, with versions and disputes. The order and repeats of its figures
+  don't matter, and it's shown sorted. Figures may be called `external`, `record` or `using`.
+- Disputed records make their figure disputed only while the versions that they rest on are current.
+  After that they block nothing, but notes still say `a dispute over RT`, and a late report on those
+  versions still settles them.
+- What's built on a replaced record says `a change to RT`, even if its replacements are disputed.
+- A note says `different versions of RT` for two records only if they're on the same versions.
+  Otherwise it names the figures beneath them that differ.
+- `settle` lists records smallest first. Equal numbers, and the sides of other disputes, go by id.
+- A record always rests on its figure's present `external(...)`, and `using` can name only the
+  figures in that. An id there is 8 lowercase hex digits, or the script can't be read. If two numbers
+  of the figure share those digits, the record is refused.
 - A script's lines may end with LF, CR LF or CR.
 - Messages move only during `run` and `sync`, and take 1 to 5 ticks. A laptop that the network
   crashes restarts at once, while `crash` keeps one down until `restart`.
