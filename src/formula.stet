@@ -93,6 +93,10 @@ fn parse_name_or_call(edit input: scan.Scanner, edit steps: List<Step>) {
     return
   }
 
+  if name == "external" {
+    fail input.error_at(start, "external(...) has to be all that follows `NAME =`")
+  }
+
   function = Function.from_name(name) else fail input.error_at(start, "there's no function {name}")
   for argument in 0..function.arity {
     if argument > 0 { input.expect_token(",") }

@@ -1,12 +1,13 @@
 // Short ways for tests to fill a notebook.
-import scan
-import ./formula
 import ./notebook { Notebook }
+import ./script
 import ./versions { Definition }
 
 pub fn definition(text: Str) -> Definition {
-  var input = scan.new(text)
-  Definition.of(formula.parse(edit input))
+  :act(_, :define(_, parsed)) =
+    script.parse("laptops a\na: x = {text}")[1].command else panic("this is a definition")
+
+  parsed
 }
 
 pub fn enter(edit book: Notebook, name: Str, text: Str, author: Str = "minji") {

@@ -112,3 +112,34 @@ test "nothing runs if the script can't be read" with scenarios {
       == CommandResult { exit_code: 2, stderr: "stalecalc: \"x\": no such file or folder\n" }
   })
 }
+
+test "an external figure is a formula that can't be calculated" with scenarios {
+  start = "a: V = 14\na: RT = external(V, S)\na: T = 2 * RT\n"
+  with_tool(() => {
+    expect last_output("{start}a: RT = external(S, V, S)") == "unchanged"
+    expect last_output("{start}a: calc RT") == "refused: RT is external"
+    expect last_output("{start}a: calc T") == "refused: RT needs a record"
+    expect last_output("{start}a: history RT").ends_with("accepted  by a  external(S, V)")
+    expect last_output("{start}b: RT = external(V)\nsync\nc: calc T") == "refused: RT is disputed"
+    expect last_output("{start}a: S = 7 * V\na: status") == """
+      RT   -  missing
+      S    -  missing
+      T    -  missing
+      V   14  input
+      recalculate in this order:
+      1. S
+      record RT from S, V
+      can't recalculate yet:
+      T, because RT needs a record
+      """
+  })
+}
+
+test "an old estimate of an external figure can be used, as any stale result can" with scenarios {
+  start = "a: V = 14\na: RT = 50 * V\na: T = 2 * RT\na: recalc\na: RT = external(V)\n"
+  with_tool(() => {
+    expect last_output("{start}a: calc T") == "T = 1400, stale (a change to RT)"
+    expect last_output("{start}a: recalc")
+      == "record RT from V\ncan't recalculate yet:\nT, because RT needs a record"
+  })
+}

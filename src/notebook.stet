@@ -18,7 +18,15 @@ pub data Page {
 }
 
 // Why a figure can't be calculated.
-pub type Problem = undefined | disputed | is_input | not_calculated | not_finite | circular
+pub type Problem =
+  | undefined
+  | disputed
+  | is_input
+  | is_external
+  | not_calculated
+  | needs_record
+  | not_finite
+  | circular
 
 // The figure to blame may be the one that was asked for, or one beneath it.
 pub data Obstacle { name: Text, problem: Problem }
@@ -325,9 +333,11 @@ fn Notebook.operand(self, name: Str) -> Size {
   }
 
   at = @accepted(name)
-  if @definition_at(at) is :input(_) { return at }
-
-  @latest_result(name) else fail Obstacle { name, problem: :not_calculated }
+  match @definition_at(at) {
+    :input(_) => at
+    :formula(_) => @latest_result(name) else fail Obstacle { name, problem: :not_calculated }
+    :external(_) => @latest_result(name) else fail Obstacle { name, problem: :needs_record }
+  }
 }
 
 // The position of the page with this id, or -1.
@@ -365,7 +375,8 @@ pub fn Notebook.calculation(self, name: Str) -> Version {
 
   at = @accepted(name)
   proof formula_is(self, at, name)
-  :formula(formula) = @definition_at(at) else fail Obstacle { name, problem: :is_input }
+  if @definition_at(at) is :input(_) { fail Obstacle { name, problem: :is_input } }
+  :formula(formula) = @definition_at(at) else fail Obstacle { name, problem: :is_external }
 
   var uses: List<Id> = [@pages[at].id], numbers = List<F64>()
   operands = formula.operands()
@@ -397,6 +408,14 @@ pub fn Notebook.calculation(self, name: Str) -> Version {
   Version { name, content: :result(value, uses) }
 }
 
+// Whether the name has an undisputed formula, which may be `external(...)`.
+pub spec fn Notebook.has_formula(self, name: Str) -> Bool {
+  any at, page in @pages {
+    @accepts(at, name) and page.version.content is :definition(:formula(_) | :external(_), _)
+  }
+}
+
+// The arithmetic that the name is calculated by, if that's undisputed.
 pub spec fn Notebook.formula_of(self, name: Str) -> Formula? {
   at = try range_list(0, @pages.size).first_where(at => @accepts(at, name))
   if @pages[at].version.content is :definition(:formula(formula), _) { formula } else { none }

@@ -1,4 +1,5 @@
-// Which figures need recalculating, in what order, and what stands in the way of the rest.
+// Which figures need recalculating, in what order, which need a record, and what stands in the way
+// of the rest.
 part plan_proofs
 
 import graph { Graph }
@@ -9,10 +10,14 @@ import ./notebook { Notebook, Obstacle }
 // A figure that needs recalculating, but has to wait for an engineer to deal with the obstacle.
 pub data Blocked { name: Text, obstacle: Obstacle }
 
-// In each list of figures, one comes after those that it uses, unless they use each other.
+// An external figure that needs a record, and the figures to find it from.
+pub data Request { name: Text, sources: List<Text> }
+
+// In `ready` and `blocked`, a figure comes after those that it uses, unless they use each other.
 pub data Plan {
   disputed: List<Text> = [],  // sorted. These need a decision, and not a calculation
   ready: List<Text> = [],
+  to_record: List<Request> = [],  // sorted by name
   blocked: List<Blocked> = [],
 }
 
@@ -35,14 +40,24 @@ pub spec fn is_workable(book: Notebook, steps: [Text]) -> Bool {
 // What a figure will be once the plan has been followed.
 type Forecast = value(F64) | blocked(Obstacle)
 
+type Method = calculate(Formula) | record(sources: List<Text>)
+
 // A figure whose formula is undisputed, and has no current result.
-type Pending { name: Text, formula: Formula }
+type Pending { name: Text, method: Method }
+
+fn Pending.operands(self) -> List<Text> {
+  match @method {
+    :calculate(formula) => formula.operands()
+    :record(sources) => sources
+  }
+}
 
 fn current_result(book: Notebook, name: Str) -> F64? {
-  claim if book.formula_of(name) is not none { identical(result, book.current_number(name)) }
+  proved require book.has_formula(name)
+  claim identical(result, book.current_number(name))
 
   latest = try book.latest_result(name)
-  proof if book.formula_of(name) is not none { notebook.current_number_is(book, latest, name) }
+  proof notebook.current_number_is(book, latest, name)
   if book.lineage.is_current(latest) { book.pages[latest].version.value() } else { none }
 }
 
@@ -51,25 +66,18 @@ fn dependencies(pending: [Pending]) -> Graph {
   var positions = Map<Text, Int>()
   for at, figure in pending { positions[figure.name] = at }
 
-  Graph.of_lists(
-    pending.map(figure => figure.formula.operands().filter_map(name => positions.get(name)))
-  )
+  Graph.of_lists(pending.map(figure => figure.operands().filter_map(name => positions.get(name))))
 }
 
-// Tries the formula on the numbers that its operands will have, so that the plan never lists a
-// recalculation that would fail.
-fn Pending.rehearse(self, forecasts: Map<Text, Forecast>) -> Forecast {
-  claim if result is :value(value) {
-    identical(
-      @formula.value_if_known(
-        @formula.figures().map(operand => forecast_number(forecasts, operand))
-      ),
-      some(value),
-    )
+// The numbers that these figures will have. It fails with what blocks the first that will have
+// none.
+fn numbers_for(operands: [Text], forecasts: Map<Text, Forecast>) -> List<F64> {
+  claim if succeeds {
+    (every operand in operands { forecast_number(forecasts, operand) is not none })
+      and identical(result, operands.map(operand => forecast_number(forecasts, operand) else 0.0))
   }
 
   var numbers = List<F64>()
-  operands = @formula.operands()
   for at, operand in operands {
     invariant every done in operands[..at] { forecast_number(forecasts, done) is not none }
     invariant identical(
@@ -79,19 +87,42 @@ fn Pending.rehearse(self, forecasts: Map<Text, Forecast>) -> Forecast {
 
     match forecasts.get(operand) {
       some(:value(value)) => numbers.push(value)
-      some(:blocked(obstacle)) => return :blocked(obstacle)
-      none => return :blocked(Obstacle { name: operand, problem: :undefined })
+      some(:blocked(obstacle)) => fail obstacle
+      none => fail Obstacle { name: operand, problem: :undefined }
     }
   }
+
+  numbers
+}
+
+// What can be done for a pending figure when its turn comes.
+type Outlook = calculable(F64) | recordable(sources: List<Text>) | blocked(Obstacle)
+
+// Tries the formula on the numbers that its operands will have, so that the plan never lists a
+// recalculation that would fail, nor asks for a test on figures that are about to change.
+fn Pending.rehearse(self, forecasts: Map<Text, Forecast>) -> Outlook {
+  claim if result is :calculable(value) {
+    @method is :calculate(formula)
+      and identical(
+        formula.value_if_known(
+          formula.figures().map(operand => forecast_number(forecasts, operand))
+        ),
+        some(value),
+      )
+  }
+
+  operands = @operands()
+  numbers = numbers_for(operands, forecasts) catch obstacle { return :blocked(obstacle) }
+  :calculate(formula) = @method else return :recordable(operands)
 
   prove identical(
     numbers,
     operands.map(operand => forecast_number(forecasts, operand)).map(number => number else 0.0),
   )
-  value = @formula.value_with(numbers)
-    else return :blocked(Obstacle { name: @name, problem: :not_finite })
+  value =
+    formula.value_with(numbers) else return :blocked(Obstacle { name: @name, problem: :not_finite })
 
-  :value(value)
+  :calculable(value)
 }
 
 pub fn of(book: Notebook) -> Plan {
@@ -121,8 +152,10 @@ pub fn of(book: Notebook) -> Plan {
 
     invariant plan.ready.size == 0 and forecasts_hold(book, [], forecasts)
     invariant every figure in pending {
-      identical(book.formula_of(figure.name), some(figure.formula))
-        and book.current_number(figure.name) is none
+      book.current_number(figure.name) is none
+        and if figure.method is :calculate(formula) {
+          identical(book.formula_of(figure.name), some(formula))
+        }
     }
 
     [accepted] = book.heads(name) else {
@@ -140,8 +173,11 @@ pub fn of(book: Notebook) -> Plan {
 
     match book.definition_at(accepted) {
       :input(value) => forecasts[name] = :value(value)
-      :formula(_) if current_result(book, name) is some(value) => forecasts[name] = :value(value)
-      :formula(formula) => pending.push(Pending { name, formula })
+      :formula(_) | :external(_) if current_result(book, name) is some(value) => {
+        forecasts[name] = :value(value)
+      }
+      :formula(formula) => pending.push(Pending { name, method: :calculate(formula) })
+      :external(sources) => pending.push(Pending { name, method: :record(sources) })
     }
   }
 
@@ -152,23 +188,32 @@ pub fn of(book: Notebook) -> Plan {
     invariant is_workable(book, plan.ready) and forecasts_hold(book, plan.ready, forecasts)
 
     name = pending[at].name
-    forecast: Forecast = if uses.is_on_cycle(components, at) {
+    outlook: Outlook = if uses.is_on_cycle(components, at) {
       :blocked(Obstacle { name, problem: :circular })
     } else {
       pending[at].rehearse(forecasts)
     }
 
-    proof if forecast is :value(value) {
-      one_more_step(book, plan.ready, forecasts, pending[at], value)
+    proof if outlook is :calculable(value) and pending[at].method is :calculate(formula) {
+      one_more_step(book, plan.ready, forecasts, name, formula, value)
     }
 
-    match forecast {
-      :value(_) => plan.ready.push(name)
-      :blocked(obstacle) => plan.blocked.push(Blocked { name, obstacle })
+    match outlook {
+      :calculable(value) => {
+        plan.ready.push(name)
+        forecasts[name] = :value(value)
+      }
+      :recordable(sources) => {
+        plan.to_record.push(Request { name, sources })
+        forecasts[name] = :blocked(Obstacle { name, problem: :needs_record })
+      }
+      :blocked(obstacle) => {
+        plan.blocked.push(Blocked { name, obstacle })
+        forecasts[name] = :blocked(obstacle)
+      }
     }
-
-    forecasts[name] = forecast
   }
 
+  plan.to_record.sort_by(request => request.name[..])
   plan
 }

@@ -60,3 +60,38 @@ test "formulas from two laptops can form a circle" {
   merge(edit minji, jun)
   expect waits(minji) == ["b: b circular", "a: a circular", "c: a circular", "d: d circular"]
 }
+
+test "a record is asked for once its sources will be current, and what uses it waits" {
+  var book = ship()
+  enter(edit book, "speed", "10")
+  enter(edit book, "wake", "external(speed)")
+  enter(edit book, "cavitation", "external(speed, power)")
+  enter(edit book, "thrust", "resistance / wake")
+  enter(edit book, "noise", "external(thrust)")
+  expect of(book).ready == ["resistance", "power"]
+  expect of(book).to_record == [
+    Request { name: "cavitation", sources: ["power", "speed"] },
+    Request { name: "wake", sources: ["speed"] },
+  ]
+  expect waits(book) == ["thrust: wake needs_record", "noise: wake needs_record"]
+}
+
+test "an external figure is blocked as a formula would be" {
+  var book = ship(), other = Notebook.new()
+  enter(edit other, "draft", "9")
+  enter(edit book, "draft", "10")
+  merge(edit book, other)
+  enter(edit book, "ratio", "1 / (speed - 14)")
+  enter(edit book, "a", "external(draft, speed)")
+  enter(edit book, "b", "external(rpm)")
+  enter(edit book, "c", "external(c)")
+  enter(edit book, "d", "external(ratio)")
+  expect of(book).to_record == []
+  expect waits(book) == [
+    "a: draft disputed",
+    "b: rpm undefined",
+    "c: c circular",
+    "ratio: ratio not_finite",
+    "d: ratio not_finite",
+  ]
+}

@@ -15,34 +15,33 @@ proof fn one_more_step(
   book: Notebook,
   steps: [Text],
   forecasts: Map<Text, Forecast>,
-  figure: Pending,
+  name: Text,
+  formula: Formula,
   value: F64,
 ) {
   require is_workable(book, steps) and forecasts_hold(book, steps, forecasts)
-  require identical(book.formula_of(figure.name), some(figure.formula))
+  require identical(book.formula_of(name), some(formula))
   require identical(
-    figure.formula.value_if_known(
-      figure.formula.figures().map(operand => forecast_number(forecasts, operand))
-    ),
+    formula.value_if_known(formula.figures().map(operand => forecast_number(forecasts, operand))),
     some(value),
   )
 
-  claim identical(number_after(book, steps + [figure.name], figure.name), some(value))
-  claim every name: Text {
-    if name != figure.name {
-      identical(number_after(book, steps + [figure.name], name), number_after(book, steps, name))
+  claim identical(number_after(book, steps + [name], name), some(value))
+  claim every other: Text {
+    if other != name {
+      identical(number_after(book, steps + [name], other), number_after(book, steps, other))
     }
   }
 
-  claim is_workable(book, steps + [figure.name])
+  claim is_workable(book, steps + [name])
 
-  operands = figure.formula.figures()
+  operands = formula.figures()
 
   prove identical(
     operands.map(operand => forecast_number(forecasts, operand)),
     operands.map(operand => number_after(book, steps, operand)),
   )
-  prove every at in 0..steps.size { (steps + [figure.name])[..at + 1] == steps[..at + 1] }
+  prove every at in 0..steps.size { (steps + [name])[..at + 1] == steps[..at + 1] }
 }
 
 // Whether `now` is what `book` should come to after these recalculations.

@@ -16,6 +16,7 @@ pub fn content(book: Notebook, at: Size) -> Text {
   match book.pages[at].version.content {
     :definition(:input(value), _) => "{value}"
     :definition(:formula(formula), _) => formula.written()
+    :definition(:external(sources), _) => "external({sources.join(", ")})"
     :result(value, _) => printf.format_double(value, 'g', significant_digits)
   }
 }
@@ -26,7 +27,9 @@ pub fn obstacle(obstacle: Obstacle) -> Text {
     :undefined => "{name} has no value or formula"
     :disputed => "{name} is disputed"
     :is_input => "{name} is an input"
+    :is_external => "{name} is external"
     :not_calculated => "{name} hasn't been calculated"
+    :needs_record => "{name} needs a record"
     :not_finite => "the formula for {name} gives no finite number"
     :circular => "{name} depends on itself"
   }
@@ -83,7 +86,8 @@ pub spec fn label_word(book: Notebook, at: Int) -> Str {
 
 spec fn has_formula_in_play(book: Notebook, name: Str) -> Bool {
   any at, page in book.pages {
-    is_head(book.lineage.nodes, at, name) and page.version.content is :definition(:formula(_), _)
+    is_head(book.lineage.nodes, at, name)
+      and page.version.content is :definition(:formula(_) | :external(_), _)
   }
 }
 
@@ -109,7 +113,7 @@ fn status_row(book: Notebook, name: Str) -> List<Text> {
   claim is_status_row(book, result) and result[0] == name
 
   heads = book.heads(name)
-  has_formula = heads.any(at => book.definition_at(at) is :formula(_))
+  has_formula = heads.any(at => book.definition_at(at) is :formula(_) | :external(_))
   if has_formula and book.latest_result(name) is some(at) {
     return [name, content(book, at), book.label(at).name, note(book, at)]
   }
@@ -120,7 +124,8 @@ fn status_row(book: Notebook, name: Str) -> List<Text> {
 
 fn authors(book: Notebook, at: Size) -> Text { "by {book.pages[at].authors.join(", ")}" }
 
-// The disputes to settle, and the recalculations that are ready or blocked.
+// The disputes to settle, the recalculations that are ready, the records to get, and what's
+// blocked.
 pub fn work_to_do(book: Notebook, work: Plan) -> List<Text> {
   if work == Plan {} { return ["nothing to recalculate"] }
 
@@ -132,6 +137,10 @@ pub fn work_to_do(book: Notebook, work: Plan) -> List<Text> {
 
   if not work.ready.is_empty() { lines.push("recalculate in this order:") }
   for index, name in work.ready { lines.push("  {index + 1}. {name}") }
+
+  for each in work.to_record {
+    lines.push("record {each.name} from {each.sources.join(", ")}")
+  }
 
   if not work.blocked.is_empty() { lines.push("can't recalculate yet:") }
   for each in work.blocked {

@@ -41,7 +41,26 @@ fn expect_name(edit input: Scanner, wanted: Str) -> Text {
   name
 }
 
+fn parse_sources(edit input: Scanner) -> List<Text> {
+  var sources = List<Text>()
+  while sources.is_empty() or input.eat_token(",") {
+    start = next_offset(edit input)
+    name = expect_name(edit input, "a figure's name")
+    if formula.is_reserved(name) { fail input.error_at(start, "{name} is a constant") }
+    sources.push(name)
+  }
+
+  input.expect_token(")")
+  sources
+}
+
 fn parse_definition(edit input: Scanner) -> Definition {
+  var ahead = copy input
+  if eat_name(edit ahead) == "external" and ahead.eat_token("(") {
+    input = ahead
+    return Definition.found_from(parse_sources(edit input))
+  }
+
   start = next_offset(edit input)
   parsed = formula.parse(edit input)
   Definition.of(parsed) catch NotFinite {} {

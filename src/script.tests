@@ -78,3 +78,25 @@ test complaint {
 
 expect complaint("status").starts_with("2:1: expected `LAPTOP:`, laptops")
 expect complaint("minji: speed = 14 knots").starts_with("2:19: ")
+
+test "an external figure's sources are sorted, and repeats are dropped" {
+  expect command("minji: RT = {each("external(S, V)", "external ( V,S , V )")}")
+    == :act(0, :define("RT", :external(["S", "V"])))
+}
+
+test "a figure can be called external" {
+  expect command("minji: external = external(external)")
+    == :act(0, :define("external", :external(["external"])))
+  expect definition("external + 1") is :formula(parsed) and parsed.operands() == ["external"]
+}
+
+test "external(...) names figures, and is the whole right side" {
+  expect complaint("minji: x = external()") == "2:21: expected a figure's name"
+  expect complaint("minji: x = external(V,)") == "2:23: expected a figure's name"
+  expect complaint("minji: x = external(14)") == "2:21: expected a figure's name"
+  expect complaint("minji: x = external(pi)") == "2:21: pi is a constant"
+  expect complaint("minji: x = external(V * 2)").starts_with("2:23: ")
+  expect complaint("minji: x = external(V) + 1").starts_with("2:24: ")
+  expect complaint("minji: x = 2 * external(V)")
+    == "2:16: external(...) has to be all that follows `NAME =`"
+}

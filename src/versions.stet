@@ -14,7 +14,15 @@ pub Id is Ordered
 pub fn Id.short(self) -> Text { codec.hex(@hash[..4]) }
 
 // What an engineer says that a figure is.
-pub type Definition = input(F64) | formula(Formula)
+pub type Definition =
+  | input(F64)
+  | formula(Formula)
+  | external(sources: List<Text>)  // found elsewhere, as in a tank test, from these figures
+
+// The order of the sources and any repeats are dropped, so that they don't change the id.
+pub fn Definition.found_from(sources: [Text]) -> Definition {
+  :external(Set.of(sources).keys().sorted())
+}
 
 // Arithmetic that names no other figure, such as `14 * 0.5144`, is an input.
 pub fn Definition.of(take formula: Formula) -> Definition {
@@ -35,7 +43,7 @@ pub fn Version.id(self) -> Id { Id { hash: sha256.sha256(bytes.encode(self)) } }
 pub fn Version.value(self) -> F64? {
   match @content {
     :definition(:input(value), _) | :result(value, _) => value
-    :definition(:formula(_), _) => none
+    :definition(:formula(_) | :external(_), _) => none
   }
 }
 
