@@ -2,15 +2,22 @@
 // laptops don't matter here: a version is just a position in a list that only grows.
 part lineage_proofs
 
-// One version of a figure. A definition is an input or a formula that someone entered, and a result
-// is what a calculation saved.
+// One version of a figure. A definition is an input or a formula that someone entered. A result is
+// what a calculation saved, or a record, which someone entered too.
 pub data Node {
   name: Text,
+  is_entered: Bool,           // it's a definition or a record, so it can be replaced or disputed
   uses: List<Size> = [],      // for a result, its formula and its operands
-  replaces: List<Size> = [],  // for a definition, those of the same name that its author had seen
+  replaces: List<Size> = [],  // if it was entered, the rivals that its author had seen
 }
 
-pub fn Node.is_definition(self) -> Bool { @uses.is_empty() }
+pub fn Node.is_definition(self) -> Bool { @is_entered and @uses.is_empty() }
+
+// What was entered for one subject can replace or dispute only what else was entered for it. So a
+// figure's definitions, which use nothing, are rivals, and so are its records on the same versions.
+pub data Subject { name: Text, uses: List<Size> = [] }
+
+pub fn Node.subject(self) -> Subject { Subject { name: @name, uses: @uses } }
 
 pub type Label = current | stale | mixed
 
@@ -22,37 +29,45 @@ pub spec fn reaches(nodes: [Node], top: Int, below: Int) -> Bool {
   top == below or any used in nodes[top].uses { used < top and reaches(nodes, used, below) }
 }
 
-pub spec fn defines(nodes: [Node], at: Int, name: Str) -> Bool {
-  0 <= at < nodes.size and nodes[at].uses.size == 0 and nodes[at].name == name
+pub spec fn is_entered_for(nodes: [Node], at: Int, subject: Subject) -> Bool {
+  0 <= at < nodes.size and nodes[at].is_entered and nodes[at].subject() == subject
 }
 
-// Whether this is a definition of the name, and no other has replaced it.
-pub spec fn is_head(nodes: [Node], at: Int, name: Str) -> Bool {
-  defines(nodes, at, name) and every other in 0..nodes.size {
-    if nodes[other].name == name {
+// Whether this was entered for the subject, and no rival has replaced it.
+pub spec fn is_in_play(nodes: [Node], at: Int, subject: Subject) -> Bool {
+  is_entered_for(nodes, at, subject) and every other in 0..nodes.size {
+    if is_entered_for(nodes, other, subject) {
       every replaced in nodes[other].replaces { replaced != at }
     }
   }
 }
 
-// Whether a definition is neither replaced nor disputed.
+// Whether this is a definition of the name, and no other has replaced it.
+pub spec fn is_head(nodes: [Node], at: Int, name: Str) -> Bool {
+  is_in_play(nodes, at, Subject { name })
+}
+
+// Whether a definition or a record is neither replaced nor disputed.
 pub spec fn is_accepted(nodes: [Node], at: Int) -> Bool {
   0 <= at < nodes.size
-    and is_head(nodes, at, nodes[at].name)
-    and every rival in 0..nodes.size { rival == at or not is_head(nodes, rival, nodes[at].name) }
+    and is_in_play(nodes, at, nodes[at].subject())
+    and every rival in 0..nodes.size {
+      rival == at or not is_in_play(nodes, rival, nodes[at].subject())
+    }
 }
 
 pub spec fn rests_on_accepted(nodes: [Node], top: Int) -> Bool {
   every below in 0..nodes.size {
-    if reaches(nodes, top, below) and nodes[below].uses.size == 0 { is_accepted(nodes, below) }
+    if reaches(nodes, top, below) and nodes[below].is_entered { is_accepted(nodes, below) }
   }
 }
 
+// Two records on different versions aren't rivals, but those versions lead down to two that are.
 pub spec fn are_two_versions(nodes: [Node], a: Int, b: Int) -> Bool {
   a != b
     and 0 <= a < nodes.size
-    and defines(nodes, a, nodes[a].name)
-    and defines(nodes, b, nodes[a].name)
+    and is_entered_for(nodes, a, nodes[a].subject())
+    and is_entered_for(nodes, b, nodes[a].subject())
 }
 
 pub spec fn reaches_two_versions(nodes: [Node], top: Int) -> Bool {
@@ -66,13 +81,13 @@ pub spec fn reaches_two_versions(nodes: [Node], top: Int) -> Bool {
 pub type Lineage {
   pub readonly nodes: List<Node> = [],
 
-  // For each name, the definitions that nothing has replaced. Two or more are a dispute.
-  heads: Map<Text, List<Size>> = Map(),
+  // For each subject, the versions that nothing has replaced. Two or more are a dispute.
+  heads: Map<Subject, List<Size>> = Map(),
 
   // For each node, the results that use it directly.
   users: List<List<Size>> = [],
 
-  // For each node, whether all the definitions beneath it are the only heads of their names.
+  // For each node, whether all that was entered beneath it is the only head of its subject.
   is_fresh: List<Bool> = [],
 }
   claim refers_backward(@nodes)
@@ -83,14 +98,14 @@ pub type Lineage {
 
 pub fn Lineage.new() -> Lineage { Lineage {} }
 
-pub fn Lineage.heads_of(self, name: Str) -> List<Size> {
-  claim every at: Size { result.has(at) == is_head(@nodes, at, name) }
+pub fn Lineage.heads_of(self, subject: Subject) -> List<Size> {
+  claim every at: Size { result.has(at) == is_in_play(@nodes, at, subject) }
   claim is_rising(result)
 
-  if @heads.get(name) is some(heads) { heads } else { [] }
+  if @heads.get(subject) is some(heads) { heads } else { [] }
 }
 
-// Clears the flags of a definition that's no longer accepted, and of all that was built on it. A
+// Clears the flags of a version that's no longer accepted, and of all that was built on it. A
 // flag is never set again, so each link is followed at most once, however many changes there are.
 fn spoil(nodes: [Node], users: [List<Size>], edit is_fresh: List<Bool>, displaced: Size) {
   proved require refers_backward(nodes) and lists_users(nodes, users)
@@ -113,37 +128,43 @@ fn spoil(nodes: [Node], users: [List<Size>], edit is_fresh: List<Bool>, displace
   }
 }
 
-pub fn Lineage.add_definition(edit self, name: Str, replaces: [Size]) {
+// Adds a definition or a record.
+pub fn Lineage.add_entered(edit self, subject: Subject, replaces: [Size]) {
+  spec node = Node { name: subject.name, is_entered: true, uses: subject.uses, replaces }
+
+  require every used in subject.uses { used < @nodes.size }
   require every replaced in replaces { replaced < @nodes.size }
-  claim @nodes == old @nodes + [Node { name, replaces }]
+  claim @nodes == old @nodes + [node]
 
   spec before = @nodes
   spec was_fresh = @is_fresh
-  rivals = @heads_of(name)
+  rivals = @heads_of(subject)
   var heads = rivals.filter(rival => not replaces.has(rival))
-  @is_fresh.push(heads.is_empty())
+  is_fresh = heads.is_empty() and subject.uses.all(used => @is_fresh[used])
+  @is_fresh.push(is_fresh)
   heads.push(@nodes.size)
-  @heads[name] = heads
+  @heads[subject] = heads
+  for used in subject.uses { @users[used].push(@nodes.size) }
   @users.push([])
-  @nodes.push(Node { name, replaces })
+  @nodes.push(Node { name: subject.name, is_entered: true, uses: subject.uses, replaces })
 
   prove lists_heads(@nodes, @heads)
-  proof definition_keeps_flags(before, was_fresh, name, replaces, rivals, @is_fresh[before.size])
+  proof entering_keeps_flags(before, was_fresh, node, rivals, is_fresh)
 
   // A lone head is now either replaced or disputed. Several heads were disputed already.
   if rivals is [displaced] { spoil(@nodes, @users, edit @is_fresh, displaced) }
 }
 
-pub fn Lineage.add_result(edit self, name: Str, uses: [Size]) {
+pub fn Lineage.add_calculated(edit self, name: Str, uses: [Size]) {
   require not uses.is_empty()
   require every used in uses { used < @nodes.size }
-  claim @nodes == old @nodes + [Node { name, uses }]
+  claim @nodes == old @nodes + [Node { name, is_entered: false, uses }]
 
   is_fresh = uses.all(used => @is_fresh[used])
   @is_fresh.push(is_fresh)
   for used in uses { @users[used].push(@nodes.size) }
   @users.push([])
-  @nodes.push(Node { name, uses })
+  @nodes.push(Node { name, is_entered: false, uses })
 }
 
 pub fn Lineage.is_current(self, at: Size) -> Bool {
@@ -188,23 +209,26 @@ pub fn Lineage.beneath(self, top: Size) -> List<Size> {
   found
 }
 
-// Whether two of these nodes are different definitions of one name.
+// Whether two of these nodes are rivals.
 fn has_two_versions(nodes: [Node], among: [Size]) -> Bool {
   proved require every at in among { at < nodes.size }
   claim result == any a in among {
     any b in among { are_two_versions(nodes, a, b) }
   }
 
-  var first_seen = Map<Text, Size>()
+  var first_seen = Map<Subject, Size>()
   for index, at in among {
-    invariant every name, seen in first_seen { among.has(seen) and defines(nodes, seen, name) }
+    invariant every subject, seen in first_seen {
+      among.has(seen) and is_entered_for(nodes, seen, subject)
+    }
+
     invariant every done in 0..index {
-      if nodes[among[done]].uses.size == 0 {
-        first_seen.get(nodes[among[done]].name) == among[done]
+      if nodes[among[done]].is_entered {
+        first_seen.get(nodes[among[done]].subject()) == among[done]
       }
     }
 
-    if nodes[at].is_definition() and first_seen.get_or_insert(nodes[at].name, at) != at {
+    if nodes[at].is_entered and first_seen.get_or_insert(nodes[at].subject(), at) != at {
       return true
     }
   }
@@ -217,7 +241,7 @@ pub fn Lineage.label(self, at: Size) -> Label {
   claim (result is :current) == rests_on_accepted(@nodes, at)
   claim (result is :mixed) == reaches_two_versions(@nodes, at)
 
-  // A name has at most one lone head, so a fresh node can't be mixed.
+  // A subject has at most one lone head, so a fresh node can't be mixed.
   if @is_current(at) { return :current }
   if has_two_versions(@nodes, @beneath(at)) { :mixed } else { :stale }
 }

@@ -14,13 +14,13 @@ spec fn is_rising(positions: [Size]) -> Bool {
   }
 }
 
-spec fn lists_heads(nodes: [Node], heads: Map<Text, List<Size>>) -> Bool {
-  (every name, listed in heads {
-    is_rising(listed) and every at in listed { is_head(nodes, at, name) }
+spec fn lists_heads(nodes: [Node], heads: Map<Subject, List<Size>>) -> Bool {
+  (every subject, listed in heads {
+    is_rising(listed) and every at in listed { is_in_play(nodes, at, subject) }
   })
     and every at in 0..nodes.size {
-      if is_head(nodes, at, nodes[at].name) {
-        heads.get(nodes[at].name) is some(listed) and listed.any(head => head == at)
+      if is_in_play(nodes, at, nodes[at].subject()) {
+        heads.get(nodes[at].subject()) is some(listed) and listed.any(head => head == at)
       }
     }
 }
@@ -42,21 +42,15 @@ spec fn is_flag_right(nodes: [Node], is_fresh: [Bool], at: Int) -> Bool {
   0 <= at < nodes.size
     and at < is_fresh.size
     and is_fresh[at]
-      == if nodes[at].uses.size == 0 {
-        is_accepted(nodes, at)
-      } else {
-        every used in nodes[at].uses { used < is_fresh.size and is_fresh[used] }
-      }
+      == ((not nodes[at].is_entered or is_accepted(nodes, at))
+        and every used in nodes[at].uses { used < is_fresh.size and is_fresh[used] })
 }
 
 // Whether a node's flag should be clear, going by the flags just below it.
 spec fn is_spoiled(nodes: [Node], is_fresh: [Bool], at: Int) -> Bool {
   0 <= at < nodes.size
-    and if nodes[at].uses.size == 0 {
-      not is_accepted(nodes, at)
-    } else {
-      any used in nodes[at].uses { used < is_fresh.size and not is_fresh[used] }
-    }
+    and ((nodes[at].is_entered and not is_accepted(nodes, at))
+      or any used in nodes[at].uses { used < is_fresh.size and not is_fresh[used] })
 }
 
 proof fn flag_means_accepted(nodes: [Node], is_fresh: [Bool], top: Size) {
@@ -110,64 +104,62 @@ proof fn closed_has_all(nodes: [Node], is_found: [Bool], top: Size, below: Size)
   }
 }
 
-// The only definition that a new one can stop from being accepted is the lone head of its name.
-proof fn accepted_after_definition(
-  before: [Node],
-  name: Str,
-  replaces: [Size],
-  rivals: [Size],
-  at: Size,
-) {
-  require refers_backward(before) and every replaced in replaces { replaced < before.size }
-  require is_rising(rivals) and every head: Size { rivals.has(head) == is_head(before, head, name) }
-  require at <= before.size
-  claim is_accepted(before + [Node { name, replaces }], at)
+// Whether `node` can be entered after `before`, where these are its rivals in play.
+spec fn can_enter(before: [Node], node: Node, rivals: [Size]) -> Bool {
+  refers_backward(before)
+    and node.is_entered
+    and (every used in node.uses { used < before.size })
+    and (every replaced in node.replaces { replaced < before.size })
+    and is_rising(rivals)
+    and every head: Size { rivals.has(head) == is_in_play(before, head, node.subject()) }
+}
+
+// The only version that a new one can stop from being accepted is the lone head of its subject.
+proof fn accepted_after_entering(before: [Node], node: Node, rivals: [Size], at: Size) {
+  require can_enter(before, node, rivals) and at <= before.size
+  claim is_accepted(before + [node], at)
     == if at == before.size {
-      every rival in rivals { replaces.has(rival) }
+      every rival in rivals { node.replaces.has(rival) }
     } else {
       is_accepted(before, at) and not (rivals.size == 1 and rivals[0] == at)
     }
 }
 
-proof fn definition_keeps_flags(
+proof fn entering_keeps_flags(
   before: [Node],
   was_fresh: [Bool],
-  name: Str,
-  replaces: [Size],
+  node: Node,
   rivals: [Size],
-  is_alone: Bool,
+  is_fresh: Bool,
 ) {
-  require refers_backward(before) and every replaced in replaces { replaced < before.size }
-  require is_rising(rivals) and every head: Size { rivals.has(head) == is_head(before, head, name) }
-  require was_fresh.size == before.size
+  require can_enter(before, node, rivals) and was_fresh.size == before.size
   require every at in 0..before.size { is_flag_right(before, was_fresh, at) }
-  require is_alone == every rival in rivals { replaces.has(rival) }
-  claim if rivals.size == 1 {
-    not is_accepted(before + [Node { name, replaces }], rivals[0])
-  }
+  require is_fresh
+    == ((every rival in rivals { node.replaces.has(rival) })
+      and every used in node.uses { was_fresh[used] })
+  claim if rivals.size == 1 { not is_accepted(before + [node], rivals[0]) }
 
   claim every at in 0..=before.size {
     if not (rivals.size == 1 and rivals[0] == at) {
-      is_flag_right(before + [Node { name, replaces }], was_fresh + [is_alone], at)
+      is_flag_right(before + [node], was_fresh + [is_fresh], at)
     }
   } by {
-    accepted_after_definition(before, name, replaces, rivals, at)
+    accepted_after_entering(before, node, rivals, at)
   }
 }
 
 pub proof fn rests_through_uses(lineage: Lineage, at: Size) {
   require at < lineage.nodes.size
   claim rests_on_accepted(lineage.nodes, at)
-    == if lineage.nodes[at].uses.size == 0 {
-      is_accepted(lineage.nodes, at)
-    } else {
-      every used in lineage.nodes[at].uses { used < at and rests_on_accepted(lineage.nodes, used) }
-    }
+    == ((not lineage.nodes[at].is_entered or is_accepted(lineage.nodes, at))
+      and every used in lineage.nodes[at].uses {
+        used < at and rests_on_accepted(lineage.nodes, used)
+      })
 }
 
-// A new result doesn't change whether anything else is current.
+// A new calculation doesn't change whether anything else is current.
 pub proof fn result_keeps_current(before: Lineage, after: Lineage, node: Node, at: Size) {
-  require after.nodes == before.nodes + [node] and node.uses.size > 0 and node.replaces.size == 0
+  require after.nodes == before.nodes + [node] and not node.is_entered
   require at < before.nodes.size
   claim rests_on_accepted(after.nodes, at) == rests_on_accepted(before.nodes, at)
   decreases at

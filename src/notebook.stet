@@ -4,8 +4,8 @@ part notebook_agreement, notebook_proofs
 
 import ./formula { Formula }
 import ./lineage {
-  Label, Lineage, Node, are_two_versions, defines, is_accepted, is_head, reaches,
-  reaches_two_versions, rests_on_accepted,
+  Label, Lineage, Node, Subject, are_two_versions, is_accepted, is_entered_for, is_head, is_in_play,
+  reaches, reaches_two_versions, rests_on_accepted,
 }
 import ./versions { Definition, Id, Version }
 
@@ -41,9 +41,14 @@ pub spec fn points_to(pages: [Page], positions: [Size], ids: [Id]) -> Bool {
 // Whether a node has the name of a version, and just the links that the version records.
 pub spec fn mirrors(pages: [Page], node: Node, version: Version) -> Bool {
   node.name == version.name and match version.content {
-    :definition(_, replaces) => node.uses.size == 0 and points_to(pages, node.replaces, replaces)
+    :definition(_, replaces) => {
+      node.is_entered and node.uses.size == 0 and points_to(pages, node.replaces, replaces)
+    }
     :result(_, uses) => {
-      node.uses.size > 0 and node.replaces.size == 0 and points_to(pages, node.uses, uses)
+      not node.is_entered
+        and node.uses.size > 0
+        and node.replaces.size == 0
+        and points_to(pages, node.uses, uses)
     }
   }
 }
@@ -122,13 +127,13 @@ fn Notebook.add_page(edit self, id: Id, version: Version) -> Size {
       replaced = replaces.map(other => @position_of(other))
 
       // allow(slow-guard): it only loops over this version's own links
-      @lineage.add_definition(version.name, replaced)
+      @lineage.add_entered(Subject { name: version.name }, replaced)
     }
     :result(_, uses) => {
       used = uses.map(other => @position_of(other))
 
       // allow(slow-guard): it only loops over this version's own links
-      @lineage.add_result(version.name, used)
+      @lineage.add_calculated(version.name, used)
     }
   }
 
@@ -205,7 +210,7 @@ pub fn Notebook.heads(self, name: Str) -> List<Size> {
     every i in 0..j { @pages[result[i]].id < @pages[result[j]].id }
   }
 
-  @lineage.heads_of(name).sorted_by(at => @pages[at].id)
+  @lineage.heads_of(Subject { name }).sorted_by(at => @pages[at].id)
 }
 
 pub fn Notebook.definition_at(self, at: Size) -> read Definition {
@@ -215,7 +220,7 @@ pub fn Notebook.definition_at(self, at: Size) -> read Definition {
 
 // Whether this page has the one definition of the name that's in play.
 pub spec fn Notebook.accepts(self, at: Int, name: Str) -> Bool {
-  is_accepted(@lineage.nodes, at) and @lineage.nodes[at].name == name
+  is_accepted(@lineage.nodes, at) and is_head(@lineage.nodes, at, name)
 }
 
 pub spec fn Notebook.defines_as(self, name: Str, definition: Definition) -> Bool {
@@ -264,7 +269,7 @@ pub fn Notebook.accepted(self, name: Str) -> Size {
     every at in 0..@pages.size { not @accepts(at, name) }
   }
 
-  match @lineage.heads_of(name) {
+  match @lineage.heads_of(Subject { name }) {
     [only] => only
     [] => fail Obstacle { name, problem: :undefined }
     else => fail Obstacle { name, problem: :disputed }

@@ -15,15 +15,17 @@ spec fn indexes_names(pages: [Page], by_name: Map<Text, List<Size>>) -> Bool {
     }
 }
 
-// Following what replaced a definition always ends at one that's in play.
-proof fn has_head(book: Notebook, at: Size, name: Str) {
-  require defines(book.lineage.nodes, at, name)
-  claim any head in 0..book.pages.size { is_head(book.lineage.nodes, head, name) }
+// Following what replaced a version always ends at one that's in play.
+proof fn has_head(book: Notebook, at: Size, subject: Subject) {
+  require is_entered_for(book.lineage.nodes, at, subject)
+  claim any head in 0..book.pages.size { is_in_play(book.lineage.nodes, head, subject) }
   decreases book.pages.size - at
 
   nodes = book.lineage.nodes
-  if nodes.find_where(node => node.name == name and node.replaces.has(at)) is some(later) {
-    has_head(book, later, name)
+  if nodes.find_where(
+    node => node.is_entered and node.subject() == subject and node.replaces.has(at)
+  ) is some(later) {
+    has_head(book, later, subject)
   }
 }
 
@@ -33,7 +35,7 @@ proof fn redefinition_is_new(book: Notebook, version: Version, at: Size) {
   claim book.pages[at].version != version
 
   if book.pages[at].version == version and version.content is :definition(_, replaces) {
-    has_head(book, at, version.name)
+    has_head(book, at, Subject { name: version.name })
   }
 }
 
