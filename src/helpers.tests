@@ -27,6 +27,20 @@ pub fn calculate(edit book: Notebook, name: Str, author: Str = "minji") {
   book.add(version, author, book.pages.size)
 }
 
+pub fn record(edit book: Notebook, name: Str, value: F64, author: Str = "minji") {
+  version = book.recording(name, value, book.basis(name)) else return
+  book.add(version, author, book.pages.size)
+}
+
+// Resistance is external, and has no record yet.
+pub fn tank_test() -> Notebook {
+  var book = Notebook.new()
+  enter(edit book, "speed", "14")
+  enter(edit book, "resistance", "external(speed)")
+  enter(edit book, "thrust", "2 * resistance")
+  book
+}
+
 // Power reaches speed by two paths, one of them through resistance. Both results are current.
 pub fn ship() -> Notebook {
   var book = Notebook.new()

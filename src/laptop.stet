@@ -82,7 +82,9 @@ fn Laptop.append(edit self, take entry: Entry) -> ignorable Size {
 
 // Saves a version that was made from this laptop's notebook, and returns its position there.
 pub fn Laptop.save(edit self, take version: Version) -> ignorable Size {
-  proved require @book.is_redefinition(version) or @book.is_calculation(version)
+  proved require @book.is_redefinition(version)
+    or @book.is_calculation(version)
+    or @book.is_recording(version)
   claim is_added(old @book, @book, old version, result) and is_saved_last(old @book, @book, result)
   claim @log.size == old @log.size + 1
   claim @log.last() is some(entry)

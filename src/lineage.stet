@@ -47,6 +47,10 @@ pub spec fn is_head(nodes: [Node], at: Int, name: Str) -> Bool {
   is_in_play(nodes, at, Subject { name })
 }
 
+pub spec fn is_replaced(nodes: [Node], at: Int) -> Bool {
+  0 <= at < nodes.size and nodes[at].is_entered and not is_in_play(nodes, at, nodes[at].subject())
+}
+
 // Whether a definition or a record is neither replaced nor disputed.
 pub spec fn is_accepted(nodes: [Node], at: Int) -> Bool {
   0 <= at < nodes.size
@@ -103,6 +107,13 @@ pub fn Lineage.heads_of(self, subject: Subject) -> List<Size> {
   claim is_rising(result)
 
   if @heads.get(subject) is some(heads) { heads } else { [] }
+}
+
+pub fn Lineage.has_replaced(self, at: Size) -> Bool {
+  require at < @nodes.size
+  claim result == is_replaced(@nodes, at)
+
+  @nodes[at].is_entered and not @heads_of(@nodes[at].subject()).has(at)
 }
 
 // Clears the flags of a version that's no longer accepted, and of all that was built on it. A

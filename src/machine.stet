@@ -47,7 +47,9 @@ fn write_log(edit disk: List<u8>, log: [Entry], written_count: Size) {
 // Saves an engineer's work, which is on the disk once this returns. Returns its page's position.
 pub fn Machine.save(edit self, take version: Version) -> ignorable Size {
   proved require if @laptop is some(laptop) {
-    laptop.book.is_redefinition(version) or laptop.book.is_calculation(version)
+    laptop.book.is_redefinition(version)
+      or laptop.book.is_calculation(version)
+      or laptop.book.is_recording(version)
   }
 
   claim old @laptop is some(before)

@@ -15,6 +15,15 @@ fn last_output(script: Str) -> Text {
   lines[last + 1..].map(line => line.trim()).join("\n")
 }
 
+// Runs the commands that a transcript repeats, and expects them to print just that transcript.
+fn expect_transcript(transcript: Str, exit_code: u8 = 0) {
+  script = transcript.lines().filter_map(line => line.strip_prefix("> ")).join("\n")
+  with_tool(() => {
+    result = run_command("", input: script)
+    expect result.stdout == "{transcript}\n" and result.exit_code == exit_code
+  })
+}
+
 test "the example prints what its .out file has" with scenarios {
   with_tool(() => {
     expect run_command("", input: shipyard.utf8_lossy())
@@ -142,4 +151,121 @@ test "an old estimate of an external figure can be used, as any stale result can
     expect last_output("{start}a: recalc")
       == "record RT from V\ncan't recalculate yet:\nT, because RT needs a record"
   })
+}
+
+test "a record goes stale when what it was found from changes" with scenarios {
+  transcript = """
+    > laptops a
+    > a: V = 14
+    > a: S = 100
+    > a: RT = external(V, S)
+    > a: PE = RT * V
+    > a: status
+      PE    -  missing
+      RT    -  missing
+      S   100  input
+      V    14  input
+      record RT from S, V
+      can't recalculate yet:
+        PE, because RT needs a record
+    > a: record RT = 671
+      RT = 671, current
+    > a: recalc
+      PE = 9394, current
+    > a: RT = external(S, V, S)
+      unchanged
+    > a: V = 15
+    > a: status
+      PE  9394  stale  a change to V
+      RT   671  stale  a change to V
+      S    100  input
+      V     15  input
+      record RT from S, V
+      can't recalculate yet:
+        PE, because RT needs a record
+    > a: calc PE
+      PE = 10065, mixed (different versions of V)
+    > a: record RT = 790
+      RT = 790, current
+    > a: recalc
+      PE = 11850, current
+    > a: status
+      PE  11850  current
+      RT    790  current
+      S     100  input
+      V      15  input
+      nothing to recalculate
+    """
+  expect_transcript(transcript)
+}
+
+test "the plan asks for each record when its turn comes" with scenarios {
+  transcript = """
+    > laptops a
+    > a: kn = 14
+    > a: V = kn / 2
+    > a: RT = external(V)
+    > a: T = RT * 2
+    > a: eta = external(T)
+    > a: status
+      RT    -  missing
+      T     -  missing
+      V     -  missing
+      eta   -  missing
+      kn   14  input
+      recalculate in this order:
+        1. V
+      record RT from V
+      can't recalculate yet:
+        T, because RT needs a record
+        eta, because RT needs a record
+    > a: recalc
+      V = 7, current
+      record RT from V
+      can't recalculate yet:
+        T, because RT needs a record
+        eta, because RT needs a record
+    > a: record RT = 1200 / 2
+      RT = 600, current
+    > a: recalc
+      T = 1200, current
+      record eta from T
+    > a: record eta = 0.65123456
+      eta = 0.65123456, current
+    > a: recalc
+      nothing to recalculate
+    """
+  expect_transcript(transcript)
+}
+
+test "a correction makes what was built on the old record stale" with scenarios {
+  transcript = """
+    > laptops a
+    > a: V = 14
+    > a: RT = external(V)
+    > a: T = RT * 2
+    > a: gap = T - RT
+    > a: record RT = 617
+      RT = 617, current
+    > a: recalc
+      T = 1234, current
+      gap = 617, current
+    > a: record RT = 617
+      unchanged
+    > a: record RT = 671
+      RT = 671, current
+    > a: calc gap
+      gap = 563, mixed (different versions of RT)
+    > a: record RT = 617
+      RT = 617, current
+    > a: status
+      RT    617  current
+      T    1234  stale    a change to RT
+      V      14  input
+      gap   563  mixed    different versions of RT
+      recalculate in this order:
+        1. T
+        2. gap
+    """
+  expect_transcript(transcript)
 }

@@ -1,11 +1,11 @@
 // All the versions that one laptop knows. What a notebook says depends only on which versions were
 // added to it, and not on their order, so laptops that know the same things agree.
-part notebook_agreement, notebook_proofs
+part notebook_agreement, notebook_proofs, notebook_records
 
 import ./formula { Formula }
 import ./lineage {
   Label, Lineage, Node, Subject, are_two_versions, is_accepted, is_entered_for, is_head, is_in_play,
-  reaches, reaches_two_versions, rests_on_accepted,
+  is_replaced, reaches, reaches_two_versions, rests_on_accepted,
 }
 import ./versions { Definition, Id, Version }
 
@@ -17,12 +17,13 @@ pub data Page {
   clock: Size = 0,           // the logical time of its latest save
 }
 
-// Why a figure can't be calculated.
+// Why a figure can't be calculated or recorded.
 pub type Problem =
   | undefined
   | disputed
   | is_input
   | is_external
+  | not_external
   | not_calculated
   | needs_record
   | not_finite
@@ -49,6 +50,12 @@ pub spec fn mirrors(pages: [Page], node: Node, version: Version) -> Bool {
         and node.uses.size > 0
         and node.replaces.size == 0
         and points_to(pages, node.uses, uses)
+    }
+    :record(_, uses, replaces) => {
+      node.is_entered
+        and node.uses.size > 0
+        and points_to(pages, node.uses, uses)
+        and points_to(pages, node.replaces, replaces)
     }
   }
 }
@@ -135,6 +142,14 @@ fn Notebook.add_page(edit self, id: Id, version: Version) -> Size {
       // allow(slow-guard): it only loops over this version's own links
       @lineage.add_calculated(version.name, used)
     }
+    :record(_, uses, replaces) => {
+      if uses.is_empty() { panic("a record uses its formula") }
+      used = uses.map(other => @position_of(other))
+      replaced = replaces.map(other => @position_of(other))
+
+      // allow(slow-guard): it only loops over this version's own links
+      @lineage.add_entered(Subject { name: version.name, uses: used }, replaced)
+    }
   }
 
   at = @pages.size
@@ -161,16 +176,24 @@ pub fn Notebook.add(edit self, version: Version, author: Str, clock: Size) -> ig
     }
   }
 
+  // So does a record.
+  claim every at, page in old @pages {
+    if page.version.content is :record(_, _, _) and is_replaced(@lineage.nodes, at) {
+      is_replaced(old @lineage.nodes, at)
+        or (version.content is :record(_, _, replaces) and replaces.has(page.id))
+    }
+  }
+
   // Entering a figure settles any dispute over it.
   claim if (old self).is_redefinition(version) { @accepts(result, version.name) } by {
     redefinition_is_accepted(old self, self, version, result)
   }
 
-  // A result never starts or ends a dispute.
+  // A calculation never starts or ends a dispute.
   claim if version.content is :result(_, _) {
-    every at in 0..@pages.size {
-      is_head(@lineage.nodes, at, @pages[at].version.name)
-        == is_head(old @lineage.nodes, at, @pages[at].version.name)
+    every at, node in @lineage.nodes {
+      is_in_play(@lineage.nodes, at, node.subject())
+        == is_in_play(old @lineage.nodes, at, node.subject())
     }
   }
 
@@ -203,6 +226,16 @@ pub fn Notebook.label(self, at: Size) -> Label {
   @lineage.label(at)
 }
 
+// The versions of a subject that nothing has replaced, in the order of their ids.
+fn Notebook.in_play(self, subject: Subject) -> List<Size> {
+  claim every at: Size { result.has(at) == is_in_play(@lineage.nodes, at, subject) }
+  claim every j in 0..result.size {
+    every i in 0..j { @pages[result[i]].id < @pages[result[j]].id }
+  }
+
+  @lineage.heads_of(subject).sorted_by(at => @pages[at].id)
+}
+
 // The definitions of a name that nothing has replaced, in the order of their ids.
 pub fn Notebook.heads(self, name: Str) -> List<Size> {
   claim every at: Size { result.has(at) == is_head(@lineage.nodes, at, name) }
@@ -210,7 +243,7 @@ pub fn Notebook.heads(self, name: Str) -> List<Size> {
     every i in 0..j { @pages[result[i]].id < @pages[result[j]].id }
   }
 
-  @lineage.heads_of(Subject { name }).sorted_by(at => @pages[at].id)
+  @in_play(Subject { name })
 }
 
 pub fn Notebook.definition_at(self, at: Size) -> read Definition {
@@ -289,14 +322,19 @@ pub fn Notebook.history(self, name: Str) -> List<Size> {
 pub spec fn Notebook.is_result_of(self, at: Int, name: Str) -> Bool {
   0 <= at < @pages.size
     and @pages[at].version.name == name
-    and @pages[at].version.content is :result(_, _)
+    and @pages[at].version.content is :result(_, _) | :record(_, _, _)
+}
+
+// Whether this result can stand for the name. A record that has been replaced never does.
+spec fn Notebook.is_candidate(self, at: Int, name: Str) -> Bool {
+  @is_result_of(at, name) and not is_replaced(@lineage.nodes, at)
 }
 
 // Whether no other result of the name beats this one, by being current when it isn't, or else by
 // being saved later. The ids break a tie.
 pub spec fn Notebook.is_latest(self, at: Int, name: Str) -> Bool {
-  @is_result_of(at, name) and every other in 0..@pages.size {
-    if @is_result_of(other, name) {
+  @is_candidate(at, name) and every other in 0..@pages.size {
+    if @is_candidate(other, name) {
       if rests_on_accepted(@lineage.nodes, other) == rests_on_accepted(@lineage.nodes, at) {
         (@pages[other].clock, @pages[other].id) <= (@pages[at].clock, @pages[at].id)
       } else {
@@ -313,7 +351,7 @@ pub fn Notebook.latest_result(self, name: Str) -> Size? {
   claim if result is some(at) { @is_latest(at, name) }
 
   positions = try @by_name.get(name)
-  results = positions.filter(at => @pages[at].version.content is :result(_, _))
+  results = positions.filter(at => @pages[at].version.is_result() and not @lineage.has_replaced(at))
   results.max_by(at => (@lineage.is_current(at), @pages[at].clock, @pages[at].id))
 }
 

@@ -1,4 +1,4 @@
-import ./helpers { calculate, definition, enter, merge, ship }
+import ./helpers { calculate, definition, enter, merge, record, ship, tank_test }
 
 fn Notebook.speeds(self) -> List<F64> {
   @heads("speed").filter_map(at => @pages[at].version.value()).sorted_by(value => value)
@@ -197,4 +197,33 @@ test "a disputed formula can't be calculated, and nor can what uses its result" 
     name: "resistance",
     problem: :disputed,
   }
+}
+
+test "a replaced record is never the latest result, even if it was saved last" {
+  var minji = tank_test(), jun = tank_test()
+  for value in [617.0, 671.0] { record(edit minji, "resistance", value) }
+  enter(edit minji, "speed", "15")
+
+  late = jun.recording("resistance", 617.0, jun.basis("resistance")) else panic("it's jun's first")
+  minji.add(late, "jun", clock: 1000)
+  expect minji.shown("resistance") == "671 stale"
+}
+
+test "a record that can't be made names the figure to blame" {
+  var book = tank_test(), other = Notebook.new()
+  enter(edit book, "noise", "external(thrust)")
+  enter(edit book, "wake", "external(resistance)")
+  enter(edit book, "heel", "external(wind)")
+  expect book.basis("speed") fails Obstacle { name: "speed", problem: :not_external }
+  expect book.basis("thrust") fails Obstacle { name: "thrust", problem: :not_external }
+  expect book.basis("rpm") fails Obstacle { name: "rpm", problem: :undefined }
+  expect book.basis("heel") fails Obstacle { name: "wind", problem: :undefined }
+  expect book.basis("noise") fails Obstacle { name: "thrust", problem: :not_calculated }
+  expect book.basis("wake") fails Obstacle { name: "resistance", problem: :needs_record }
+
+  enter(edit other, "speed", "15")
+  enter(edit other, "heel", "external(speed)")
+  merge(edit book, other)
+  expect book.basis("resistance") fails Obstacle { name: "speed", problem: :disputed }
+  expect book.basis("heel") fails Obstacle { name: "heel", problem: :disputed }
 }

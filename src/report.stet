@@ -1,20 +1,20 @@
 // What a notebook says, in words for an engineer.
 import printf
 import unicode
-import ./lineage { is_head, reaches_two_versions, rests_on_accepted }
+import ./lineage { Subject, is_head, reaches_two_versions, rests_on_accepted }
 import ./notebook { Notebook, Obstacle }
 import ./plan { Plan }
 
-// Results are shown rounded, and saved and passed on in full.
+// Calculated results are shown rounded, and saved and passed on in full.
 const significant_digits = 6
 
 // A note on a label names this many figures, and counts the rest.
 const max_names_in_note = 3
 
-// An input as it was entered, a formula, or a result's number.
+// An input or a record as it was entered, a formula, or a result's number.
 pub fn content(book: Notebook, at: Size) -> Text {
   match book.pages[at].version.content {
-    :definition(:input(value), _) => "{value}"
+    :definition(:input(value), _) | :record(value, _, _) => "{value}"
     :definition(:formula(formula), _) => formula.written()
     :definition(:external(sources), _) => "external({sources.join(", ")})"
     :result(value, _) => printf.format_double(value, 'g', significant_digits)
@@ -28,6 +28,7 @@ pub fn obstacle(obstacle: Obstacle) -> Text {
     :disputed => "{name} is disputed"
     :is_input => "{name} is an input"
     :is_external => "{name} is external"
+    :not_external => "{name} isn't external"
     :not_calculated => "{name} hasn't been calculated"
     :needs_record => "{name} needs a record"
     :not_finite => "the formula for {name} gives no finite number"
@@ -44,37 +45,48 @@ fn listed(names: [Text]) -> Text {
   }
 }
 
-// Names the figures that keep a result from being current, by what's wrong with each. A figure of
-// which it reaches two versions is only named for that.
+// What can be wrong with a figure beneath a result, from the worst down.
+table Fault | words: Str {
+  mixed     | "different versions of"
+  disputed  | "a dispute over"
+  changed   | "a change to"
+}
+
+// What's wrong with this definition or record itself, whatever it rests on.
+fn own_fault(book: Notebook, at: Size) -> Fault? {
+  heads = book.lineage.heads_of(book.lineage.nodes[at].subject())
+  if heads == [at] { return none }
+  if heads.size > 1 { :disputed } else { :changed }
+}
+
+// Names the figures that keep a result from being current, each for the worst of its faults.
 pub fn note(book: Notebook, at: Size) -> Text {
   if book.lineage.is_current(at) { return "" }
 
   nodes = book.lineage.nodes
-  definitions = book.lineage.beneath(at).filter(below => nodes[below].is_definition())
-  var version_counts = Map<Text, Int>()
-  for below in definitions {
-    if not book.lineage.is_current(below) { version_counts[nodes[below].name] = 0 }
+  entered = book.lineage.beneath(at).filter(below => nodes[below].is_entered)
+  suspects = entered.filter(below => not book.lineage.is_current(below))
+  var version_counts = Map<Subject, Int>()
+  for below in suspects { version_counts[nodes[below].subject()] = 0 }
+  for below in entered {
+    if edit version_counts.get(nodes[below].subject()) is some(count) { count += 1 }
   }
 
-  for below in definitions {
-    if edit version_counts.get(nodes[below].name) is some(count) { count += 1 }
+  var faults = Map<Text, Fault>()
+  for below in suspects {
+    own = own_fault(book, below) else continue
+    fault: Fault = if version_counts[nodes[below].subject()] > 1 { :mixed } else { own }
+    edit worst = faults.get_or_insert(nodes[below].name, fault)
+    if Int(fault) < Int(worst) { worst = fault }
   }
 
-  var mixed = List<Text>(), disputed = List<Text>(), changed = List<Text>()
-  for name in version_counts.keys().sorted() {
-    if version_counts[name] > 1 {
-      mixed.push(name)
-    } else if book.heads(name).size > 1 {
-      disputed.push(name)
-    } else {
-      changed.push(name)
-    }
-  }
-
+  names = faults.keys().sorted()
   var parts = List<Text>()
-  if not mixed.is_empty() { parts.push("different versions of {listed(mixed)}") }
-  if not disputed.is_empty() { parts.push("a dispute over {listed(disputed)}") }
-  if not changed.is_empty() { parts.push("a change to {listed(changed)}") }
+  for fault in Fault.all {
+    blamed = names.filter(name => faults[name] == fault)
+    if not blamed.is_empty() { parts.push("{fault.words} {listed(blamed)}") }
+  }
+
   parts.join("; ")
 }
 
@@ -177,7 +189,7 @@ fn standing(heads: [Size], definition: Size) -> Text {
 fn history_row(book: Notebook, at: Size) -> List<Text> {
   claim result.size == 4
   claim result[1]
-    == if book.pages[at].version.content is :result(_, _) {
+    == if book.pages[at].version.content is :result(_, _) | :record(_, _, _) {
       label_word(book, at)
     } else if book.accepts(at, book.pages[at].version.name) {
       "accepted"

@@ -1,4 +1,4 @@
-import ./helpers { calculate, enter, merge, ship }
+import ./helpers { calculate, enter, merge, record, ship, tank_test }
 
 expect status(Notebook.new()) == ["nothing to recalculate"]
 
@@ -101,4 +101,26 @@ test "the history has every version, and what each result used" {
     {ids[6]}  current   by jun    200 from formula {ids[1]}, speed {ids[5]}
     """
   expect history(book, "rpm") fails Obstacle { name: "rpm", problem: :undefined }
+}
+
+test "the history lists records as it does calculations" {
+  var book = tank_test()
+  for value in [617.0, 671.1234567] { record(edit book, "resistance", value) }
+  ids = book.pages.map(page => "#{page.id.short()}")
+  expect history(book, "resistance").join("\n") == """
+    {ids[1]}  accepted  by minji  external(speed)
+    {ids[3]}  stale     by minji  617 from formula {ids[1]}, speed {ids[0]}
+    {ids[4]}  current   by minji  671.1234567 from formula {ids[1]}, speed {ids[0]}
+    """
+}
+
+test "a result on records from two speeds is mixed, and the note blames the speed" {
+  var book = tank_test()
+  enter(edit book, "gap", "thrust - resistance")
+  record(edit book, "resistance", 671.0)
+  calculate(edit book, "thrust")
+  enter(edit book, "speed", "15")
+  record(edit book, "resistance", 790.0)
+  calculate(edit book, "gap")
+  expect status(book)[0] == "gap          552  mixed    different versions of speed"
 }

@@ -8,6 +8,7 @@ import ./versions { Definition }
 pub type Action =
   | define(figure: Text, Definition)
   | calc(figure: Text)
+  | record(figure: Text, value: F64)
   | recalc
   | status
   | history(figure: Text)
@@ -68,8 +69,18 @@ fn parse_definition(edit input: Scanner) -> Definition {
   }
 }
 
+fn parse_record(edit input: Scanner) -> Action {
+  name = expect_name(edit input, "a figure's name")
+  input.expect_token("=")
+  start = next_offset(edit input)
+  :input(value) = parse_definition(edit input)
+    else fail input.error_at(start, "a record is a number, and can't name a figure")
+
+  :record(name, value)
+}
+
 fn parse_action(edit input: Scanner) -> Action {
-  wanted = "`NAME = ...`, calc, recalc, status or history"
+  wanted = "`NAME = ...`, calc, record, recalc, status or history"
   start = next_offset(edit input)
   word = expect_name(edit input, wanted)
   if input.eat_token("=") {
@@ -79,6 +90,7 @@ fn parse_action(edit input: Scanner) -> Action {
 
   match word {
     "calc" => :calc(expect_name(edit input, "a figure's name"))
+    "record" => parse_record(edit input)
     "recalc" => :recalc
     "status" => :status
     "history" => :history(expect_name(edit input, "a figure's name"))

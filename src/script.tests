@@ -7,6 +7,7 @@ test "each command is read" {
   expect command("minji: speed = -2 * 7") == :act(0, :define("speed", :input(-14.0)))
   expect command("준호:저항=2*선속") == :act(1, :define("저항", definition("2 * 선속")))
   expect command("minji: calc power") == :act(0, :calc("power"))
+  expect command("minji: record drag = 1200 / 2") == :act(0, :record("drag", 600.0))
   expect command("minji: recalc") == :act(0, :recalc)
   expect command("minji: status") == :act(0, :status)
   expect command("minji: history power") == :act(0, :history("power"))
@@ -73,7 +74,10 @@ test complaint {
   "minji: x = 1 / 0"         => "2:12: this isn't a finite number"
   "minji: calc"              => "2:12: expected a figure's name"
   "minji: calc 2x"           => "2:13: expected a figure's name"
-  "minji: speed 14"          => "2:8: expected `NAME = ...`, calc, recalc, status or history"
+  "minji: record"            => "2:14: expected a figure's name"
+  "minji: record x = 1 / 0"  => "2:19: this isn't a finite number"
+  "minji: record x = 2 * y"  => "2:19: a record is a number, and can't name a figure"
+  "minji: speed 14"          => "2:8: expected `NAME = ...`, calc, record, recalc, status or history"
 }
 
 expect complaint("status").starts_with("2:1: expected `LAPTOP:`, laptops")
@@ -84,7 +88,9 @@ test "an external figure's sources are sorted, and repeats are dropped" {
     == :act(0, :define("RT", :external(["S", "V"])))
 }
 
-test "a figure can be called external" {
+test "a figure can be called external or record" {
+  expect command("minji: record = 1") == :act(0, :define("record", :input(1.0)))
+  expect command("minji: record record = 1") == :act(0, :record("record", 1.0))
   expect command("minji: external = external(external)")
     == :act(0, :define("external", :external(["external"])))
   expect definition("external + 1") is :formula(parsed) and parsed.operands() == ["external"]

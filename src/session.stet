@@ -63,6 +63,15 @@ fn calculate(edit machine: Machine, name: Str) -> Text {
   describe_result(machine.running().book, name, at)
 }
 
+fn record(edit machine: Machine, name: Str, value: F64) -> List<Text> {
+  claim machine.keeps(old machine)
+
+  uses = machine.running().book.basis(name)
+  version = machine.running().book.recording(name, value, uses) else return ["unchanged"]
+  at = machine.save(version)
+  [describe_result(machine.running().book, name, at)]
+}
+
 fn recalculate(edit machine: Machine) -> List<Text> {
   claim machine.keeps(old machine)
 
@@ -108,6 +117,7 @@ fn act(edit machine: Machine, action: Action) -> List<Text> {
   match action {
     :define(name, definition) => define(edit machine, name, definition)
     :calc(name) => [calculate(edit machine, name)]
+    :record(name, value) => record(edit machine, name, value)
     :recalc => recalculate(edit machine)
     :status => report.status(machine.running().book)
     :history(name) => report.history(machine.running().book, name)

@@ -30,8 +30,9 @@ pub fn Definition.of(take formula: Formula) -> Definition {
 }
 
 pub type Content =
-  | definition(Definition, replaces: List<Id>)  // the ids are sorted
-  | result(F64, uses: List<Id>)                 // the formula, and then each of its operands
+  | definition(Definition, replaces: List<Id>)       // the ids are sorted
+  | result(F64, uses: List<Id>)                      // the formula, and then each of its operands
+  | record(F64, uses: List<Id>, replaces: List<Id>)  // an external figure's result, with both
 
 pub data Version { name: Text, content: Content }
 
@@ -39,10 +40,13 @@ pub Version is Bytes
 
 pub fn Version.id(self) -> Id { Id { hash: sha256.sha256(bytes.encode(self)) } }
 
+// Whether it's a result, either calculated or recorded.
+pub fn Version.is_result(self) -> Bool { @content is :result(_, _) | :record(_, _, _) }
+
 // The number of an input or a result. A formula has none.
 pub fn Version.value(self) -> F64? {
   match @content {
-    :definition(:input(value), _) | :result(value, _) => value
+    :definition(:input(value), _) | :result(value, _) | :record(value, _, _) => value
     :definition(:formula(_) | :external(_), _) => none
   }
 }
