@@ -269,3 +269,112 @@ test "a correction makes what was built on the old record stale" with scenarios 
     """
   expect_transcript(transcript)
 }
+
+test "different numbers recorded apart are disputed until someone records again" with scenarios {
+  transcript = """
+    > laptops a b c
+    > a: V = 14
+    > a: RT = external(V)
+    > a: T = RT * 2
+    > sync
+      a, b, c caught up in 10 ticks: 14 messages, 0 lost, 0 duplicated, 0 crashes
+    > a: record RT = 680
+      RT = 680, current
+    > b: record RT = 671
+      RT = 671, current
+    > c: record RT = 680
+      RT = 680, current
+    > a: calc T
+      T = 1360, current
+    > sync a c
+      a, c caught up in 6 ticks: 11 messages, 4 lost, 0 duplicated, 0 crashes
+    > c: status
+      RT   680  current
+      T   1360  current
+      V     14  input
+      nothing to recalculate
+    > sync
+      a, b, c caught up in 10 ticks: 32 messages, 0 lost, 0 duplicated, 0 crashes
+    > b: status
+      RT     -  disputed
+      T   1360  stale     a dispute over RT
+      V     14  input
+      settle RT: 671 (by b) or 680 (by a, c)
+      can't recalculate yet:
+        T, because RT is disputed
+    > b: calc T
+      refused: RT is disputed
+    > b: record RT = 675
+      RT = 675, current
+      this settles the dispute over RT
+    > sync
+      a, b, c caught up in 10 ticks: 20 messages, 0 lost, 0 duplicated, 0 crashes
+    > a: recalc
+      T = 1350, current
+    """
+  expect_transcript(transcript, exit_code: 1)
+}
+
+test "a dispute on outdated versions isn't listed" with scenarios {
+  transcript = """
+    > laptops a b
+    > a: V = 14
+    > a: RT = external(V)
+    > sync
+      a, b caught up in 8 ticks: 9 messages, 0 lost, 0 duplicated, 0 crashes
+    > a: record RT = 680
+      RT = 680, current
+    > b: record RT = 671
+      RT = 671, current
+    > a: V = 15
+    > a: record RT = 790
+      RT = 790, current
+    > a: T = RT * 2
+    > sync
+      a, b caught up in 7 ticks: 7 messages, 0 lost, 0 duplicated, 0 crashes
+    > b: status
+      RT  790  current
+      T     -  missing
+      V    15  input
+      recalculate in this order:
+        1. T
+    > b: recalc
+      T = 1580, current
+    """
+  expect_transcript(transcript)
+}
+
+// Two laptops record different numbers apart, and then hear of each other's.
+const disputed_records = """
+  a: V = 14
+  a: RT = external(V)
+  a: T = 2 * RT
+  a: record RT = 617
+  a: calc T
+  sync
+  a: record RT = 1000
+  b: record RT = 99
+  sync
+  """
+
+test "a dispute over records blocks work only while their versions are current" with scenarios {
+  with_tool(() => {
+    expect last_output("{disputed_records}\nc: eta = external(RT)\nc: status") == """
+      RT      -  disputed
+      T    1234  stale     a change to RT
+      V      14  input
+      eta     -  missing
+      settle RT: 99 (by b) or 1000 (by a)
+      can't recalculate yet:
+      T, because RT is disputed
+      eta, because RT is disputed
+      """
+    expect last_output("{disputed_records}\nc: eta = external(RT)\nc: record eta = 1")
+      == "refused: RT is disputed"
+    expect last_output("{disputed_records}\nc: record RT = 99")
+      == "RT = 99, current\nthis settles the dispute over RT"
+    expect last_output("{disputed_records}\nc: V = 15\nc: calc T")
+      .ends_with(", stale (a dispute over RT; a change to V)")
+    expect last_output("{disputed_records}\nc: V = 15\nc: record RT = 99") == "RT = 99, current"
+  })
+}

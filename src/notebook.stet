@@ -309,6 +309,23 @@ pub fn Notebook.accepted(self, name: Str) -> Size {
   }
 }
 
+pub spec fn Notebook.is_undisputed(self, name: Str) -> Bool {
+  (any at in 0..@pages.size { @accepts(at, name) }) and not @has_disputed_records(name)
+}
+
+// The one definition of a name, if there's no dispute over that or over its records.
+pub fn Notebook.undisputed(self, name: Str) -> Size? {
+  claim (result is not none) == @is_undisputed(name)
+  claim if result is some(at) { @accepts(at, name) }
+
+  [only] = @heads(name) else {
+    proof none_is_accepted(self, name, @heads(name))
+    return none
+  }
+
+  if @disputed_records(name).is_empty() { only } else { none }
+}
+
 // Every input, formula and result of a name, oldest first.
 pub fn Notebook.history(self, name: Str) -> List<Size> {
   claim every at: Size {
@@ -356,13 +373,14 @@ pub fn Notebook.latest_result(self, name: Str) -> Size? {
 }
 
 // Whether this page is the name's undisputed input, or the latest result of its undisputed formula.
+// A figure whose records are disputed supplies nothing.
 pub spec fn Notebook.supplies(self, at: Int, name: Str) -> Bool {
   any accepted, page in @pages {
     @accepts(accepted, name)
       and if page.version.content is :definition(:input(_), _) {
         at == accepted
       } else {
-        @is_latest(at, name)
+        @is_latest(at, name) and not @has_disputed_records(name)
       }
   }
 }
@@ -379,6 +397,10 @@ fn Notebook.operand(self, name: Str) -> Size {
   match @definition_at(at) {
     :input(_) => at
     :formula(_) => @latest_result(name) else fail Obstacle { name, problem: :not_calculated }
+    :external(_) if not @disputed_records(name).is_empty() => fail Obstacle {
+      name,
+      problem: :disputed,
+    }
     :external(_) => @latest_result(name) else fail Obstacle { name, problem: :needs_record }
   }
 }

@@ -227,3 +227,21 @@ test "a record that can't be made names the figure to blame" {
   expect book.basis("resistance") fails Obstacle { name: "speed", problem: :disputed }
   expect book.basis("heel") fails Obstacle { name: "heel", problem: :disputed }
 }
+
+test "equal records are one record only if they replaced the same ones" {
+  var minji = tank_test(), jun = tank_test()
+  record(edit minji, "resistance", 671.0)
+  has_detour = each(false, true)
+  if has_detour { record(edit jun, "resistance", 617.0, "jun") }
+  record(edit jun, "resistance", 671.0, "jun")
+  merge(edit minji, jun)
+  expect minji.disputed_records("resistance").size == if has_detour { 2 } else { 0 }
+}
+
+test "a record that two laptops made apart is replaced by either one's correction" {
+  var minji = tank_test(), jun = tank_test()
+  for value in [617.0, 671.0] { record(edit minji, "resistance", value) }
+  record(edit jun, "resistance", 617.0, "jun")
+  merge(edit jun, minji)
+  expect jun.shown("resistance") == "671 current"
+}

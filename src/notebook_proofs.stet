@@ -188,3 +188,9 @@ pub proof fn fresh_step(before: Notebook, after: Notebook, version: Version, at:
   fresh_result_is_current(before, after, version, at)
   current_number_is(after, at, version.name)
 }
+
+proof fn none_is_accepted(book: Notebook, name: Str, heads: [Size]) {
+  require every at: Size { heads.has(at) == is_head(book.lineage.nodes, at, name) }
+  require heads.size == 0 or (heads.size > 1 and heads[0] != heads[1])
+  claim every at in 0..book.pages.size { not book.accepts(at, name) }
+}

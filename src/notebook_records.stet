@@ -64,3 +64,47 @@ pub fn Notebook.recording(self, name: Str, value: F64, uses: [Id]) -> Version? {
 
   Version { name, content: :record(value, uses, sides.map(at => @pages[at].id)) }
 }
+
+// Whether this record of the name is in a dispute, on versions that are still current.
+pub spec fn Notebook.is_disputed_record(self, at: Int, name: Str) -> Bool {
+  @is_candidate(at, name)
+    and @pages[at].version.content is :record(_, _, _)
+    and not is_accepted(@lineage.nodes, at)
+    and every used in @lineage.nodes[at].uses { rests_on_accepted(@lineage.nodes, used) }
+}
+
+// Whether this is an external figure that's disputed, though its formula isn't.
+pub spec fn Notebook.has_disputed_records(self, name: Str) -> Bool {
+  @sources_of(name) is not none and any at in 0..@pages.size { @is_disputed_record(at, name) }
+}
+
+// The figures that the name is found from, if it's external and that's undisputed.
+pub spec fn Notebook.sources_of(self, name: Str) -> List<Text>? {
+  at = try range_list(0, @pages.size).first_where(at => @accepts(at, name))
+  if @pages[at].version.content is :definition(:external(sources), _) { sources } else { none }
+}
+
+// The records that make an external figure disputed, smallest first. A dispute on outdated versions
+// isn't among them, since nobody needs to settle it.
+pub fn Notebook.disputed_records(self, name: Str) -> List<Size> {
+  claim every at: Size {
+    result.has(at) == (@sources_of(name) is not none and @is_disputed_record(at, name))
+  }
+
+  claim result.is_empty() != @has_disputed_records(name)
+
+  [accepted] = @lineage.heads_of(Subject { name }) else return []
+  if @definition_at(accepted) is not :external(_) { return [] }
+
+  positions = @by_name.get(name) else panic("a figure with a definition has a page")
+  sides = positions.filter(at => {
+    @pages[at].version.content is :record(_, _, _)
+      and not @lineage.is_current(at)
+      and @lineage.nodes[at].uses.all(used => @lineage.is_current(used))
+      and not @lineage.has_replaced(at)
+  })
+
+  sides.sorted_by(at => {
+    (@pages[at].version.value() else panic("a record has a number"), @pages[at].id)
+  })
+}

@@ -53,7 +53,7 @@ fn Pending.operands(self) -> List<Text> {
 }
 
 fn current_result(book: Notebook, name: Str) -> F64? {
-  proved require book.has_formula(name)
+  proved require book.has_formula(name) and not book.has_disputed_records(name)
   claim identical(result, book.current_number(name))
 
   latest = try book.latest_result(name)
@@ -131,24 +131,20 @@ pub fn of(book: Notebook) -> Plan {
   // Nothing is listed that's current already.
   claim every name in result.ready { book.current_number(name) is none }
 
-  // Every figure with two definitions in play is listed as disputed, and none with just one, nor
-  // any name that the notebook doesn't have.
+  // Every figure with two definitions in play, or with disputed records on current versions, is
+  // listed as disputed. No other is, nor any name that the notebook doesn't have.
   claim every name in result.disputed {
-    (any page in book.pages { page.version.name == name })
-      and every at in 0..book.pages.size { not book.accepts(at, name) }
+    (any page in book.pages { page.version.name == name }) and not book.is_undisputed(name)
   }
 
   claim every page in book.pages {
-    result.disputed.has(page.version.name)
-      or any at in 0..book.pages.size { book.accepts(at, page.version.name) }
+    result.disputed.has(page.version.name) or book.is_undisputed(page.version.name)
   }
 
   var plan = Plan {}, forecasts = Map<Text, Forecast>(), pending = List<Pending>()
   names = book.names()
   for index, name in names {
-    invariant every done in names[..index] {
-      plan.disputed.has(done) or any at in 0..book.pages.size { book.accepts(at, done) }
-    }
+    invariant every done in names[..index] { plan.disputed.has(done) or book.is_undisputed(done) }
 
     invariant plan.ready.size == 0 and forecasts_hold(book, [], forecasts)
     invariant every figure in pending {
@@ -158,8 +154,7 @@ pub fn of(book: Notebook) -> Plan {
         }
     }
 
-    [accepted] = book.heads(name) else {
-      proof none_is_accepted(book, name, book.heads(name))
+    accepted = book.undisputed(name) else {
       plan.disputed.push(name)
       forecasts[name] = :blocked(Obstacle { name, problem: :disputed })
       continue

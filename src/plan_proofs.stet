@@ -92,12 +92,3 @@ pub proof fn stays_current(book: Notebook, steps: [Text], name: Str) {
 
   if name != steps[steps.size - 1] { stays_current(book, steps[..steps.size - 1], name) }
 }
-
-proof fn none_is_accepted(book: Notebook, name: Str, heads: [Size]) {
-  require every at: Size {
-    heads.has(at) == lineage.is_head(book.lineage.nodes, at, name)
-  }
-
-  require heads.size == 0 or (heads.size > 1 and heads[0] != heads[1])
-  claim every at in 0..book.pages.size { not book.accepts(at, name) }
-}

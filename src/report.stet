@@ -54,9 +54,12 @@ table Fault | words: Str {
 
 // What's wrong with this definition or record itself, whatever it rests on.
 fn own_fault(book: Notebook, at: Size) -> Fault? {
-  heads = book.lineage.heads_of(book.lineage.nodes[at].subject())
+  node = book.lineage.nodes[at]
+  heads = book.lineage.heads_of(node.subject())
   if heads == [at] { return none }
-  if heads.size > 1 { :disputed } else { :changed }
+
+  // Any definition of a disputed figure is blamed on the dispute, but a replaced record isn't.
+  if heads.size > 1 and (node.is_definition() or heads.has(at)) { :disputed } else { :changed }
 }
 
 // Names the figures that keep a result from being current, each for the worst of its faults.
@@ -107,7 +110,9 @@ spec fn has_formula_in_play(book: Notebook, name: Str) -> Bool {
 spec fn is_status_row(book: Notebook, row: [Text]) -> Bool {
   [name, number, word, ..] = row else return false
   has_result = any at in 0..book.pages.size { book.is_result_of(at, name) }
-  if has_formula_in_play(book, name) and has_result {
+  if book.has_disputed_records(name) {
+    word == "disputed" and number == "-"
+  } else if has_formula_in_play(book, name) and has_result {
     any at in 0..book.pages.size {
       book.is_latest(at, name) and word == label_word(book, at) and number == content(book, at)
     }
@@ -123,6 +128,8 @@ spec fn is_status_row(book: Notebook, row: [Text]) -> Bool {
 
 fn status_row(book: Notebook, name: Str) -> List<Text> {
   claim is_status_row(book, result) and result[0] == name
+
+  if not book.disputed_records(name).is_empty() { return [name, "-", "disputed"] }
 
   heads = book.heads(name)
   has_formula = heads.any(at => book.definition_at(at) is :formula(_) | :external(_))
@@ -143,7 +150,9 @@ pub fn work_to_do(book: Notebook, work: Plan) -> List<Text> {
 
   var lines = List<Text>()
   for name in work.disputed {
-    sides = book.heads(name).map(at => "{content(book, at)} ({authors(book, at)})")
+    heads = book.heads(name)
+    versions = if heads.size > 1 { heads } else { book.disputed_records(name) }
+    sides = versions.map(at => "{content(book, at)} ({authors(book, at)})")
     lines.push("settle {name}: {sides.join(" or ")}")
   }
 

@@ -10,6 +10,8 @@ import ./versions { Definition }
 // The command couldn't be done, and changed nothing.
 pub data Refusal { reason: Text }
 
+fn settled(name: Str) -> Text { "this settles the dispute over {name}" }
+
 fn define(edit machine: Machine, name: Str, definition: Definition) -> List<Text> {
   // Whatever dispute there was, the figure is now just what was entered. The `if` leaves out a
   // NaN, which no script can enter.
@@ -18,7 +20,7 @@ fn define(edit machine: Machine, name: Str, definition: Definition) -> List<Text
   was_disputed = machine.running().book.heads(name).size > 1
   version = machine.running().book.redefinition(name, definition) else return ["unchanged"]
   machine.save(version)
-  if was_disputed { ["this settles the dispute over {name}"] } else { [] }
+  if was_disputed { [settled(name)] } else { [] }
 }
 
 fn describe_result(book: Notebook, name: Str, at: Size) -> Text {
@@ -68,8 +70,10 @@ fn record(edit machine: Machine, name: Str, value: F64) -> List<Text> {
 
   uses = machine.running().book.basis(name)
   version = machine.running().book.recording(name, value, uses) else return ["unchanged"]
+  was_disputed = version.content is :record(_, _, replaces) and replaces.size > 1
   at = machine.save(version)
-  [describe_result(machine.running().book, name, at)]
+  line = describe_result(machine.running().book, name, at)
+  if was_disputed { [line, settled(name)] } else { [line] }
 }
 
 fn recalculate(edit machine: Machine) -> List<Text> {
