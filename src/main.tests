@@ -378,3 +378,88 @@ test "a dispute over records blocks work only while their versions are current" 
     expect last_output("{disputed_records}\nc: V = 15\nc: record RT = 99") == "RT = 99, current"
   })
 }
+
+test "a late report on old versions leaves the current record alone" with scenarios {
+  transcript = """
+    > laptops a
+    > a: V = 14
+    > a: S = 100
+    > a: RT = external(V, S)
+    > a: V = 15
+    > a: history V
+      #a451b814  replaced  by a  14
+      #347a8433  accepted  by a  15
+    > a: record RT = 790 using V 347a8433
+      RT = 790, current
+    > a: record RT = 671 using V a451b814, S 8c3e2363
+      RT = 671, stale (a change to V)
+    > a: record RT = 671 using V a451b814
+      unchanged
+    > a: status
+      RT  790  current
+      S   100  input
+      V    15  input
+      nothing to recalculate
+    """
+  expect_transcript(transcript)
+}
+
+test "a record that can't be made is refused" with scenarios {
+  transcript = """
+    > laptops a
+    > a: V = 14
+    > a: S = 100
+    > a: record = V * 2
+    > a: RT = external(record)
+    > a: external = RT + 1
+    > a: record RT = 671
+      refused: record hasn't been calculated
+    > a: record V = 15
+      refused: V isn't external
+    > a: record record = 28
+      refused: record isn't external
+    > a: record Q = 1
+      refused: Q has no value or formula
+    > a: calc record
+      record = 28, current
+    > a: calc RT
+      refused: RT is external
+    > a: calc external
+      refused: RT needs a record
+    > a: record RT = 671 using S 8c3e2363
+      refused: RT doesn't rest on S
+    > a: record RT = 671 using record a451b814
+      refused: record has no number a451b814
+    > a: RT = external(V, draft)
+    > a: recalc
+      can't recalculate yet:
+        RT, because draft has no value or formula
+        external, because draft has no value or formula
+    """
+  expect_transcript(transcript, exit_code: 1)
+}
+
+test "nothing runs if external(...) is only part of a formula" with scenarios {
+  with_tool(() => {
+    result = run_command("", input: "laptops a\na: V = 14\na: RT = 2 * external(V)\n")
+    expect result.exit_code == 2 and result.stdout == "" and result.stderr.contains("line 3")
+  })
+}
+
+test "a late report can name a disputed input, or settle an old dispute" with scenarios {
+  late = "c: record RT = 99 using V a451b814"
+  with_tool(() => {
+    expect last_output("a: V = 14\nb: V = 15\na: RT = external(V)\nsync\n{late}")
+      == "RT = 99, stale (a dispute over V)"
+    expect last_output("{disputed_records}\nc: V = 15\n{late}")
+      == "RT = 99, stale (a change to V)\nthis settles the dispute over RT"
+  })
+}
+
+test "a late report is refused if its id could mean either of two numbers" with scenarios {
+  start = "a: V = 13267\nb: V = 172223\na: RT = external(V)\nsync\n"  // Their short ids are equal.
+  with_tool(() => {
+    expect last_output("{start}c: record RT = 671 using V 3ac345ed")
+      == "refused: V has more than one number 3ac345ed"
+  })
+}

@@ -28,6 +28,9 @@ pub type Problem =
   | needs_record
   | not_finite
   | circular
+  | not_resting_on(figure: Text)
+  | no_number(short_id: Text)
+  | ambiguous_number(short_id: Text)
 
 // The figure to blame may be the one that was asked for, or one beneath it.
 pub data Obstacle { name: Text, problem: Problem }

@@ -245,3 +245,19 @@ test "a record that two laptops made apart is replaced by either one's correctio
   merge(edit jun, minji)
   expect jun.shown("resistance") == "671 current"
 }
+
+test "a late report can name any input or result of a source, but not its formula" {
+  var book = ship()
+  enter(edit book, "resistance", "400")
+  enter(edit book, "resistance", "external(speed)")
+  for value in [617.0, 671.0] { record(edit book, "resistance", value) }
+  enter(edit book, "wake", "external(resistance)")
+
+  page = book.pages[book.history("resistance")[each(0..6)]]
+  tested = Map.of_pairs<Text, Text>([("resistance", page.id.short())])
+  if page.version.content is :definition(:formula(_) | :external(_), _) {
+    expect book.basis("wake", tested) fails Obstacle { name: "resistance", problem: :no_number(_) }
+  } else {
+    expect book.basis("wake", tested)[1..] == [page.id]
+  }
+}

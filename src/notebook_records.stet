@@ -6,6 +6,13 @@ pub spec fn Notebook.is_side(self, at: Int, name: Str, uses: [Id]) -> Bool {
   @is_candidate(at, name) and @pages[at].version.content is :record(_, own, _) and own == uses
 }
 
+// Whether this page is an input or a result of the name, even a replaced or disputed one.
+pub spec fn Notebook.is_number_of(self, at: Int, name: Str) -> Bool {
+  0 <= at < @pages.size
+    and @pages[at].version.name == name
+    and @pages[at].version.value() is not none
+}
+
 // Whether these are the name's undisputed `external(...)`, and then a number for each of its
 // sources.
 spec fn Notebook.is_basis(self, name: Str, uses: [Id]) -> Bool {
@@ -13,7 +20,7 @@ spec fn Notebook.is_basis(self, name: Str, uses: [Id]) -> Bool {
     and @accepts(@place(uses[0]), name)
     and @pages[@place(uses[0])].version.content is :definition(:external(sources), _)
     and uses.size == 1 + sources.size
-    and every i, source in sources { @supplies(@place(uses[i + 1]), source) }
+    and every i, source in sources { @is_number_of(@place(uses[i + 1]), source) }
 }
 
 // Whether a version is a record that replaces every side that this notebook has on the same
@@ -30,16 +37,81 @@ pub spec fn Notebook.is_recording(self, version: Version) -> Bool {
     }
 }
 
-// The versions that a new record of the name rests on, which are those that a calculation would
-// use.
-pub fn Notebook.basis(self, name: Str) -> List<Id> {
-  claim if succeeds { @is_basis(name, result) }
+// Whether this page is the one number of the name that has this short id.
+spec fn Notebook.is_called(self, at: Int, name: Str, short_id: Str) -> Bool {
+  @is_number_of(at, name) and every other, page in @pages {
+    if @is_number_of(other, name) { (page.id.short() == short_id) == (other == at) }
+  }
+}
+
+// The input or result that a report names. Two may share a short id, and then it doesn't guess.
+fn Notebook.number_called(self, name: Str, short_id: Str) -> Size {
+  claim if succeeds {
+    @is_called(result, name, short_id)
+  } else {
+    every at in 0..@pages.size { not @is_called(at, name, short_id) }
+  }
+
+  found = @history(name)
+    .filter(at => @pages[at].version.value() is not none and @pages[at].id.short() == short_id)
+  at = found.first() else fail Obstacle { name, problem: :no_number(short_id) }
+  if found.any(other => other != at) {
+    fail Obstacle { name, problem: :ambiguous_number(short_id) }
+  }
+
+  at
+}
+
+// Whether a report that names these versions was found from this page's number for the source.
+spec fn Notebook.was_tested(self, at: Int, source: Str, tested: Map<Text, Text>) -> Bool {
+  if tested.get(source) is some(short_id) {
+    @is_called(at, source, short_id)
+  } else {
+    @supplies(at, source)
+  }
+}
+
+// Whether these are the versions that such a report rests on, and it names no other figure.
+pub spec fn Notebook.is_basis_of_report(
+  self,
+  name: Str,
+  tested: Map<Text, Text>,
+  uses: [Id],
+) -> Bool {
+  @is_basis(name, uses)
+    and @pages[@place(uses[0])].version.content is :definition(:external(sources), _)
+    and (every figure, _ in tested { sources.has(figure) })
+    and every i, source in sources { @was_tested(@place(uses[i + 1]), source, tested) }
+}
+
+// The versions that a new record of the name rests on. `tested` has a short id for some of its
+// sources, and the rest are those that a calculation would use.
+pub fn Notebook.basis(self, name: Str, tested: Map<Text, Text> = Map()) -> List<Id> {
+  claim if succeeds {
+    @is_basis_of_report(name, tested, result)
+  } else {
+    every uses: List<Id> { not @is_basis_of_report(name, tested, uses) }
+  }
 
   at = @accepted(name)
   :external(sources) = @definition_at(at) else fail Obstacle { name, problem: :not_external }
 
+  source_set = Set.of(sources)
+  for figure, _ in tested {
+    if not source_set.has(figure) { fail Obstacle { name, problem: :not_resting_on(figure) } }
+  }
+
   var uses: List<Id> = [@pages[at].id]
-  for source in sources { uses.push(@pages[@operand(source)].id) }
+  for source in sources {
+    used = if tested.get(source) is some(short_id) {
+      @number_called(source, short_id)
+    } else {
+      @operand(source)
+    }
+
+    uses.push(@pages[used].id)
+  }
+
   uses
 }
 

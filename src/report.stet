@@ -33,6 +33,9 @@ pub fn obstacle(obstacle: Obstacle) -> Text {
     :needs_record => "{name} needs a record"
     :not_finite => "the formula for {name} gives no finite number"
     :circular => "{name} depends on itself"
+    :not_resting_on(figure) => "{name} doesn't rest on {figure}"
+    :no_number(id) => "{name} has no number {id}"
+    :ambiguous_number(id) => "{name} has more than one number {id}"
   }
 }
 

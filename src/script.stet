@@ -2,13 +2,13 @@
 import scan { ParseError, Scanner }
 import ./formula { NotFinite, eat_name }
 import ./network { Faults, Percent }
-import ./versions { Definition }
+import ./versions { Definition, short_id_digits }
 
 // Something that an engineer does at a laptop, written after `LAPTOP:`.
 pub type Action =
   | define(figure: Text, Definition)
   | calc(figure: Text)
-  | record(figure: Text, value: F64)
+  | record(figure: Text, value: F64, tested: Map<Text, Text>)  // short ids, by figure
   | recalc
   | status
   | history(figure: Text)
@@ -29,6 +29,7 @@ pub type Command =
 pub data Line { number: Int, text: Text, command: Command }
 
 const digits = ascii_set("0123456789")
+const hex_digits = ascii_set("0123456789abcdef")
 const blanks = ascii_set_where(byte => byte.is_space())
 
 fn next_offset(edit input: Scanner) -> Size {
@@ -69,6 +70,35 @@ fn parse_definition(edit input: Scanner) -> Definition {
   }
 }
 
+fn parse_short_id(edit input: Scanner) -> Text {
+  start = next_offset(edit input)
+  id = input.eat_while(hex_digits)
+  if id.size != short_id_digits {
+    fail input.error_at(
+      start,
+      "expected an id of {short_id_digits} digits from history, without its #",
+    )
+  }
+
+  id
+}
+
+// Reads `using V a451b814, S 8c3e2363`, if that comes next.
+fn parse_tested(edit input: Scanner) -> Map<Text, Text> {
+  var tested = Map<Text, Text>(), ahead = copy input
+  if eat_name(edit ahead) != "using" { return tested }
+
+  input = ahead
+  while tested.is_empty() or input.eat_token(",") {
+    start = next_offset(edit input)
+    figure = expect_name(edit input, "a figure's name")
+    if tested.has(figure) { fail input.error_at(start, "{figure} is named twice") }
+    tested[figure] = parse_short_id(edit input)
+  }
+
+  tested
+}
+
 fn parse_record(edit input: Scanner) -> Action {
   name = expect_name(edit input, "a figure's name")
   input.expect_token("=")
@@ -76,7 +106,7 @@ fn parse_record(edit input: Scanner) -> Action {
   :input(value) = parse_definition(edit input)
     else fail input.error_at(start, "a record is a number, and can't name a figure")
 
-  :record(name, value)
+  :record(name, value, parse_tested(edit input))
 }
 
 fn parse_action(edit input: Scanner) -> Action {

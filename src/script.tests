@@ -7,7 +7,7 @@ test "each command is read" {
   expect command("minji: speed = -2 * 7") == :act(0, :define("speed", :input(-14.0)))
   expect command("준호:저항=2*선속") == :act(1, :define("저항", definition("2 * 선속")))
   expect command("minji: calc power") == :act(0, :calc("power"))
-  expect command("minji: record drag = 1200 / 2") == :act(0, :record("drag", 600.0))
+  expect command("minji: record drag = 1200 / 2") == :act(0, :record("drag", 600.0, Map()))
   expect command("minji: recalc") == :act(0, :recalc)
   expect command("minji: status") == :act(0, :status)
   expect command("minji: history power") == :act(0, :history("power"))
@@ -90,7 +90,7 @@ test "an external figure's sources are sorted, and repeats are dropped" {
 
 test "a figure can be called external or record" {
   expect command("minji: record = 1") == :act(0, :define("record", :input(1.0)))
-  expect command("minji: record record = 1") == :act(0, :record("record", 1.0))
+  expect command("minji: record record = 1") == :act(0, :record("record", 1.0, Map()))
   expect command("minji: external = external(external)")
     == :act(0, :define("external", :external(["external"])))
   expect definition("external + 1") is :formula(parsed) and parsed.operands() == ["external"]
@@ -105,4 +105,20 @@ test "external(...) names figures, and is the whole right side" {
   expect complaint("minji: x = external(V) + 1").starts_with("2:24: ")
   expect complaint("minji: x = 2 * external(V)")
     == "2:16: external(...) has to be all that follows `NAME =`"
+}
+
+test "a late report names versions, whatever its figures are called" {
+  tested = Map.of_pairs<Text, Text>([("using", "12345678"), ("선속", "1e5abcde")])
+  expect command("minji: record using = 2 * 3 using using 12345678 ,선속 1e5abcde")
+    == :act(0, :record("using", 6.0, tested))
+}
+
+test "a late report names each figure once, with a whole id" {
+  start = "minji: record x = 1 using"
+  expect complaint(start) == "2:26: expected a figure's name"
+  expect complaint("{start} V a451b814,") == "2:38: expected a figure's name"
+  expect complaint("{start} V a451b814, V a451b814") == "2:39: V is named twice"
+  expect complaint("{start} V a451b814 S 8c3e2363").starts_with("2:38: ")
+  expect complaint("{start} V {each("#a451b814", "a451b81", "a451b8140", "A451B814")}")
+    == "2:29: expected an id of 8 digits from history, without its #"
 }

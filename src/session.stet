@@ -65,10 +65,10 @@ fn calculate(edit machine: Machine, name: Str) -> Text {
   describe_result(machine.running().book, name, at)
 }
 
-fn record(edit machine: Machine, name: Str, value: F64) -> List<Text> {
+fn record(edit machine: Machine, name: Str, value: F64, tested: Map<Text, Text>) -> List<Text> {
   claim machine.keeps(old machine)
 
-  uses = machine.running().book.basis(name)
+  uses = machine.running().book.basis(name, tested)
   version = machine.running().book.recording(name, value, uses) else return ["unchanged"]
   was_disputed = version.content is :record(_, _, replaces) and replaces.size > 1
   at = machine.save(version)
@@ -121,7 +121,7 @@ fn act(edit machine: Machine, action: Action) -> List<Text> {
   match action {
     :define(name, definition) => define(edit machine, name, definition)
     :calc(name) => [calculate(edit machine, name)]
-    :record(name, value) => record(edit machine, name, value)
+    :record(name, value, tested) => record(edit machine, name, value, tested)
     :recalc => recalculate(edit machine)
     :status => report.status(machine.running().book)
     :history(name) => report.history(machine.running().book, name)

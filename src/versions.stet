@@ -10,8 +10,11 @@ pub data Id { hash: [u8; 32] }
 
 pub Id is Ordered
 
-// Enough of the id for people to tell versions apart.
-pub fn Id.short(self) -> Text { codec.hex(@hash[..4]) }
+pub const short_id_digits = 8
+
+// Enough of the id for people to tell versions apart. Scripts name versions by it, so a change to
+// how a Version is encoded would break them.
+pub fn Id.short(self) -> Text { codec.hex(@hash[..short_id_digits / 2]) }
 
 // What an engineer says that a figure is.
 pub type Definition =
