@@ -15,6 +15,7 @@ type Trial {
   network: Network,
   rng: Rng,
   chain: List<Text>,  // the figures, shuffled so that their names say nothing of their order
+  has_externals: Bool,
   items: List<Item> = [],
   ids: List<Id> = [],  // the program's id for each item
 
@@ -40,7 +41,7 @@ fn Trial.item_at(self, laptop: Size, at: Size) -> Int {
 }
 
 // Checks that the laptop's next save is this item. Equal items have one id, and others don't share.
-fn Trial.record(edit self, laptop: Size, item: Item) {
+fn Trial.expect_save(edit self, laptop: Size, item: Item) {
   own = @network.machines[laptop].running().log.filter(entry => entry.author == laptops[laptop])
   version = own[@saves[laptop].size].version
   if item.meaning is :result(value) { expect version.value() == value }
@@ -65,7 +66,7 @@ fn Trial.define(edit self, laptop: Size, name: Str, meaning: Meaning) {
   }
 
   expect said.join("") == if heads.size > 1 { "this settles the dispute over {name}" } else { "" }
-  @record(laptop, Item { name, meaning, links: heads })
+  @expect_save(laptop, Item { name, meaning, links: heads })
   if heads.size == laptops.size { @cases_seen.add("a dispute among all laptops is settled") }
 }
 
@@ -79,7 +80,11 @@ fn Trial.define_any(edit self, laptop: Size, figure: Size) {
     choices = if figure < input_count or @rng.below(10) == 0 { figures.size } else { figure }
     var terms = List<Text>()
     for _ in 0..@rng.between(1, max_terms) { terms.push(@chain[@rng.below(choices)]) }
-    @define(laptop, @chain[figure], :formula(terms))
+    if @has_externals and @rng.below(2) == 0 {
+      @define(laptop, @chain[figure], :external(Set.of(terms.first_items(2)).keys().sorted()))
+    } else {
+      @define(laptop, @chain[figure], :formula(terms))
+    }
   }
 }
 
@@ -96,15 +101,10 @@ fn Trial.dispute_and_settle(edit self, laptop: Size, figure: Size) {
 fn Trial.expected_result(self, laptop: Size, name: Str) -> Item? {
   view = @view(laptop)
   operands = view.operands(name)
-  if operands.is_empty() { return none }
+  if operands.is_empty() or view.is_external(name) { return none }
 
   var links = view.heads(name)
-  for operand in operands {
-    [only] = view.heads(operand) else return none
-    links.push(
-      if view.operands(operand).is_empty() { only } else { try view.latest_result(operand) }
-    )
-  }
+  for operand in operands { links.push(try view.at_hand(operand)) }
 
   values = Map.of(links[1..], used => (@items[used].name, view.value(used)))
   value = try model.apply(view.terms(name).map(term => values[term]))
@@ -118,16 +118,97 @@ fn Trial.calc(edit self, laptop: Size, name: Str) {
   }
 
   said = execute(edit @network, :act(laptop, :calc(name)))
-  @record(laptop, item)
+  @expect_save(laptop, item)
   if item.links.size > 4 { @cases_seen.add("a result has four operands or more") }
 
   shown = @book(laptop).latest_result(name) else panic("it was just calculated")
   id = @item_at(laptop, shown)
   expect @items[id] == item
 
+  expect said == [@view(laptop).answer(id)]
+}
+
+// The versions that a record should rest on, or none if it should be refused.
+fn expected_basis(view: View, name: Str, tested: Map<Text, Int>) -> List<Int>? {
+  sources = view.operands(name)
+  if not view.is_external(name) or tested.any((figure, _) => not sources.has(figure)) {
+    return none
+  }
+
+  if tested.any((_, id) => view.items[id].meaning is :formula(_) | :external(_)) { return none }
+
+  var links = view.heads(name)
+  for source in sources {
+    links.push(if tested.get(source) is some(id) { id } else { try view.at_hand(source) })
+  }
+
+  links
+}
+
+fn Trial.record(edit self, laptop: Size, name: Str, tested: Map<Text, Int>) {
+  number = @rng.between(8, 11)  // These sort differently as numbers and as text.
+  before = @view(laptop)
+  short_ids = Map.of(tested.keys(), figure => (figure, Text(before.hashes[tested[figure]][..8])))
+  command: Command = :act(laptop, :record(name, F64(number), short_ids))
+  links = expected_basis(before, name, tested) else {
+    expect execute(edit @network, command) fails Refusal { .. }
+    return
+  }
+
+  said = execute(edit @network, command)
+  sides = before.sides(links)
+  if sides is [only] and before.value(only) == F64(number) {
+    expect said == ["unchanged"]
+    return
+  }
+
+  item = Item { name, meaning: :record(number, sides), links }
+  @expect_save(laptop, item)
+  after = @view(laptop)
+  expect said[0] == after.answer(@items.find(item) else panic("it was just saved"))
+  expect said[1..].join("")
+    == if sides.size > 1 { "this settles the dispute over {name}" } else { "" }
+
+  is_late = links.any(used => before.label(used) != "current")
+  if sides.size > 1 {
+    @cases_seen.add(
+      if is_late { "an outdated dispute is settled" } else { "disputed records are settled" }
+    )
+  }
+
+  // The harm: an old test's number pushes aside the one for today's design.
+  if is_late and before.current_results(name) is [current] {
+    expect @book(laptop).latest_result(name).map(at => @item_at(laptop, at)) == current
+    expect after.current_results(name) == [current]
+    @cases_seen.add("a late report meets a current record")
+  }
+}
+
+// Usually the figure is external and a late report names its sources, but anything can happen.
+fn Trial.record_any(edit self, laptop: Size, other: Size, figure: Size) {
   view = @view(laptop)
-  note = if view.label(id) == "current" { "" } else { " ({view.note(id)})" }
-  expect said == ["{name} = {view.content(id)}, {view.label(id)}{note}"]
+  externals = figures.filter(name => view.is_external(name))
+  name = copy (@rng.choice(externals + externals + [@chain[figure]]) else panic("there's a choice"))
+  var tested = Map<Text, Int>()
+  if @rng.below(3) == 0 {
+    for source in figures {
+      if @rng.below(if view.operands(name).has(source) { 2 } else { 30 }) != 0 { continue }
+      tested[source] = @rng.choice(view.versions(source)) else panic("every figure has a version")
+    }
+  }
+
+  // Another laptop may record it apart, and then the first may record it again.
+  is_shared = @rng.below(2) == 0
+  if is_shared { @exchange(:sync([laptop, other])) }
+  @record(laptop, name, tested)
+  if is_shared {
+    @record(other, name, tested)
+    @exchange(:sync([laptop, other]))
+    @check(other)
+    if @rng.below(2) == 0 { @record(laptop, name, tested) }
+  }
+
+  if @rng.below(2) == 0 { @calc(laptop, @chain[figures.size - 1]) }
 }
 
 // Follows the plan by hand, and checks that `recalc` would have saved and said the same.
@@ -149,6 +230,21 @@ fn Trial.follow_plan(edit self, laptop: Size) {
   left = @work_to_do(laptop)
   if lines.is_empty() or left != ["nothing to recalculate"] { lines.append(left) }
   expect said.map(line => Text(line.trim())) == lines
+}
+
+// Settles, recalculates and records in the chain's order, so that records come to be built on.
+fn Trial.finish_work(edit self, laptop: Size) {
+  for figure in 0..figures.size {
+    name = @chain[figure]
+    if @view(laptop).heads(name).size > 1 { @define_any(laptop, figure) }
+    if plan.of(@book(laptop)).to_record.any(each => each.name == name) {
+      @follow_plan(laptop)
+      @record(laptop, name, Map())
+      expect @view(laptop).current_results(name).size == 1
+    }
+  }
+
+  @follow_plan(laptop)
 }
 
 // The network decides how much each laptop hears, but none may forget anything.
@@ -176,6 +272,9 @@ fn Trial.work_to_do(self, laptop: Size) -> List<Text> {
   var lines = work.disputed.map(name => view.dispute_line(name))
   if not work.ready.is_empty() { lines.push("recalculate in this order:") }
   for at, name in work.ready { lines.push("{at + 1}. {name}") }
+  for name in figures.filter(name => view.awaits_record(name, figures.size)) {
+    lines.push("record {name} from {view.operands(name).join(", ")}")
+  }
 
   if not work.blocked.is_empty() { lines.push("can't recalculate yet:") }
   for each in work.blocked {
@@ -217,6 +316,14 @@ fn Trial.check(edit self, laptop: Size) {
     if not view.is_result(id) { continue }
     expect book.label(at).name == view.label(id)
     @cases_seen.add(view.label(id))
+    records = view.records_beneath(id)
+    if view.has_two_of_one_figure(records) {
+      @cases_seen.add("a result reaches two records of one figure")
+    }
+
+    if view.label(id) == "current" and records.size > 1 {
+      @cases_seen.add("a current result rests on several records")
+    }
 
     // The harm: an engineer trusts a number that the accepted inputs don't give.
     if book.label(at) is :current {
@@ -233,10 +340,12 @@ fn Trial.check(edit self, laptop: Size) {
 
   work = plan.of(book)
   needed = figures.filter(name => view.needs_recalculation(name))
-  expect work.disputed == figures.filter(name => view.heads(name).size > 1)
+  expect work.disputed == figures.filter(name => view.is_disputed(name))
   expect work.ready.sorted()
     == needed.filter(name => view.true_value(name, figures.size) is not none)
-  expect (work.ready + work.blocked.map(each => each.name)).sorted() == needed
+  expect (
+    work.ready + work.to_record.map(each => each.name) + work.blocked.map(each => each.name)
+  ).sorted() == needed
 }
 
 fn Trial.step(edit self) {
@@ -244,7 +353,7 @@ fn Trial.step(edit self) {
   other = (laptop + 1) % laptops.size
   figure = @rng.below(figures.size)
   ticks = @rng.below(10)
-  match @rng.below(17) {
+  match @rng.below(if @has_externals { 30 } else { 17 }) {
     0..=2 => @define_any(laptop, figure)
     3..=8 => @calc(laptop, @chain[figure])
     9..=10 => @follow_plan(laptop)
@@ -254,11 +363,13 @@ fn Trial.step(edit self) {
       expect @everything_shown(laptop) == @everything_shown(other)
     }
     15 => @dispute_and_settle(laptop, figure)
-    else => {
+    16 => {
       _ = execute(edit @network, :event(laptop, :crash))
       _ = execute(edit @network, :run(ticks))
       @exchange(:event(laptop, :restart))
     }
+    17..=19 => @finish_work(laptop)
+    else => @record_any(laptop, other, figure)
   }
 
   @check(laptop)
@@ -270,10 +381,10 @@ fn Trial.everything_shown(self, laptop: Size) -> List<Text> {
 }
 
 // Returns the labels and the rare cases that came up.
-fn run_trial(seed: Int) -> Set<Text> {
+fn run_trial(seed: Int, has_externals: Bool = false) -> Set<Text> {
   var rng = random.stream(seed, 1), chain = copy figures
   rng.shuffle(edit chain)
-  var trial = Trial { network: Network(seed), rng, chain }
+  var trial = Trial { network: Network(seed), rng, chain, has_externals }
   trial.exchange(:add_laptops(laptops))
   trial.exchange(:set_faults(Faults { loss: 30, duplicates: 20, crashes: 20 }))
   for figure in 0..figures.size { trial.define_any(0, figure) }
@@ -304,6 +415,22 @@ test "the trials reach every label, and the rare cases" {
     "a disputed formula has a mixed result",
     "a figure with a result is disputed between an input and a formula",
   ])
+}
+
+test "laptops that also exchange records agree with the model" (seed: Int) {
+  _ = run_trial(seed, has_externals: true)
+}
+
+test "the trials with records reach their rare cases" {
+  var cases = Set<Text>()
+  for seed in 0..20 { cases.add_all(run_trial(seed, has_externals: true)) }
+  expect cases.has_all(Set.of<Text>([
+    "disputed records are settled",
+    "an outdated dispute is settled",
+    "a late report meets a current record",
+    "a result reaches two records of one figure",
+    "a current result rests on several records",
+  ]))
 }
 
 type FleetPosition = Int where 0 <= it < 5
