@@ -227,19 +227,23 @@ fn has_two_versions(nodes: [Node], among: [Size]) -> Bool {
     any b in among { are_two_versions(nodes, a, b) }
   }
 
-  var first_seen = Map<Subject, Size>()
+  var first_seen = Map<(Str, [Size]), Size>()  // by subject, which is borrowed to save a copy
   for index, at in among {
     invariant every subject, seen in first_seen {
-      among.has(seen) and is_entered_for(nodes, seen, subject)
+      among.has(seen)
+        and nodes[seen].is_entered
+        and subject.0 == nodes[seen].name
+        and subject.1 == nodes[seen].uses
     }
 
     invariant every done in 0..index {
       if nodes[among[done]].is_entered {
-        first_seen.get(nodes[among[done]].subject()) == among[done]
+        first_seen.get((nodes[among[done]].name, nodes[among[done]].uses)) == among[done]
       }
     }
 
-    if nodes[at].is_entered and first_seen.get_or_insert(nodes[at].subject(), at) != at {
+    node = nodes[at]
+    if node.is_entered and first_seen.get_or_insert((node.name, node.uses), at) != at {
       return true
     }
   }

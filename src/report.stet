@@ -1,7 +1,7 @@
 // What a notebook says, in words for an engineer.
 import printf
 import unicode
-import ./lineage { Subject, is_head, reaches_two_versions, rests_on_accepted }
+import ./lineage { is_head, reaches_two_versions, rests_on_accepted }
 import ./notebook { Notebook, Obstacle }
 import ./plan { Plan }
 
@@ -39,7 +39,7 @@ pub fn obstacle(obstacle: Obstacle) -> Text {
   }
 }
 
-fn listed(names: [Text]) -> Text {
+fn listed(names: [Str]) -> Text {
   first = names.first_items(max_names_in_note).join(", ")
   if names.size > max_names_in_note {
     "{first} and {names.size - max_names_in_note} more"
@@ -54,6 +54,8 @@ table Fault | words: Str {
   disputed  | "a dispute over"
   changed   | "a change to"
 }
+
+type Culprit { at: Size, fault: Fault }
 
 // What's wrong with this definition or record itself, whatever it rests on.
 fn own_fault(book: Notebook, at: Size) -> Fault? {
@@ -71,26 +73,27 @@ pub fn note(book: Notebook, at: Size) -> Text {
 
   nodes = book.lineage.nodes
   entered = book.lineage.beneath(at).filter(below => nodes[below].is_entered)
-  suspects = entered.filter(below => not book.lineage.is_current(below))
-  var version_counts = Map<Subject, Int>()
-  for below in suspects { version_counts[nodes[below].subject()] = 0 }
+  var by_subject = Map<(Str, [Size]), Culprit>()
   for below in entered {
-    if edit version_counts.get(nodes[below].subject()) is some(count) { count += 1 }
+    if book.lineage.is_current(below) { continue }
+    fault = own_fault(book, below) else continue
+    by_subject[(nodes[below].name, nodes[below].uses)] = Culprit { at: below, fault }
   }
 
-  var faults = Map<Text, Fault>()
-  for below in suspects {
-    own = own_fault(book, below) else continue
-    fault: Fault = if version_counts[nodes[below].subject()] > 1 { :mixed } else { own }
-    edit worst = faults.get_or_insert(nodes[below].name, fault)
-    if Int(fault) < Int(worst) { worst = fault }
+  for below in entered {
+    edit culprit = by_subject.get((nodes[below].name, nodes[below].uses)) else continue
+    if culprit.at != below { culprit.fault = :mixed }
   }
 
-  names = faults.keys().sorted()
+  var culprits = by_subject.values()
+  culprits.sort_by(culprit => (nodes[culprit.at].name[..], Int(culprit.fault)))
+  culprits.dedup_by(culprit => nodes[culprit.at].name[..])
+
   var parts = List<Text>()
   for fault in Fault.all {
-    blamed = names.filter(name => faults[name] == fault)
-    if not blamed.is_empty() { parts.push("{fault.words} {listed(blamed)}") }
+    names =
+      culprits.filter(culprit => culprit.fault == fault).map(culprit => nodes[culprit.at].name[..])
+    if not names.is_empty() { parts.push("{fault.words} {listed(names)}") }
   }
 
   parts.join("; ")
