@@ -294,6 +294,8 @@ pub fn Notebook.redefinition(self, name: Str, definition: Definition) -> Version
   heads = @heads(name)
   if heads is [only] and @definition_at(only) == definition { return none }
 
+  proof if heads.size != 1 { none_is_accepted(self, name, heads) }
+
   Version { name, content: :definition(definition, heads.map(at => @pages[at].id)) }
 }
 

@@ -49,13 +49,18 @@ pub proof fn order_is_ignored(a: Notebook, at: Size, b: Notebook, twin: Size, na
   claim rests_on_accepted(a.lineage.nodes, at) == rests_on_accepted(b.lineage.nodes, twin)
   claim reaches_two_versions(a.lineage.nodes, at) == reaches_two_versions(b.lineage.nodes, twin)
   claim is_head(a.lineage.nodes, at, name) == is_head(b.lineage.nodes, twin, name)
+  claim is_replaced(a.lineage.nodes, at) == is_replaced(b.lineage.nodes, twin)
+  claim a.is_disputed_record(at, name) == b.is_disputed_record(twin, name)
 
-  head_carries_over(a, at, b, twin, name)  // from a to b
-  head_carries_over(b, twin, a, at, name)  // and back
-  current_carries_over(a, at, b, twin)     // from a to b
-  current_carries_over(b, twin, a, at)     // and back
-  mixed_carries_over(a, at, b, twin)       // from a to b
-  mixed_carries_over(b, twin, a, at)       // and back
+  links_carry_over(a, at, b, twin)
+  replaced_carries_over(a, at, b, twin)               // from a to b
+  replaced_carries_over(b, twin, a, at)               // and back
+  disputed_record_carries_over(a, at, b, twin, name)  // from a to b
+  disputed_record_carries_over(b, twin, a, at, name)  // and back
+  current_carries_over(a, at, b, twin)                // from a to b
+  current_carries_over(b, twin, a, at)                // and back
+  mixed_carries_over(a, at, b, twin)                  // from a to b
+  mixed_carries_over(b, twin, a, at)                  // and back
 }
 
 // If they have the same times for their saves too, they show the same result for a figure.
@@ -68,8 +73,12 @@ pub proof fn same_result_is_shown(a: Notebook, at: Size, b: Notebook, twin: Size
     are_twins(a, twin_of(b, other, a), b, other)
       and rests_on_accepted(a.lineage.nodes, twin_of(b, other, a))
         == rests_on_accepted(b.lineage.nodes, other)
+      and is_replaced(a.lineage.nodes, twin_of(b, other, a)) == is_replaced(b.lineage.nodes, other)
   } by {
     current_carries_over(b, other, a, twin_of(b, other, a))
+    current_carries_over(a, twin_of(b, other, a), b, other)
+    replaced_carries_over(b, other, a, twin_of(b, other, a))
+    replaced_carries_over(a, twin_of(b, other, a), b, other)
   }
 }
 
@@ -82,7 +91,9 @@ proof fn links_carry_over(a: Notebook, at: Int, b: Notebook, twin: Int) {
 
   spec node = a.lineage.nodes[at]
   spec other = b.lineage.nodes[twin]
-  claim twin == twin_of(a, at, b) and node.name == other.name
+  claim twin == twin_of(a, at, b)
+    and node.name == other.name
+    and node.is_entered == other.is_entered
   claim node.uses.size == other.uses.size and node.replaces.size == other.replaces.size
   claim every i, used in node.uses { are_twins(a, used, b, other.uses[i]) }
   claim every i, replaced in node.replaces { are_twins(a, replaced, b, other.replaces[i]) }
@@ -90,17 +101,69 @@ proof fn links_carry_over(a: Notebook, at: Int, b: Notebook, twin: Int) {
   prove mirrors(a.pages, node, a.pages[at].version)
 }
 
-proof fn head_carries_over(a: Notebook, at: Int, b: Notebook, twin: Int, name: Str) {
-  require is_within(a, b) and is_within(b, a) and are_twins(a, at, b, twin)
-  claim if is_head(a.lineage.nodes, at, name) { is_head(b.lineage.nodes, twin, name) }
+proof fn rivals_carry_over(a: Notebook, one: Int, two: Int, b: Notebook) {
+  require is_within(a, b) and 0 <= one < a.pages.size
+  require is_entered_for(a.lineage.nodes, two, a.lineage.nodes[one].subject())
+  claim are_twins(a, one, b, twin_of(a, one, b)) and are_twins(a, two, b, twin_of(a, two, b))
+  claim is_entered_for(
+    b.lineage.nodes,
+    twin_of(a, two, b),
+    b.lineage.nodes[twin_of(a, one, b)].subject(),
+  )
 
-  if is_head(a.lineage.nodes, at, name) {
-    prove every other, node in b.lineage.nodes {
-      if node.name == name {
-        every replaced in node.replaces { replaced != twin }
-      }
+  links_carry_over(a, one, b, twin_of(a, one, b))
+  links_carry_over(a, two, b, twin_of(a, two, b))
+  first = b.lineage.nodes[twin_of(a, one, b)]
+  second = b.lineage.nodes[twin_of(a, two, b)]
+  prove every i in 0..first.uses.size { first.uses[i] == second.uses[i] }
+}
+
+proof fn replaced_carries_over(a: Notebook, at: Int, b: Notebook, twin: Int) {
+  require is_within(a, b) and are_twins(a, at, b, twin)
+  claim if is_replaced(a.lineage.nodes, at) { is_replaced(b.lineage.nodes, twin) }
+
+  links_carry_over(a, at, b, twin)
+  nodes = a.lineage.nodes
+  prove every other, node in nodes {
+    if is_entered_for(nodes, other, nodes[at].subject()) and node.replaces.has(at) {
+      not is_in_play(b.lineage.nodes, twin, b.lineage.nodes[twin].subject())
+    }
+  } by {
+    rivals_carry_over(a, at, other, b)
+    links_carry_over(a, other, b, twin_of(a, other, b))
+    prove b.lineage.nodes[twin_of(a, other, b)].replaces.has(twin)
+  }
+}
+
+proof fn accepted_carries_over(a: Notebook, at: Int, b: Notebook, twin: Int) {
+  require is_within(a, b) and is_within(b, a) and are_twins(a, at, b, twin)
+  claim if is_accepted(a.lineage.nodes, at) { is_accepted(b.lineage.nodes, twin) }
+
+  if is_accepted(a.lineage.nodes, at) {
+    links_carry_over(b, twin, a, at)
+    replaced_carries_over(b, twin, a, at)
+    prove every rival in 0..b.pages.size {
+      if is_in_play(b.lineage.nodes, rival, b.lineage.nodes[twin].subject()) { rival == twin }
     } by {
-      links_carry_over(b, other, a, twin_of(b, other, a))
+      rivals_carry_over(b, twin, rival, a)
+      replaced_carries_over(a, twin_of(b, rival, a), b, rival)
+      prove is_in_play(a.lineage.nodes, twin_of(b, rival, a), a.lineage.nodes[at].subject())
+    }
+  }
+}
+
+proof fn disputed_record_carries_over(a: Notebook, at: Int, b: Notebook, twin: Int, name: Str) {
+  require is_within(a, b) and is_within(b, a) and are_twins(a, at, b, twin)
+  claim if a.is_disputed_record(at, name) { b.is_disputed_record(twin, name) }
+
+  if a.is_disputed_record(at, name) {
+    links_carry_over(a, at, b, twin)
+    replaced_carries_over(b, twin, a, at)
+    accepted_carries_over(b, twin, a, at)
+    prove every i, used in b.lineage.nodes[twin].uses {
+      rests_on_accepted(b.lineage.nodes, used)
+    } by {
+      current_carries_over(a, a.lineage.nodes[at].uses[i], b, used)
     }
   }
 }
@@ -124,19 +187,14 @@ proof fn current_carries_over(a: Notebook, top: Int, b: Notebook, twin: Int) {
 
   if rests_on_accepted(a.lineage.nodes, top) {
     prove every below, node in b.lineage.nodes {
-      if reaches(b.lineage.nodes, twin, below) and node.uses.size == 0 {
+      if reaches(b.lineage.nodes, twin, below) and node.is_entered {
         is_accepted(b.lineage.nodes, below)
       }
     } by {
       at = twin_of(b, below, a)
       reach_carries_over(b, twin, a, top, below)
       links_carry_over(b, below, a, at)
-      head_carries_over(a, at, b, below, node.name)
-      prove every rival in 0..b.pages.size {
-        rival == below or not is_head(b.lineage.nodes, rival, node.name)
-      } by {
-        head_carries_over(b, rival, a, twin_of(b, rival, a), node.name)
-      }
+      accepted_carries_over(a, at, b, below)
     }
   }
 }
@@ -159,5 +217,6 @@ proof fn mixed_carries_over(a: Notebook, top: Int, b: Notebook, twin: Int) {
   } by {
     reach_carries_over(a, top, b, twin, one)
     reach_carries_over(a, top, b, twin, two)
+    rivals_carry_over(a, one, two, b)
   }
 }

@@ -60,6 +60,15 @@ pub proof fn formula_is(book: Notebook, at: Size, name: Str) {
   }
 }
 
+pub proof fn sources_are(book: Notebook, at: Size, name: Str) {
+  require book.accepts(at, name)
+  claim if book.pages[at].version.content is :definition(:external(sources), _) {
+    book.sources_of(name) == sources
+  } else {
+    book.sources_of(name) is none
+  }
+}
+
 pub proof fn current_number_is(book: Notebook, at: Int, name: Str) {
   require book.supplies(at, name)
   claim 0 <= at < book.pages.size and book.pages[at].version.value() is not none
@@ -94,6 +103,11 @@ proof fn result_keeps_standing(before: Notebook, after: Notebook, version: Versi
   claim after.is_result_of(at, version.name)
   claim every name: Text {
     every other in 0..after.pages.size { after.accepts(other, name) == before.accepts(other, name) }
+  }
+
+  claim every other in 0..after.pages.size {
+    is_replaced(after.lineage.nodes, other) == is_replaced(before.lineage.nodes, other)
+      and is_accepted(after.lineage.nodes, other) == is_accepted(before.lineage.nodes, other)
   }
 
   claim every other in 0..before.pages.size {
@@ -142,6 +156,23 @@ proof fn result_keeps_formula(
   result_keeps_standing(before, after, version, at)
 }
 
+proof fn result_keeps_dispute(
+  before: Notebook,
+  after: Notebook,
+  version: Version,
+  at: Size,
+  name: Str,
+) {
+  require version.content is :result(_, _) and is_added(before, after, version, at)
+  claim after.has_disputed_records(name) == before.has_disputed_records(name)
+
+  result_keeps_standing(before, after, version, at)
+  prove (after.sources_of(name) is none) == (before.sources_of(name) is none)
+  prove every other in 0..after.pages.size {
+    after.is_disputed_record(other, name) == before.is_disputed_record(other, name)
+  }
+}
+
 proof fn result_keeps_number(
   before: Notebook,
   after: Notebook,
@@ -163,6 +194,7 @@ proof fn result_keeps_number(
     after.is_latest(other, name) == before.is_latest(other, name)
   }
 
+  result_keeps_dispute(before, after, version, at, name)
   prove every other in 0..size { after.supplies(other, name) == before.supplies(other, name) }
 }
 
@@ -189,7 +221,7 @@ pub proof fn fresh_step(before: Notebook, after: Notebook, version: Version, at:
   current_number_is(after, at, version.name)
 }
 
-proof fn none_is_accepted(book: Notebook, name: Str, heads: [Size]) {
+pub proof fn none_is_accepted(book: Notebook, name: Str, heads: [Size]) {
   require every at: Size { heads.has(at) == is_head(book.lineage.nodes, at, name) }
   require heads.size == 0 or (heads.size > 1 and heads[0] != heads[1])
   claim every at in 0..book.pages.size { not book.accepts(at, name) }

@@ -98,11 +98,19 @@ pub fn Notebook.basis(self, name: Str, tested: Map<Text, Text> = Map()) -> List<
 
   source_set = Set.of(sources)
   for figure, _ in tested {
+    invariant every done, _ in tested { _rest.has(done) or sources.has(done) }
+
     if not source_set.has(figure) { fail Obstacle { name, problem: :not_resting_on(figure) } }
   }
 
   var uses: List<Id> = [@pages[at].id]
-  for source in sources {
+  for index, source in sources {
+    invariant uses.size == index + 1 and uses[0] == @pages[at].id
+    invariant every i in 0..index {
+      @is_number_of(@place(uses[i + 1]), sources[i])
+        and @was_tested(@place(uses[i + 1]), sources[i], tested)
+    }
+
     used = if tested.get(source) is some(short_id) {
       @number_called(source, short_id)
     } else {
@@ -165,7 +173,13 @@ pub fn Notebook.disputed_records(self, name: Str) -> List<Size> {
 
   claim result.is_empty() != @has_disputed_records(name)
 
-  [accepted] = @lineage.heads_of(Subject { name }) else return []
+  heads = @lineage.heads_of(Subject { name })
+  [accepted] = heads else {
+    proof none_is_accepted(self, name, heads)
+    return []
+  }
+
+  proof sources_are(self, accepted, name)
   if @definition_at(accepted) is not :external(_) { return [] }
 
   positions = @by_name.get(name) else panic("a figure with a definition has a page")

@@ -139,10 +139,12 @@ fn status_row(book: Notebook, name: Str) -> List<Text> {
 
   heads = book.heads(name)
   has_formula = heads.any(at => book.definition_at(at) is :formula(_) | :external(_))
+  prove has_formula == has_formula_in_play(book, name)
   if has_formula and book.latest_result(name) is some(at) {
     return [name, content(book, at), book.label(at).name, note(book, at)]
   }
 
+  proof if heads.size != 1 { notebook.none_is_accepted(book, name, heads) }
   [only] = heads else return [name, "-", "disputed"]
   if has_formula { [name, "-", "missing"] } else { [name, content(book, only), "input"] }
 }
