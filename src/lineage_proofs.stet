@@ -171,3 +171,35 @@ pub proof fn result_keeps_current(before: Lineage, after: Lineage, node: Node, a
     result_keeps_current(before, after, node, used)
   }
 }
+
+pub proof fn current_goes_down(lineage: Lineage, top: Size, below: Size) {
+  require rests_on_accepted(lineage.nodes, top) and reaches(lineage.nodes, top, below)
+  claim below < lineage.nodes.size and rests_on_accepted(lineage.nodes, below)
+  decreases top
+
+  rests_through_uses(lineage, top)
+  if lineage.nodes[top].uses.first_where(used => reaches(lineage.nodes, used, below))
+      is some(used) {
+    current_goes_down(lineage, used, below)
+  }
+}
+
+// A record on outdated versions can only displace one that was stale already.
+pub proof fn late_record_keeps_current(before: Lineage, after: Lineage, node: Node, at: Size) {
+  require after.nodes == before.nodes + [node] and at < before.nodes.size
+  require any used in node.uses { not rests_on_accepted(before.nodes, used) }
+  claim rests_on_accepted(after.nodes, at) == rests_on_accepted(before.nodes, at)
+  decreases at
+
+  rests_through_uses(before, at)
+  rests_through_uses(after, at)
+  prove every used in before.nodes[at].uses {
+    rests_on_accepted(after.nodes, used) == rests_on_accepted(before.nodes, used)
+  } by {
+    late_record_keeps_current(before, after, node, used)
+  }
+
+  if before.nodes[at].subject() != node.subject() {
+    prove is_accepted(after.nodes, at) == is_accepted(before.nodes, at)
+  }
+}

@@ -192,6 +192,11 @@ pub fn Notebook.add(edit self, version: Version, author: Str, clock: Size) -> ig
     redefinition_is_accepted(old self, self, version, result)
   }
 
+  // And recording it again settles any dispute on those versions.
+  claim if (old self).is_recording(version) { is_accepted(@lineage.nodes, result) } by {
+    recording_is_accepted(old self, self, version, result)
+  }
+
   // A calculation never starts or ends a dispute.
   claim if version.content is :result(_, _) {
     every at, node in @lineage.nodes {

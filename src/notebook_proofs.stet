@@ -226,3 +226,97 @@ pub proof fn none_is_accepted(book: Notebook, name: Str, heads: [Size]) {
   require heads.size == 0 or (heads.size > 1 and heads[0] != heads[1])
   claim every at in 0..book.pages.size { not book.accepts(at, name) }
 }
+
+// Two records are rivals exactly when they have one name and record the same versions.
+proof fn records_are_rivals(book: Notebook, at: Size, other: Size) {
+  require at < book.pages.size and other < book.pages.size
+  require book.pages[at].version.content is :record(_, _, _)
+  claim is_entered_for(book.lineage.nodes, other, book.lineage.nodes[at].subject())
+    == (book.pages[at].version.name == book.pages[other].version.name
+      and book.pages[at].version.content is :record(_, uses, _)
+      and book.pages[other].version.content is :record(_, own, _)
+      and own == uses)
+
+  nodes = book.lineage.nodes
+  prove mirrors(book.pages, nodes[at], book.pages[at].version)
+  prove mirrors(book.pages, nodes[other], book.pages[other].version)
+  if book.pages[at].version.content is :record(_, uses, _)
+      and book.pages[other].version.content is :record(_, own, _) {
+    if own == uses {
+      prove every i in 0..uses.size { nodes[at].uses[i] == nodes[other].uses[i] }
+    } else if nodes[at].uses == nodes[other].uses {
+      prove every i in 0..uses.size { own[i] == uses[i] }
+    }
+  }
+}
+
+// If the notebook had this record already, what it replaces wouldn't be in play.
+proof fn recording_is_new(book: Notebook, version: Version, at: Size) {
+  require book.is_recording(version) and at < book.pages.size
+  claim book.pages[at].version != version
+
+  if book.pages[at].version == version and version.content is :record(_, uses, replaces) {
+    nodes = book.lineage.nodes
+    has_head(book, at, nodes[at].subject())
+    prove every head in 0..nodes.size { not is_in_play(nodes, head, nodes[at].subject()) } by {
+      records_are_rivals(book, at, head)
+      if is_in_play(nodes, head, nodes[at].subject()) {
+        prove book.is_side(head, version.name, uses)
+        prove nodes[at].replaces.has(head)
+      }
+    }
+  }
+}
+
+proof fn recording_is_accepted(before: Notebook, after: Notebook, version: Version, at: Size) {
+  require before.is_recording(version) and is_added(before, after, version, at)
+  claim is_accepted(after.lineage.nodes, at)
+
+  if at < before.pages.size { recording_is_new(before, version, at) }
+  nodes = after.lineage.nodes
+  prove at == before.pages.size
+  if version.content is :record(_, uses, replaces) {
+    prove every rival in 0..at { not is_in_play(nodes, rival, nodes[at].subject()) } by {
+      records_are_rivals(after, at, rival)
+      if is_in_play(nodes, rival, nodes[at].subject()) {
+        prove before.is_side(rival, version.name, uses)
+        prove nodes[at].replaces.has(rival)
+      }
+    }
+  }
+}
+
+proof fn late_report_keeps_current(before: Notebook, after: Notebook, report: Version, at: Size) {
+  require is_added(before, after, report, at)
+  require report.content is :record(_, uses, _) and any id in uses {
+    before.place(id) >= 0 and not rests_on_accepted(before.lineage.nodes, before.place(id))
+  }
+
+  claim not rests_on_accepted(after.lineage.nodes, at)
+  claim every other in 0..before.pages.size {
+    rests_on_accepted(after.lineage.nodes, other) == rests_on_accepted(before.lineage.nodes, other)
+  }
+
+  node = after.lineage.nodes[at]
+  prove mirrors(after.pages, node, after.pages[at].version)
+  if report.content is :record(_, uses, _) {
+    prove points_to(after.pages, node.uses, uses)
+    prove every i, id in uses {
+      if before.place(id) >= 0 { node.uses[i] == before.place(id) }
+    }
+  }
+
+  prove any used in node.uses {
+    used < before.pages.size and not rests_on_accepted(before.lineage.nodes, used)
+  }
+
+  prove every other in 0..before.pages.size {
+    rests_on_accepted(after.lineage.nodes, other) == rests_on_accepted(before.lineage.nodes, other)
+  } by {
+    if at >= before.pages.size {
+      lineage.late_record_keeps_current(before.lineage, after.lineage, node, other)
+    }
+  }
+
+  lineage.rests_through_uses(after.lineage, at)
+}

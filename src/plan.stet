@@ -37,6 +37,15 @@ pub spec fn is_workable(book: Notebook, steps: [Text]) -> Bool {
   every at, name in steps { number_after(book, steps[..at + 1], name) is not none }
 }
 
+// Whether this is an undisputed external figure with no current record, and each of its sources has
+// a current number after these recalculations.
+pub spec fn is_worth_testing(book: Notebook, steps: [Text], request: Request) -> Bool {
+  book.sources_of(request.name) == request.sources
+    and book.is_undisputed(request.name)
+    and book.current_number(request.name) is none
+    and every source in request.sources { number_after(book, steps, source) is not none }
+}
+
 // What a figure will be once the plan has been followed.
 type Forecast = value(F64) | blocked(Obstacle)
 
@@ -111,6 +120,11 @@ fn Pending.rehearse(self, forecasts: Map<Text, Forecast>) -> Outlook {
       )
   }
 
+  claim if result is :recordable(sources) {
+    @method == :record(sources)
+      and every source in sources { forecast_number(forecasts, source) is not none }
+  }
+
   operands = @operands()
   numbers = numbers_for(operands, forecasts) catch obstacle { return :blocked(obstacle) }
   :calculate(formula) = @method else return :recordable(operands)
@@ -131,6 +145,9 @@ pub fn of(book: Notebook) -> Plan {
   // Nothing is listed that's current already.
   claim every name in result.ready { book.current_number(name) is none }
 
+  // Nobody is asked to test what has a current record, or on figures that are about to change.
+  claim every request in result.to_record { is_worth_testing(book, result.ready, request) }
+
   // Every figure with two definitions in play, or with disputed records on current versions, is
   // listed as disputed. No other is, nor any name that the notebook doesn't have.
   claim every name in result.disputed {
@@ -146,13 +163,10 @@ pub fn of(book: Notebook) -> Plan {
   for index, name in names {
     invariant every done in names[..index] { plan.disputed.has(done) or book.is_undisputed(done) }
 
-    invariant plan.ready.size == 0 and forecasts_hold(book, [], forecasts)
-    invariant every figure in pending {
-      book.current_number(figure.name) is none
-        and if figure.method is :calculate(formula) {
-          identical(book.formula_of(figure.name), some(formula))
-        }
-    }
+    invariant plan.ready.size == 0
+      and plan.to_record.size == 0
+      and forecasts_hold(book, [], forecasts)
+    invariant every figure in pending { is_pending(book, figure) }
 
     accepted = book.undisputed(name) else {
       plan.disputed.push(name)
@@ -161,6 +175,7 @@ pub fn of(book: Notebook) -> Plan {
     }
 
     proof notebook.formula_is(book, accepted, name)
+    proof notebook.sources_are(book, accepted, name)
     proof if book.definition_at(accepted) is :input(_) {
       lineage.rests_through_uses(book.lineage, accepted)
       notebook.current_number_is(book, accepted, name)
@@ -181,6 +196,7 @@ pub fn of(book: Notebook) -> Plan {
   components = uses.strongly_connected_components()
   for at in components.order {
     invariant is_workable(book, plan.ready) and forecasts_hold(book, plan.ready, forecasts)
+    invariant every request in plan.to_record { is_worth_testing(book, plan.ready, request) }
 
     name = pending[at].name
     outlook: Outlook = if uses.is_on_cycle(components, at) {

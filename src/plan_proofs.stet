@@ -11,6 +11,13 @@ spec fn forecasts_hold(book: Notebook, steps: [Text], forecasts: Map<Text, Forec
   }
 }
 
+spec fn is_pending(book: Notebook, figure: Pending) -> Bool {
+  book.current_number(figure.name) is none and match figure.method {
+    :calculate(formula) => identical(book.formula_of(figure.name), some(formula))
+    :record(sources) => book.sources_of(figure.name) == sources and book.is_undisputed(figure.name)
+  }
+}
+
 proof fn one_more_step(
   book: Notebook,
   steps: [Text],

@@ -68,6 +68,25 @@ fn calculate(edit machine: Machine, name: Str) -> Text {
 fn record(edit machine: Machine, name: Str, value: F64, tested: Map<Text, Text>) -> List<Text> {
   claim machine.keeps(old machine)
 
+  // It saves the number that was given, on the versions that the report rests on.
+  claim before Machine.save(_, saved) {
+    saved.name == name
+      and saved.content is :record(number, basis, _)
+      and identical(number, value)
+      and (old machine).running().book.is_basis_of_report(name, tested, basis)
+  }
+
+  // The reply has the number and the label of that very record, which may not be the latest.
+  claim if succeeds and result != ["unchanged"] {
+    book = machine.running().book
+    any Machine.save returned page {
+      result.size > 0
+        and result[0].starts_with(
+          "{name} = {report.content(book, page)}, {report.label_word(book, page)}"
+        )
+    }
+  }
+
   uses = machine.running().book.basis(name, tested)
   version = machine.running().book.recording(name, value, uses) else return ["unchanged"]
   was_disputed = version.content is :record(_, _, replaces) and replaces.size > 1
@@ -78,6 +97,9 @@ fn record(edit machine: Machine, name: Str, value: F64, tested: Map<Text, Text>)
 
 fn recalculate(edit machine: Machine) -> List<Text> {
   claim machine.keeps(old machine)
+
+  // It never makes a record.
+  claim before Machine.save(_, version) { version.content is :result(_, _) }
 
   // Every recalculation that the plan lists works, and they all end up current.
   claim calculate never failed
