@@ -36,3 +36,18 @@ for_each 'a: xN = 2\na: calc yN\na: history yN' | check 'histories' ' stale +by 
 
 { for_each 'b: xN = 2'; echo sync; for_each 'b: xN = 3'; } \
   | check 'disputes' '^  this settles the dispute over x[0-9]+$'
+
+{ for_each 'a: zN = external(xN, yN)'; echo 'a: status'; } \
+  | check 'requests' '^  record z[0-9]+ from x[0-9]+, y[0-9]+$'
+
+for_each 'a: zN = external(yN)\na: record zN = 5\na: record zN = 6' \
+  | check 'corrections' ' = 6, current$'
+
+{ for_each 'b: zN = external(xN)\nb: xN = 1\nb: record zN = 5\na: zN = external(xN)\na: record zN = 6'
+  printf 'sync\na: status\n'
+} | check 'disputed records' '^  settle z[0-9]+: 5 \(by b\) or 6 \(by a\)$'
+
+# One figure with a record for each of as many speeds. Its first speed has the id a451b814.
+{ printf 'a: V = 14\na: RT = external(V)\n'; for_each 'a: V = N.5\na: record RT = N'
+  printf 'a: record RT = 1 using V a451b814\ncrash a\nrestart a\na: status\n'
+} | check 'a long series of tests' '^  RT = [0-9]+, current$'
