@@ -177,7 +177,6 @@ pub proof fn current_goes_down(lineage: Lineage, top: Size, below: Size) {
   claim below < lineage.nodes.size and rests_on_accepted(lineage.nodes, below)
   decreases top
 
-  rests_through_uses(lineage, top)
   if lineage.nodes[top].uses.first_where(used => reaches(lineage.nodes, used, below))
       is some(used) {
     current_goes_down(lineage, used, below)
@@ -191,7 +190,6 @@ pub proof fn late_record_keeps_current(before: Lineage, after: Lineage, node: No
   claim rests_on_accepted(after.nodes, at) == rests_on_accepted(before.nodes, at)
   decreases at
 
-  rests_through_uses(before, at)
   rests_through_uses(after, at)
   prove every used in before.nodes[at].uses {
     rests_on_accepted(after.nodes, used) == rests_on_accepted(before.nodes, used)

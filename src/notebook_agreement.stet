@@ -52,7 +52,6 @@ pub proof fn order_is_ignored(a: Notebook, at: Size, b: Notebook, twin: Size, na
   claim is_replaced(a.lineage.nodes, at) == is_replaced(b.lineage.nodes, twin)
   claim a.is_disputed_record(at, name) == b.is_disputed_record(twin, name)
 
-  links_carry_over(a, at, b, twin)
   replaced_carries_over(a, at, b, twin)               // from a to b
   replaced_carries_over(b, twin, a, at)               // and back
   disputed_record_carries_over(a, at, b, twin, name)  // from a to b
@@ -76,9 +75,7 @@ pub proof fn same_result_is_shown(a: Notebook, at: Size, b: Notebook, twin: Size
       and is_replaced(a.lineage.nodes, twin_of(b, other, a)) == is_replaced(b.lineage.nodes, other)
   } by {
     current_carries_over(b, other, a, twin_of(b, other, a))
-    current_carries_over(a, twin_of(b, other, a), b, other)
     replaced_carries_over(b, other, a, twin_of(b, other, a))
-    replaced_carries_over(a, twin_of(b, other, a), b, other)
   }
 }
 
@@ -122,7 +119,6 @@ proof fn replaced_carries_over(a: Notebook, at: Int, b: Notebook, twin: Int) {
   require is_within(a, b) and are_twins(a, at, b, twin)
   claim if is_replaced(a.lineage.nodes, at) { is_replaced(b.lineage.nodes, twin) }
 
-  links_carry_over(a, at, b, twin)
   nodes = a.lineage.nodes
   prove every other, node in nodes {
     if is_entered_for(nodes, other, nodes[at].subject()) and node.replaces.has(at) {
@@ -131,7 +127,6 @@ proof fn replaced_carries_over(a: Notebook, at: Int, b: Notebook, twin: Int) {
   } by {
     rivals_carry_over(a, at, other, b)
     links_carry_over(a, other, b, twin_of(a, other, b))
-    prove b.lineage.nodes[twin_of(a, other, b)].replaces.has(twin)
   }
 }
 
@@ -140,14 +135,12 @@ proof fn accepted_carries_over(a: Notebook, at: Int, b: Notebook, twin: Int) {
   claim if is_accepted(a.lineage.nodes, at) { is_accepted(b.lineage.nodes, twin) }
 
   if is_accepted(a.lineage.nodes, at) {
-    links_carry_over(b, twin, a, at)
     replaced_carries_over(b, twin, a, at)
     prove every rival in 0..b.pages.size {
       if is_in_play(b.lineage.nodes, rival, b.lineage.nodes[twin].subject()) { rival == twin }
     } by {
       rivals_carry_over(b, twin, rival, a)
       replaced_carries_over(a, twin_of(b, rival, a), b, rival)
-      prove is_in_play(a.lineage.nodes, twin_of(b, rival, a), a.lineage.nodes[at].subject())
     }
   }
 }
@@ -193,7 +186,6 @@ proof fn current_carries_over(a: Notebook, top: Int, b: Notebook, twin: Int) {
     } by {
       at = twin_of(b, below, a)
       reach_carries_over(b, twin, a, top, below)
-      links_carry_over(b, below, a, at)
       accepted_carries_over(a, at, b, below)
     }
   }

@@ -236,18 +236,6 @@ proof fn records_are_rivals(book: Notebook, at: Size, other: Size) {
       and book.pages[at].version.content is :record(_, uses, _)
       and book.pages[other].version.content is :record(_, own, _)
       and own == uses)
-
-  nodes = book.lineage.nodes
-  prove mirrors(book.pages, nodes[at], book.pages[at].version)
-  prove mirrors(book.pages, nodes[other], book.pages[other].version)
-  if book.pages[at].version.content is :record(_, uses, _)
-      and book.pages[other].version.content is :record(_, own, _) {
-    if own == uses {
-      prove every i in 0..uses.size { nodes[at].uses[i] == nodes[other].uses[i] }
-    } else if nodes[at].uses == nodes[other].uses {
-      prove every i in 0..uses.size { own[i] == uses[i] }
-    }
-  }
 }
 
 // If the notebook had this record already, what it replaces wouldn't be in play.
@@ -298,13 +286,7 @@ proof fn late_report_keeps_current(before: Notebook, after: Notebook, report: Ve
   }
 
   node = after.lineage.nodes[at]
-  prove mirrors(after.pages, node, after.pages[at].version)
-  if report.content is :record(_, uses, _) {
-    prove points_to(after.pages, node.uses, uses)
-    prove every i, id in uses {
-      if before.place(id) >= 0 { node.uses[i] == before.place(id) }
-    }
-  }
+  if report.content is :record(_, uses, _) { prove points_to(after.pages, node.uses, uses) }
 
   prove any used in node.uses {
     used < before.pages.size and not rests_on_accepted(before.lineage.nodes, used)

@@ -207,7 +207,6 @@ pub proof fn current_rests_on_sound_records(book: Notebook, top: Size, at: Size)
     }
 
   lineage.current_goes_down(book.lineage, top, at)
-  lineage.rests_through_uses(book.lineage, at)
   if book.pages[at].version.content is :record(_, uses, _) {
     prove every other in 0..book.pages.size {
       book.is_side(other, book.pages[at].version.name, uses) == (other == at)

@@ -87,13 +87,7 @@ fn numbers_for(operands: [Text], forecasts: Map<Text, Forecast>) -> List<F64> {
   }
 
   var numbers = List<F64>()
-  for at, operand in operands {
-    invariant every done in operands[..at] { forecast_number(forecasts, done) is not none }
-    invariant identical(
-      numbers,
-      operands[..at].map(done => forecast_number(forecasts, done) else 0.0),
-    )
-
+  for operand in operands {
     match forecasts.get(operand) {
       some(:value(value)) => numbers.push(value)
       some(:blocked(obstacle)) => fail obstacle
@@ -129,10 +123,6 @@ fn Pending.rehearse(self, forecasts: Map<Text, Forecast>) -> Outlook {
   numbers = numbers_for(operands, forecasts) catch obstacle { return :blocked(obstacle) }
   :calculate(formula) = @method else return :recordable(operands)
 
-  prove identical(
-    numbers,
-    operands.map(operand => forecast_number(forecasts, operand)).map(number => number else 0.0),
-  )
   value =
     formula.value_with(numbers) else return :blocked(Obstacle { name: @name, problem: :not_finite })
 

@@ -112,7 +112,6 @@ fn recalculate(edit machine: Machine) -> List<Text> {
   var lines = List<Text>()
   steps = plan.of(machine.running().book).ready
   for at, name in steps {
-    invariant machine.keeps(old machine)
     invariant machine.laptop is some(laptop) and plan.is_reached(start, steps[..at], laptop.book)
 
     spec before = machine.running().book
