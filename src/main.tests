@@ -463,3 +463,24 @@ test "a late report is refused if its id could mean either of two numbers" with 
       == "refused: V has more than one number 3ac345ed"
   })
 }
+
+test "each kind of version keeps its id, since scripts name versions by it" with scenarios {
+  transcript = """
+    > laptops a
+    > a: V = 14
+    > a: T = 2 * V
+    > a: calc T
+      T = 28, current
+    > a: V = 15
+    > a: RT = external(V, T)
+    > a: record RT = 671
+      RT = 671, mixed (different versions of V)
+    > a: history T
+      #eccd642e  accepted  by a  2 * V
+      #cfe5e36d  stale     by a  28 from formula #eccd642e, V #a451b814
+    > a: history RT
+      #e48e8460  accepted  by a  external(T, V)
+      #240fdbeb  mixed     by a  671 from formula #e48e8460, T #cfe5e36d, V #347a8433
+    """
+  expect_transcript(transcript)
+}
