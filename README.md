@@ -5,8 +5,8 @@ and results. Every result records the exact versions that it used, so it can be 
 
 | Label | Meaning |
 |-|-|
-| current | Every input and formula beneath it is the latest version, and is undisputed. |
-| mixed | It reaches two versions of one input or formula by different paths. |
+| current | Every input, formula and record beneath it is the latest version, and is undisputed. |
+| mixed | It reaches two versions of one input or formula, or two records of one figure. |
 | stale | It's neither: something beneath it has changed or is disputed. |
 
 The program runs a script on simulated laptops, over a simulated network that loses, repeats and
@@ -46,15 +46,19 @@ The exit code is 1 if a command was refused, and the rest of the script still ru
 script can't be read, and then nothing runs.
 
 ## Scripts
-Each line has one command, and `#` starts a comment. Names may be in Korean, such as `선속`.
+Each line has one command, and `#` starts a comment. Names may be in Korean, such as `선속`. Names that
+only look alike are different figures, by design, since `D` and `d` are both in use.
 
 | Command | What it does |
 |-|-|
 | `laptops A B ...` | Adds laptops. |
 | `A: NAME = ...` | Enters a formula, or an input if it names no other figure. This also settles a dispute over NAME. |
+| `A: NAME = external(X, Y)` | Says that NAME is found elsewhere, as in a tank test, from those figures. |
+| `A: record NAME = 671` | Saves an external figure's number, on the versions that `calc` would take. |
+| `A: record NAME = 671 using X a451b814, ...` | Saves it on the versions that were tested, by their ids in `history` without `#`. |
 | `A: calc NAME` | Calculates one figure from the numbers at hand, even stale ones. |
-| `A: recalc` | Does all the recalculations that can be done, in order. |
-| `A: status` | Labels each figure's latest result, and lists the disputes and the recalculations. |
+| `A: recalc` | Does all the recalculations that can be done, in order. It never makes a record. |
+| `A: status` | Labels each figure's latest result, and lists the disputes, the recalculations and the records to get. |
 | `A: history NAME` | Lists every version of a figure, with each result's label and the versions it used. |
 | `network loss 30% duplicates 10% crashes 5%` | Sets each fault's chance per message, up to 99%. One that's left out is 0%. |
 | `run TICKS` | Lets the network run for a while, which may leave an exchange half done. |
@@ -65,16 +69,50 @@ Each line has one command, and `#` starts a comment. Names may be in Korean, suc
 Formulas have `+ - * / ^`, parentheses, `pi`, `sqrt`, `cbrt`, `abs`, `exp`, `ln`, `log10`, `sin`,
 `cos` and `tan` (in radians), and `min` and `max` of two numbers.
 
+## Tank tests and CFD
+A figure that's found elsewhere is declared `external`, and its results are records. A record is
+labelled as a calculation is, so it goes stale when the figures that it was found from change:
+```
+> a: V = 14
+> a: RT = external(V)
+> a: PE = RT * V
+> a: record RT = 671
+  RT = 671, current
+> a: V = 15
+> a: status
+  PE    -  missing
+  RT  671  stale    a change to V
+  V    15  input
+  record RT from V
+  can't recalculate yet:
+    PE, because RT needs a record
+> a: record RT = 790
+  RT = 790, current
+> a: record RT = 668 using V a451b814
+  RT = 668, stale (a change to V)
+```
+- **The plan** asks for a record once every figure that it's found from is current, or will be after
+  the numbered recalculations. Until then it's blocked, as a formula would be.
+- **A late report** names the versions that were tested with `using`. Each can be any input or result
+  of that figure, even a replaced or disputed one, and figures that are left out are taken as usual.
+  Above, the late 668 corrects the 671, and 790 stays current.
+- **A correction** is a new record on exactly the same versions. The old record, and all that's built
+  on it, is then stale.
+- **A dispute** comes from different numbers that were recorded apart on the same versions. While
+  those versions are current, the figure is disputed, and recording it again settles that.
+
 ## How it works
 A version's id is the hash of its content and of the versions that it replaced or used, so the same
 calculation has the same id on any laptop (src/versions.stet). The rules that each laptop follows are
-in src/laptop.stet for the exchange, src/notebook.stet for merging and calculating, src/lineage.stet
-for the labels and src/plan.stet for the order. src/machine.stet and src/network.stet simulate the rest.
+in src/laptop.stet for the exchange, src/notebook.stet for merging and calculating,
+src/notebook_records.stet for recording, src/lineage.stet for the labels and src/plan.stet for the
+order. src/machine.stet and src/network.stet simulate the rest.
 The files that end in _proofs.stet, and src/notebook_agreement.stet, hold only proofs.
 
 A change visits only the results that it makes stale. Labelling a result that isn't current walks all
 that's beneath it, so with a single chain of 5,000 stale figures a status takes about a second, and
-with 20,000 about twenty. A laptop reads its whole log again after each crash.
+with 20,000 about twenty. That's accepted: `status` needn't be quicker on very deep chains. A laptop
+reads its whole log again after each crash.
 
 ## What's proved, and what's tested
 The numbers are those of the rules in NOTES.md. The proofs are about calls that return, so they don't
@@ -83,20 +121,30 @@ rule out a panic, or show that a `sync` ends.
 **Proved**
 - **What's saved.** A calculation records its figure's undisputed formula and every operand, and has
   the number that the formula gives for those very versions. An operand is the undisputed input, or
-  the latest result of an undisputed formula. A calculation is refused only if there's no such
-  result to save (10). A laptop's own saves are only such calculations, and entries as described below.
-- **Labels (1, 2, 7, 8).** A result is current exactly when every input and formula beneath it is
-  neither replaced nor disputed, and mixed exactly when it reaches two versions of one input or
-  formula. "Beneath" follows just the links that the saved versions record. That label is the word
-  in the result's row in `status` and `history`, and in a calculation's line for the result it saved.
-  `status` has a row for every figure, and the result that it shows is the latest.
+  the latest result of an undisputed figure. A calculation is refused only if there's no such result
+  to save (10). A laptop's own saves are only such calculations, and the entries and records below.
+- **Records (11, 12, 13).** A record has the number that was given. It rests on its figure's undisputed
+  `external(...)`, on the versions that `using` names, and otherwise on those that a calculation would
+  take. It's refused only if there are no such versions, or an id fits two. Nothing is current if it
+  rests on a record that's corrected, disputed or made on outdated versions. A replaced record is
+  never the latest result. After a report on outdated versions, every figure's current result is
+  still current, and still its latest.
+- **Labels (1, 2, 7, 8).** A result is current exactly when every input, formula and record beneath
+  it is neither replaced nor disputed. It's mixed exactly when it reaches two versions of one input
+  or formula, or two records of one figure on the same versions. "Beneath" follows just the links
+  that the saved versions record. That label is the word in the result's row in `status` and
+  `history`, and in the line for the result that `calc` or `record` saved. `status` has a row for
+  every figure, which shows its latest result, or `disputed` if its records on current versions are.
 - **Merging (3).** Two laptops that calculate from the same versions get the same version. Saving it
-  again adds no second result, and no result ever starts or ends a dispute.
-- **Disputes (4).** An entry replaces exactly the versions that are in play on its author's laptop,
-  however many, and is then the only one in play there. A version stays in play until another names
-  it as replaced. The plan has exactly the disputed figures.
-- **Recalculations (5).** Done in order, every listed recalculation succeeds, and afterward all
-  those figures are current. None is listed that's current already.
+  again adds no second result, and no calculation ever starts or ends a dispute.
+- **Disputes (4, 12).** An entry replaces exactly the versions that are in play on its author's laptop,
+  however many, and is then the only one in play there. A record does the same among the records on
+  the same versions. A version stays in play until another names it as replaced. The plan has exactly
+  the disputed figures.
+- **Recalculations (5, 14).** Done in order, every listed recalculation succeeds, and afterward all
+  those figures are current. None is listed that's current already, and `recalc` makes no record. A
+  record is asked for only if the figure has no current one, and each figure that it's found from is
+  current, or will be after the listed recalculations.
 - **Crashes (6).** Whatever a laptop has finished saving or receiving is on its disk, and is in its
   log and its notebook after any later crash and restart, whatever junk follows a torn write.
   No command, and no fault of the network, takes any of it away.
@@ -108,17 +156,21 @@ rule out a panic, or show that a `sync` ends.
 **Only tested**
 - Reading scripts and formulas, the arithmetic, and how numbers are written.
 - That each command uses the rules above on the laptop that it names, and prints their answer.
-- That every recalculation which could be done is listed, and the reasons given for the blocked ones.
+- That every recalculation or record which could be done is listed, and the reasons given for the
+  blocked ones and for refusals.
+- That a result which reaches two records on different versions is mixed (11). That's so because
+  those versions lead down to two of one input, formula or record.
+- That a version's id stays the same from one release to the next (15), for one version of each kind.
 - The printing around a label: the columns, the notes, the list of work, and which rows a history has.
 - That an equal number is the same version only if it replaced the same versions (9), and that the
-  same change on two laptops is one change (4).
+  same change or record on two laptops is one (4).
 - The simulated network, that a `sync` leaves its laptops with the same versions and times, and that
   they then list the same recalculations (6).
 - That work on a figure stays quick among 100,000 others that are unrelated to it.
 
 Besides examples, random work on five laptops with every kind of fault is compared with a plain model
-after each step, as is all that `status`, `history`, `calc` and `recalc` print. That test also checks
-that a current result has the number that the accepted inputs give.
+after each step, as is all that `status`, `history`, `calc`, `record` and `recalc` print. That test
+also checks that a current result has the number that the accepted inputs and records give.
 
 **Checked at run time:** no entry is merged before its author's earlier ones, or before the versions
 that it refers to, and no two versions on one laptop share an id.
