@@ -1,10 +1,11 @@
 # Notes
 
 ## Open questions
-- **May `calc` use an old estimate while a figure waits for its first record?** Say that RT was
-  calculated, and is then declared external. Using RT before it has a record is to be refused, but
-  rule 10 lets an engineer calculate from a stale result. Rule 10 is kept: `status` shows the old
-  result as stale, and `calc` builds on it. The plan still waits for the record.
+- **Which id should `history` print for a number that's typed with more than 12 digits?** Earlier
+  releases printed #f633ff1c for `V = 15 * 0.5144`, and #9337dfbf for `V = 7.716`. Typed apart on two
+  laptops, those are now one version (rules 4 and 9), which can have only one id. So the rounded
+  number is what's saved, and `history` prints its id, which hasn't changed. To keep rule 15, `using`
+  still takes the old id too, and the old ids of all that was built on it or replaced it.
 
 ## Rules that must always hold
 1. A result is never called current unless everything beneath it is current and undisputed.
@@ -35,6 +36,10 @@
 14. `recalc` never makes a record, and the plan asks for one only if every figure that it's found
     from is current, or will be after the numbered recalculations.
 15. A version's id never changes from one release to the next, since scripts name versions by id.
+16. An input or a record counts to 12 significant digits, and two that show alike are the same number
+    in all these rules. Typing a figure's present number again, in another form, never makes a
+    current result stale.
+17. After a change that shows in the 12 digits, nothing that was built on the old number is current.
 
 ## Other rules
 - A label says what one laptop knows. A result can be current on an offline laptop and stale elsewhere.
@@ -49,7 +54,8 @@
 - Formulas may name figures that don't exist yet, or form a circle. Their recalculations are listed
   as blocked, as are those that wait on a dispute or would give no finite number.
 - Numbers are 64-bit floats with no units. Calculated results are shown to six digits, and passed on
-  in full. Inputs and records are shown in full.
+  in full. An input or a record is rounded once, after its arithmetic, and formulas get the number
+  that's shown. An exact tie goes to the even digit. `0.1 + 0.2 - 0.3` is 5.55111512313e-17, not 0.
 - `-x^2` is `-(x^2)`, and `2^3^2` is `2^(3^2)`. A formula can nest about 1,000 levels deep.
 - A name has letters, the digits 0 to 9 and `_`, and doesn't start with a digit. It can't have a
   combining mark, which rules out most Thai and Hindi words.
@@ -65,6 +71,9 @@
 - A record always rests on its figure's present `external(...)`, and `using` can name only the
   figures in that. An id there is 8 lowercase hex digits, or the script can't be read. If two numbers
   of the figure share those digits, the record is refused.
+- An id from before the rounding names the same work done on the rounded numbers. If the script no
+  longer makes that version, as with one that settled a dispute between two forms of a number and
+  a third side, the record is refused.
 - A script's lines may end with LF, CR LF or CR.
 - Messages move only during `run` and `sync`, and take 1 to 5 ticks. A laptop that the network
   crashes restarts at once, while `crash` keeps one down until `restart`.
