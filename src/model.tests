@@ -194,6 +194,11 @@ pub fn written(meaning: Meaning) -> Text {
   }
 }
 
+// Ways to type a whole number. They all show alike in 12 digits, so they're that one number.
+pub fn forms_of(number: Int) -> List<Text> {
+  ["{number}", "{number} * 0.1 * 3 / 0.3", "{number} * 1.0000000000004", "{number} * (1 - 3e-13)"]
+}
+
 pub fn View.content(self, id: Int) -> Text { written(@items[id].meaning) }
 
 fn View.tag(self, id: Int) -> Text { "#{@hashes[id][..8]}" }

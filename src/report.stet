@@ -11,7 +11,7 @@ const significant_digits = 6
 // A note on a label names this many figures, and counts the rest.
 const max_names_in_note = 3
 
-// An input or a record as it was entered, a formula, or a result's number.
+// An input or a record as it was saved, a formula, or a result's number.
 pub fn content(book: Notebook, at: Size) -> Text {
   match book.pages[at].version.content {
     :definition(:input(value), _) | :record(value, _, _) => "{value}"

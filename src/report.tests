@@ -67,7 +67,7 @@ test "an input can take a formula's place" {
     == ["power       5488  stale  a change to resistance", "resistance   400  input"]
 }
 
-test "an input is shown in full, and a result is rounded but passed on in full" {
+test "an input is shown to more digits than a result, which is passed on in full" {
   var book = Notebook.new()
   enter(edit book, "a", "1.00000025")
   enter(edit book, "b", "2 * a")

@@ -14,6 +14,7 @@ const max_terms = 6
 type Trial {
   network: Network,
   rng: Rng,
+  typing: Rng,        // chooses the form that each number is typed in
   chain: List<Text>,  // the figures, shuffled so that their names say nothing of their order
   has_externals: Bool,
   items: List<Item> = [],
@@ -56,8 +57,13 @@ fn Trial.expect_save(edit self, laptop: Size, item: Item) {
   @counts[laptop][laptop] += 1
 }
 
+fn Trial.any_form(edit self, number: Int) -> Text {
+  forms = model.forms_of(number)
+  forms[@typing.below(forms.size)]
+}
+
 fn Trial.define(edit self, laptop: Size, name: Str, meaning: Meaning) {
-  text = model.written(meaning)
+  text = if meaning is :number(number) { @any_form(number) } else { model.written(meaning) }
   said = execute(edit @network, :act(laptop, :define(name, definition(text))))
   heads = @view(laptop).heads(name)
   if heads is [only] and @items[only].meaning == meaning {
@@ -149,7 +155,8 @@ fn Trial.record(edit self, laptop: Size, name: Str, tested: Map<Text, Int>) {
   number = @rng.between(8, 11)  // These sort differently as numbers and as text.
   before = @view(laptop)
   short_ids = Map.of(tested.keys(), figure => (figure, Text(before.hashes[tested[figure]][..8])))
-  command: Command = :act(laptop, :record(name, F64(number), short_ids))
+  :input(value) = definition(@any_form(number)) else panic("this names no figure")
+  command: Command = :act(laptop, :record(name, value, short_ids))
   links = expected_basis(before, name, tested) else {
     expect execute(edit @network, command) fails Refusal { .. }
     return
@@ -384,7 +391,14 @@ fn Trial.everything_shown(self, laptop: Size) -> List<Text> {
 fn run_trial(seed: Int, has_externals: Bool = false) -> Set<Text> {
   var rng = random.stream(seed, 1), chain = copy figures
   rng.shuffle(edit chain)
-  var trial = Trial { network: Network(seed), rng, chain, has_externals }
+  var trial = Trial {
+    network: Network(seed),
+    rng,
+    typing: random.stream(seed, 2),
+    chain,
+    has_externals,
+  }
+
   trial.exchange(:add_laptops(laptops))
   trial.exchange(:set_faults(Faults { loss: 30, duplicates: 20, crashes: 20 }))
   for figure in 0..figures.size { trial.define_any(0, figure) }

@@ -1,6 +1,7 @@
 // The things that laptops exchange: versions of inputs, formulas and results, which never change.
 import bytes { Bytes }
 import codec
+import printf
 import sha256
 import ./formula { Formula }
 
@@ -16,6 +17,15 @@ pub const short_id_digits = 8
 // how a Version is encoded would break them.
 pub fn Id.short(self) -> Text { codec.hex(@hash[..short_id_digits / 2]) }
 
+const entered_digits = 12
+
+// What an input or a record counts as. It's rounded before it's saved, and not just when it's shown
+// or compared, so that two forms of a number have one id and give the same results on any laptop.
+pub fn round_entered(number: F64) -> F64 {
+  printf.format_double(number, 'g', entered_digits).to_float()
+    else panic("a finite number is still finite when it's rounded")
+}
+
 // What an engineer says that a figure is.
 pub type Definition =
   | input(F64)
@@ -29,7 +39,8 @@ pub fn Definition.found_from(sources: [Text]) -> Definition {
 
 // Arithmetic that names no other figure, such as `14 * 0.5144`, is an input.
 pub fn Definition.of(take formula: Formula) -> Definition {
-  if formula.operands().is_empty() { :input(formula.evaluate(Map())) } else { :formula(formula) }
+  if not formula.operands().is_empty() { return :formula(formula) }
+  :input(round_entered(formula.evaluate(Map())))
 }
 
 pub type Content =
