@@ -72,8 +72,9 @@
   figures in that. An id there is 8 lowercase hex digits, or the script can't be read. If two numbers
   of the figure share those digits, the record is refused.
 - An id from before the rounding names the same work done on the rounded numbers. If the script no
-  longer makes that version, as with one that settled a dispute between two forms of a number and
-  a third side, the record is refused.
+  longer makes that version, the record is refused. That can happen if it types one number in two
+  forms, so that a second record is now a correction, or if it builds on one of two stale results of
+  the same logical time, since their ids choose between them.
 - A script's lines may end with LF, CR LF or CR.
 - Messages move only during `run` and `sync`, and take 1 to 5 ticks. A laptop that the network
   crashes restarts at once, while `crash` keeps one down until `restart`.

@@ -6,8 +6,8 @@ import io
 import printf
 import system
 import ./network { Network }
+import ./old_ids { OldIds }
 import ./script { Line }
-import ./session
 
 // Simulates laptops that share design inputs and results, and labels each result current, stale or
 // mixed. README.md lists a script's commands.
@@ -19,11 +19,11 @@ data Options {
 Options is cli.Cli { file as "SCRIPT", seed as "--seed N" }
 
 // Runs every line, even after one is refused, and returns the numbers of those that were.
-fn run(lines: [Line], seed: Int) -> List<Int> {
-  var network = Network(seed), refused = List<Int>()
+fn run(script_text: Str, lines: [Line], seed: Int) -> List<Int> {
+  var network = Network(seed), old_ids = OldIds(script_text, lines, seed), refused = List<Int>()
   for line in lines {
     Console.print("> {printf.replace_control_chars(line.text)}")
-    output = session.execute(edit network, line.command) catch refusal {
+    output = old_ids.execute(edit network, line) catch refusal {
       refused.push(line.number)
       ["refused: {refusal.reason}"]
     }
@@ -49,7 +49,7 @@ fn main() -> u8 {
     return report_error(2, "line {e.line}, column {e.column}: {e.message}")
   }
 
-  refused = run(lines, options.seed)
+  refused = run(text, lines, options.seed)
   first = refused.first() else return 0
   report_error(
     1,

@@ -710,3 +710,49 @@ test "a formula gets the number that's shown for an input or a record" with scen
       == "rest = 0, current"
   })
 }
+
+// The ids that the tests below name were printed for this script by the release before the
+// rounding.
+const unrounded_work = """
+  a: V = 15 * 0.5144
+  a: Fn = V / 30
+  a: calc Fn
+  a: RT = external(V)
+  a: record RT = 68.4 * 9.81
+  a: record RT = 671.004
+  a: eta = external(Fn, RT)
+  a: V = 7.716
+  a: V = 8
+  a: V = 9
+  """
+
+test "an id from before the rounding still names its version in a late report" with scenarios {
+  (report, basis) = each(
+    ("RT = 700 using V f633ff1c", "V #9337dfbf"),
+    ("RT = 700 using V 14b23aae", "V #9337dfbf"),
+    ("RT = 700 using V bc22f27c", "V #c628aef0"),
+    ("eta = 700 using Fn 79ff25cb, RT 6429bb47", "Fn #93b5da04, RT #d48534e9"),
+    ("eta = 700 using Fn 93b5da04, RT 2391d2ed", "Fn #93b5da04, RT #d48534e9"),
+  )
+  (name, _) = report.cut(' ')
+  with_tool(() => {
+    history = last_output("{unrounded_work}\nsync\nb: record {report}\nb: history {name}")
+    expect history.contains("by b  700 from") and history.ends_with(basis)
+  })
+}
+
+test "an old id names nothing that the laptop lacks, or that's another figure's" with scenarios {
+  late = "record RT = 700 using V f633ff1c"
+  with_tool(() => {
+    expect last_output("{unrounded_work}\nb: RT = external(V)\nb: {late}")
+      == "refused: V has no number f633ff1c"
+    expect last_output("{unrounded_work}\na: record eta = 1 using Fn f633ff1c")
+      == "refused: Fn has no number f633ff1c"
+    expect last_output("{unrounded_work}\na: {late}, S f633ff1c") == "refused: RT doesn't rest on S"
+    expect last_output("{unrounded_work}\ncrash a\na: {late}")
+      == "refused: a has crashed; restart it first"
+    expect last_output(
+      "a: V = 7.716\na: RT = external(V)\na: {late}\na: V = 15 * 0.5144\na: {late}"
+    ) == "refused: V has no number f633ff1c"
+  })
+}

@@ -38,14 +38,14 @@ pub spec fn Notebook.is_recording(self, version: Version) -> Bool {
 }
 
 // Whether this page is the one number of the name that has this short id.
-spec fn Notebook.is_called(self, at: Int, name: Str, short_id: Str) -> Bool {
+pub spec fn Notebook.is_called(self, at: Int, name: Str, short_id: Str) -> Bool {
   @is_number_of(at, name) and every other, page in @pages {
     if @is_number_of(other, name) { (page.id.short() == short_id) == (other == at) }
   }
 }
 
 // The input or result that a report names. Two may share a short id, and then it doesn't guess.
-fn Notebook.number_called(self, name: Str, short_id: Str) -> Size {
+pub fn Notebook.number_called(self, name: Str, short_id: Str) -> Size {
   claim if succeeds {
     @is_called(result, name, short_id)
   } else {

@@ -2,7 +2,7 @@
 import scan { ParseError, Scanner }
 import ./formula { NotFinite, eat_name }
 import ./network { Faults, Percent }
-import ./versions { Definition, short_id_digits }
+import ./versions { Definition, round_entered, short_id_digits }
 
 // Something that an engineer does at a laptop, written after `LAPTOP:`.
 pub type Action =
@@ -222,8 +222,8 @@ fn parse_command(edit input: Scanner, edit laptops: Set<Text>) -> Command {
 // A line ends with LF, CR LF or CR, as it does in an editor.
 fn with_lf_endings(script: Str) -> Text { script.replace("\r\n", "\n").replace("\r", "\n") }
 
-// Reads a whole script, so that a mistake near its end is found before anything runs.
-pub fn parse(script: Str) -> List<Line> {
+// Reads a script as earlier releases did, with its inputs and records in full.
+pub fn parse_unrounded(script: Str) -> List<Line> {
   var lines = List<Line>(), laptops = Set<Text>()
   for index, line in with_lf_endings(script).trim_prefix("\u{feff}").lines() {
     (text, _) = line.cut('#')
@@ -239,6 +239,18 @@ pub fn parse(script: Str) -> List<Line> {
     }
 
     lines.push(Line { number: index + 1, text: text.trim().split_in(blanks).join(" "), command })
+  }
+
+  lines
+}
+
+// Reads a whole script, so that a mistake near its end is found before anything runs.
+pub fn parse(script: Str) -> List<Line> {
+  var lines = parse_unrounded(script)
+  for edit line in lines {
+    if edit line.command is :act(_, :define(_, :input(number)) | :record(_, number, _)) {
+      number = round_entered(number)
+    }
   }
 
   lines

@@ -39,8 +39,7 @@ pub fn Definition.found_from(sources: [Text]) -> Definition {
 
 // Arithmetic that names no other figure, such as `14 * 0.5144`, is an input.
 pub fn Definition.of(take formula: Formula) -> Definition {
-  if not formula.operands().is_empty() { return :formula(formula) }
-  :input(round_entered(formula.evaluate(Map())))
+  if formula.operands().is_empty() { :input(formula.evaluate(Map())) } else { :formula(formula) }
 }
 
 pub type Content =
