@@ -1,4 +1,5 @@
 // Carries out a script's commands on a simulated network, and says what each one did.
+import ./lineage { is_accepted }
 import ./machine { Machine }
 import ./network { Network, Traffic, keeps_saves }
 import ./notebook { Notebook, Obstacle }
@@ -16,6 +17,11 @@ fn define(edit machine: Machine, name: Str, definition: Definition) -> List<Text
   // Whatever dispute there was, the figure is now just what was entered. The `if` leaves out a
   // NaN, which no script can enter.
   claim if definition == definition { machine.running().book.defines_as(name, definition) }
+
+  // Entering what it already is changes nothing on the laptop, so nothing goes stale.
+  claim if (old machine).running().book.defines_as(name, definition) {
+    result == ["unchanged"] and identical(machine, old machine)
+  }
 
   was_disputed = machine.running().book.heads(name).size > 1
   version = machine.running().book.redefinition(name, definition) else return ["unchanged"]
@@ -74,6 +80,18 @@ fn record(edit machine: Machine, name: Str, value: F64, tested: Map<Text, Text>)
       and saved.content is :record(number, basis, _)
       and identical(number, value)
       and (old machine).running().book.is_basis_of_report(name, tested, basis)
+  }
+
+  // Repeating the only record in play on those versions changes nothing, so nothing goes stale.
+  claim every Notebook.basis returned uses {
+    book = (old machine).running().book
+    every at, page in book.pages {
+      if book.is_side(at, name, uses)
+          and is_accepted(book.lineage.nodes, at)
+          and page.version.value() == value {
+        succeeds and result == ["unchanged"] and identical(machine, old machine)
+      }
+    }
   }
 
   // The reply has the number and the label of that very record, which may not be the latest.
