@@ -51,3 +51,9 @@ for_each 'a: zN = external(yN)\na: record zN = 5\na: record zN = 6' \
 { printf 'a: V = 14\na: RT = external(V)\n'; for_each 'a: V = N.5\na: record RT = N'
   printf 'a: record RT = 1 using V a451b814\ncrash a\nrestart a\na: status\n'
 } | check 'a long series of tests' '^  RT = [0-9]+, current$'
+
+# Each speed has noise, and the last report names the first by its id from before the rounding.
+{ printf 'a: V = 15 * 0.5144\na: RT = external(V)\n'
+  for_each 'a: V = N.1 * 0.5144\na: record RT = N * 9.81\na: record RT = N * 981 / 100'
+  printf 'a: record RT = 1 using V f633ff1c\n'
+} | check 'rounded numbers' '^  unchanged$'
