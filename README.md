@@ -69,6 +69,18 @@ only look alike are different figures, by design, since `D` and `d` are both in 
 Formulas have `+ - * / ^`, parentheses, `pi`, `sqrt`, `cbrt`, `abs`, `exp`, `ln`, `log10`, `sin`,
 `cos` and `tan` (in radians), and `min` and `max` of two numbers.
 
+## Numbers
+An input or a record counts to 12 significant digits, whether it's typed as a number or as
+arithmetic. It's shown and passed on as that rounded number. So `V = 15 * 0.5144` and `V = 7.716` are
+one speed: typing one after the other prints `unchanged`, and two laptops that make that change apart
+agree. Numbers that show differently are different, so 1.00000000001 isn't 1, and 1e-20 isn't 0.
+
+Calculated results are shown to six digits, and passed on in full. The numbers inside a formula that
+names a figure are left as they are.
+
+Earlier releases saved a longer number in full, so `history` printed other ids for it and for what
+followed from it. `using` still takes those, with two exceptions that NOTES.md gives.
+
 ## Tank tests and CFD
 A figure that's found elsewhere is declared `external`, and its results are records. A record is
 labelled as a calculation is, so it goes stale when the figures that it was found from change:
@@ -93,6 +105,8 @@ labelled as a calculation is, so it goes stale when the figures that it was foun
 ```
 - **The plan** asks for a record once every figure that it's found from is current, or will be after
   the numbered recalculations. Until then it's blocked, as a formula would be.
+- **An old estimate** can be used while a figure waits for its first record. If RT was calculated and
+  is then declared external, `calc` builds on that result, and labels the new one stale or mixed.
 - **A late report** names the versions that were tested with `using`. Each can be any input or result
   of that figure, even a replaced or disputed one, and figures that are left out are taken as usual.
   Above, the late 668 corrects the 671, and 790 stays current.
@@ -106,7 +120,8 @@ A version's id is the hash of its content and of the versions that it replaced o
 calculation has the same id on any laptop (src/versions.stet). The rules that each laptop follows are
 in src/laptop.stet for the exchange, src/notebook.stet for merging and calculating,
 src/notebook_records.stet for recording, src/lineage.stet for the labels and src/plan.stet for the
-order. src/machine.stet and src/network.stet simulate the rest.
+order. src/machine.stet and src/network.stet simulate the rest. src/old_ids.stet finds the ids from
+before the rounding by running the script again without it, which takes two to four times as long.
 The files that end in _proofs.stet, and src/notebook_agreement.stet, hold only proofs.
 
 A change visits only the results that it makes stale. Labelling a result that isn't current walks all
@@ -141,6 +156,10 @@ rule out a panic, or show that a `sync` ends.
   however many, and is then the only one in play there. A record does the same among the records on
   the same versions. A version stays in play until another names it as replaced. The plan has exactly
   the disputed figures.
+- **Entering a number again (16, 17).** If the rounded number equals the figure's undisputed input, or
+  the only record in play on those versions, the answer is `unchanged` and nothing on the laptop
+  changes. Any other number is saved, and then nothing that was built on an earlier input, or on an
+  earlier record on those versions, is current there. The rounding itself is only tested.
 - **Recalculations (5, 14).** Done in order, every listed recalculation succeeds, and afterward all
   those figures are current. None is listed that's current already, and `recalc` makes no record. A
   record is asked for only if the figure has no current one, and each figure that it's found from is
@@ -155,12 +174,14 @@ rule out a panic, or show that a `sync` ends.
 
 **Only tested**
 - Reading scripts and formulas, the arithmetic, and how numbers are written.
+- That inputs and records are rounded to 12 digits, and are equal just when they show alike (16, 17).
 - That each command uses the rules above on the laptop that it names, and prints their answer.
 - That every recalculation or record which could be done is listed, and the reasons given for the
   blocked ones and for refusals.
 - That a result which reaches two records on different versions is mixed (11). That's so because
   those versions lead down to two of one input, formula or record.
-- That a version's id stays the same from one release to the next (15), for one version of each kind.
+- That a version's id stays the same from one release to the next (15), for one version of each kind,
+  and that `using` takes the ids from before the rounding.
 - The printing around a label: the columns, the notes, the list of work, and which rows a history has.
 - That an equal number is the same version only if it replaced the same versions (9), and that the
   same change or record on two laptops is one (4).
@@ -170,7 +191,8 @@ rule out a panic, or show that a `sync` ends.
 
 Besides examples, random work on five laptops with every kind of fault is compared with a plain model
 after each step, as is all that `status`, `history`, `calc`, `record` and `recalc` print. That test
-also checks that a current result has the number that the accepted inputs and records give.
+types each number in several forms, and also checks that a current result has the number that the
+accepted inputs and records give.
 
 **Checked at run time:** no entry is merged before its author's earlier ones, or before the versions
 that it refers to, and no two versions on one laptop share an id.
