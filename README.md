@@ -158,8 +158,9 @@ rule out a panic, or show that a `sync` ends.
   the disputed figures.
 - **Entering a number again (16, 17).** If the rounded number equals the figure's undisputed input, or
   the only record in play on those versions, the answer is `unchanged` and nothing on the laptop
-  changes. Any other number is saved, and then nothing that was built on an earlier input, or on an
-  earlier record on those versions, is current there. The rounding itself is only tested.
+  changes. Any other number gives a new version. Once that's saved, nothing that was built on an
+  earlier input, or on an earlier record on those versions, is current there. The rounding itself is
+  only tested.
 - **Recalculations (5, 14).** Done in order, every listed recalculation succeeds, and afterward all
   those figures are current. None is listed that's current already, and `recalc` makes no record. A
   record is asked for only if the figure has no current one, and each figure that it's found from is

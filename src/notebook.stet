@@ -535,6 +535,8 @@ pub proof fn change_outdates_what_was_built(
     redefinition_is_accepted(before, after, change, at)
   } else {
     if at < before.pages.size { recording_is_new(before, change, at) }
+
+    // The new record is the only one in play, so its earlier rival isn't accepted.
     recording_is_accepted(before, after, change, at)
     records_are_rivals(after, at, earlier)
   }
