@@ -79,7 +79,7 @@ Calculated results are shown to six digits, and passed on in full. The numbers i
 names a figure are left as they are.
 
 Earlier releases saved a longer number in full, so `history` printed other ids for it and for what
-followed from it. `using` still takes those, with two exceptions that NOTES.md gives.
+followed from it. `using` still takes those, if the script still makes that version (see NOTES.md).
 
 ## Tank tests and CFD
 A figure that's found elsewhere is declared `external`, and its results are records. A record is
