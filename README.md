@@ -130,48 +130,54 @@ with 20,000 about twenty. That's accepted: `status` needn't be quicker on very d
 reads its whole log again after each crash.
 
 ## What's proved, and what's tested
-The numbers are those of the rules in NOTES.md. The proofs are about calls that return, so they don't
-rule out a panic, or show that a `sync` ends.
+The numbers are those of the rules in NOTES.md. A version is *in play* if nothing has replaced it, so
+two in play are a dispute. The proofs don't rule out a panic, or show that a `sync` ends. They cover
+the rules that a laptop follows. That each command applies them and prints their answer is only
+tested, except where it's said below.
 
 **Proved**
-- **What's saved.** A calculation records its figure's undisputed formula and every operand, and has
-  the number that the formula gives for those very versions. An operand is the undisputed input, or
-  the latest result of an undisputed figure. A calculation is refused only if there's no such result
-  to save (10). A laptop's own saves are only such calculations, and the entries and records below.
-- **Records (11, 12, 13).** A record has the number that was given. It rests on its figure's undisputed
-  `external(...)`, on the versions that `using` names, and otherwise on those that a calculation would
-  take. It's refused only if there are no such versions, or an id fits two. Nothing is current if it
-  rests on a record that's corrected, disputed or made on outdated versions. A replaced record is
-  never the latest result. After a report on outdated versions, every figure's current result is
-  still current, and still its latest.
+- **Calculations (10).** A result has the number that its figure's undisputed formula gives, and
+  records that formula and the very versions that it used. For each figure in the formula, that's the
+  input or the latest result, and the figure is undisputed. A calculation is refused only if there's
+  no such result to save. A laptop makes no versions but these results, inputs, formulas and records.
+- **Records (11, 12).** A record has the number that was given, once it's rounded. It rests on its
+  figure's undisputed `external(...)`, on the versions that `using` names, and otherwise on those that
+  a calculation would take. It's refused only if there are no such versions, or an id fits two.
+  Nothing is current if it rests on a record that's corrected, disputed or made on outdated versions.
+  A replaced record is never the latest result.
+- **Late reports (13).** If a report rests on an outdated version, every current result stays
+  current, and stays its figure's latest. But the `external(...)`, and any figure that `using` leaves
+  out, are taken as they are now. If only those have changed since the test, the report counts as a
+  new test, and replaces the current record.
 - **Labels (1, 2, 7, 8).** A result is current exactly when every input, formula and record beneath
   it is neither replaced nor disputed. It's mixed exactly when it reaches two versions of one input
-  or formula, or two records of one figure on the same versions. "Beneath" follows just the links
-  that the saved versions record. That label is the word in the result's row in `status` and
-  `history`, and in the line for the result that `calc` or `record` saved. `status` has a row for
-  every figure, which shows its latest result, or `disputed` if its records on current versions are.
+  or formula, or two records of one figure on the same versions. "Beneath" means the versions that
+  it used, those that they used, and so on. That label is the word that `status`, `history`, `calc`
+  and `record` give the result. `status` has a row for every figure, with its input or its latest
+  result, or else the word `missing` or `disputed`.
 - **Merging (3).** Two laptops that calculate from the same versions get the same version. Saving it
   again adds no second result, and no calculation ever starts or ends a dispute.
-- **Disputes (4, 12).** An entry replaces exactly the versions that are in play on its author's laptop,
-  however many, and is then the only one in play there. A record does the same among the records on
+- **Disputes (4, 12).** A new input or formula replaces exactly the figure's versions that are in play
+  on that laptop, and is then the only one in play there. A record does the same among the records on
   the same versions. A version stays in play until another names it as replaced. The plan has exactly
   the disputed figures.
-- **Entering a number again (16, 17).** If the rounded number equals the figure's undisputed input, or
-  the only record in play on those versions, the answer is `unchanged` and nothing on the laptop
-  changes. Any other number gives a new version. Once that's saved, nothing that was built on an
-  earlier input, or on an earlier record on those versions, is current there. The rounding itself is
-  only tested.
-- **Recalculations (5, 14).** Done in order, every listed recalculation succeeds, and afterward all
-  those figures are current. None is listed that's current already, and `recalc` makes no record. A
-  record is asked for only if the figure has no current one, and each figure that it's found from is
-  current, or will be after the listed recalculations.
-- **Crashes (6).** Whatever a laptop has finished saving or receiving is on its disk, and is in its
-  log and its notebook after any later crash and restart, whatever junk follows a torn write.
-  No command, and no fault of the network, takes any of it away.
-- **The exchange (6).** A reply has the first entries that the asker lacks, in the log's order and
-  with none skipped, and a laptop that has handled a reply has each of them. Laptops with the same
-  versions have the same labels and disputes. If they also know the same times for the saves, they
-  show the same results.
+- **Entering a number again (16).** If the rounded number is already the figure's undisputed input on
+  that laptop, or its only record in play on those versions, the answer is `unchanged` and nothing
+  changes. This doesn't cover a laptop that hasn't received the number yet. Entering it there can
+  start a dispute between equal numbers (9), which makes results stale.
+- **Changing a number (17).** Any other number gives a new version. Once that's saved, nothing that
+  was built on an earlier input, or on an earlier record on those versions, is current on that laptop.
+- **Recalculations (5, 14).** Done in order, as `recalc` does them, every listed recalculation
+  succeeds, and afterward all those figures are current. None is listed that's current already, and
+  `recalc` makes no record. A record is asked for only if the figure has no current one, and each
+  figure that it's found from is current, or will be after the listed recalculations.
+- **Crashes (6).** Whatever a laptop has finished saving or receiving is on its disk, and comes back
+  after any crash and restart, even one in the middle of a later write. No command, and no fault of
+  the network, takes any of it away.
+- **The exchange (6).** When one laptop asks another for news, the reply has the first saves that it
+  lacks, in order and with none skipped. Once it has handled the reply, it has each of them. Laptops
+  with the same versions have the same labels and disputes. If they also know the same times for the
+  saves, they show the same results.
 
 **Only tested**
 - Reading scripts and formulas, the arithmetic, and how numbers are written.
