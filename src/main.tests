@@ -756,3 +756,64 @@ test "an old id names nothing that the laptop lacks, or that's another figure's"
     ) == "refused: V has no number f633ff1c"
   })
 }
+
+test "a late report that forgets a changed figure doesn't replace the current record"
+    with scenarios {
+  transcript = """
+    > laptops a
+    > a: V = 14
+    > a: T = 2
+    > a: RT = external(V, T)
+    > a: T = 3
+    > a: record RT = 790
+      RT = 790, current
+    > a: record RT = 671 using V a451b814
+      refused: RT already has a record on the current versions; to replace it, leave out using
+    > a: record RT = 790 using V a451b814
+      unchanged
+    > a: record RT = 671 using V a451b814, T 47c2a6be
+      RT = 671, stale (a change to T)
+    > a: status
+      RT  790  current
+      T     3  input
+      V    14  input
+      nothing to recalculate
+    > a: record RT = 795
+      RT = 795, current
+    """
+  expect_transcript(transcript, exit_code: 1)
+}
+
+test "a late report on an earlier external(...) replaces no record, even a disputed one"
+    with scenarios {
+  transcript = """
+    > laptops a b
+    > a: V = 14
+    > a: S = 1
+    > a: RT = external(V, S)
+    > a: RT = external(V)
+    > sync
+      a, b caught up in 8 ticks: 9 messages, 0 lost, 0 duplicated, 0 crashes
+    > a: record RT = 790
+      RT = 790, current
+    > a: record RT = 671 using V a451b814
+      refused: RT already has a record on the current versions; to replace it, leave out using
+    > b: record RT = 795 using V a451b814
+      RT = 795, current
+    > sync
+      a, b caught up in 7 ticks: 7 messages, 0 lost, 0 duplicated, 0 crashes
+    > b: record RT = 795 using V a451b814
+      refused: RT already has a record on the current versions; to replace it, leave out using
+    > b: record RT = 671 using V 0123abcd
+      refused: V has no number 0123abcd
+    > b: status
+      RT   -  disputed
+      S    1  input
+      V   14  input
+      settle RT: 790 (by a) or 795 (by b)
+    > b: record RT = 795
+      RT = 795, current
+      this settles the dispute over RT
+    """
+  expect_transcript(transcript, exit_code: 1)
+}
