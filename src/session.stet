@@ -1,5 +1,5 @@
 // Carries out a script's commands on a simulated network, and says what each one did.
-import ./lineage { is_accepted }
+import ./lineage { is_accepted, is_replaced, rests_on_accepted }
 import ./machine { Machine }
 import ./network { Network, Traffic, keeps_saves }
 import ./notebook { Notebook, Obstacle }
@@ -80,6 +80,20 @@ fn record(edit machine: Machine, name: Str, value: F64, tested: Map<Text, Text>)
       and saved.content is :record(number, basis, _)
       and identical(number, value)
       and (old machine).running().book.is_basis_of_report(name, tested, basis)
+  }
+
+  // The harm: a late report pushes aside a number for today's design, whatever it names or forgets.
+  // All that was current stays so, and no record on current versions is replaced, even in a
+  // dispute.
+  claim if not tested.is_empty() {
+    before = (old machine).running().book.lineage.nodes
+    after = machine.running().book.lineage.nodes
+    every at, node in before {
+      (if rests_on_accepted(before, at) { rests_on_accepted(after, at) })
+        and if every used in node.uses { rests_on_accepted(before, used) } {
+          is_replaced(after, at) == is_replaced(before, at)
+        }
+    }
   }
 
   // Repeating the only record in play on those versions changes nothing, so nothing goes stale.

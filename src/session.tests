@@ -162,10 +162,25 @@ fn Trial.record(edit self, laptop: Size, name: Str, tested: Map<Text, Int>) {
     return
   }
 
-  said = execute(edit @network, command)
+  said = execute(edit @network, command) catch refusal { ["refused: {refusal.reason}"] }
   sides = before.sides(links)
   if sides is [only] and before.value(only) == F64(number) {
     expect said == ["unchanged"]
+    return
+  }
+
+  is_late = links.any(used => before.label(used) != "current")
+  if not tested.is_empty() and not is_late and not sides.is_empty() {
+    advice = "to replace it, leave out using"
+    expect said == ["refused: {name} already has a record on the current versions; {advice}"]
+    @cases_seen.add(
+      if sides.size > 1 {
+        "a late report spares disputed records"
+      } else {
+        "a late report spares the current record"
+      }
+    )
+
     return
   }
 
@@ -176,7 +191,6 @@ fn Trial.record(edit self, laptop: Size, name: Str, tested: Map<Text, Int>) {
   expect said[1..].join("")
     == if sides.size > 1 { "this settles the dispute over {name}" } else { "" }
 
-  is_late = links.any(used => before.label(used) != "current")
   if sides.size > 1 {
     @cases_seen.add(
       if is_late { "an outdated dispute is settled" } else { "disputed records are settled" }
@@ -184,7 +198,7 @@ fn Trial.record(edit self, laptop: Size, name: Str, tested: Map<Text, Int>) {
   }
 
   // The harm: an old test's number pushes aside the one for today's design.
-  if is_late and before.current_results(name) is [current] {
+  if (is_late or not tested.is_empty()) and before.current_results(name) is [current] {
     expect @book(laptop).latest_result(name).map(at => @item_at(laptop, at)) == current
     expect after.current_results(name) == [current]
     @cases_seen.add("a late report meets a current record")
@@ -442,6 +456,8 @@ test "the trials with records reach their rare cases" {
     "disputed records are settled",
     "an outdated dispute is settled",
     "a late report meets a current record",
+    "a late report spares the current record",
+    "a late report spares disputed records",
     "a result reaches two records of one figure",
     "a current result rests on several records",
   ]))
