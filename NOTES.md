@@ -32,7 +32,8 @@
 12. No recorded number is overruled by someone who hadn't seen it. A record replaces those that its
     laptop has on exactly the same versions, and rules 4 and 9 apply among them as to an input.
     Records on different versions never conflict.
-13. A late report on old versions never displaces a current record.
+13. A record with `using` never displaces a current record. It's refused if it would replace records
+    on versions that are all current, even disputed ones.
 14. `recalc` never makes a record, and the plan asks for one only if every figure that it's found
     from is current, or will be after the numbered recalculations.
 15. A version's id never changes from one release to the next, since scripts name versions by id.

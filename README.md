@@ -109,7 +109,11 @@ labelled as a calculation is, so it goes stale when the figures that it was foun
   is then declared external, `calc` builds on that result, and labels the new one stale or mixed.
 - **A late report** names the versions that were tested with `using`. Each can be any input or result
   of that figure, even a replaced or disputed one, and figures that are left out are taken as usual.
-  Above, the late 668 corrects the 671, and 790 stays current.
+  Above, the late 668 corrects the 671, and 790 stays current. A report is refused if it would replace
+  a record on the current versions.
+- **Name every figure that has changed since the test.** One that's forgotten counts as today's, and
+  so does the `external(...)`. If today's versions have no record yet, the report becomes the current
+  one, with no warning.
 - **A correction** is a new record on exactly the same versions. The old record, and all that's built
   on it, is then stale.
 - **A dispute** comes from different numbers that were recorded apart on the same versions. While

@@ -145,6 +145,26 @@ pub fn Notebook.recording(self, name: Str, value: F64, uses: [Id]) -> Version? {
   Version { name, content: :record(value, uses, sides.map(at => @pages[at].id)) }
 }
 
+pub spec fn Notebook.are_current(self, ids: [Id]) -> Bool {
+  every id in ids { rests_on_accepted(@lineage.nodes, @place(id)) }
+}
+
+// Refuses a record that would replace others by a slip. A late report takes what it doesn't name as
+// it is today, so it can land on today's versions though it's about an earlier design.
+pub fn Notebook.refuse_slip(self, record: Version, is_late_report: Bool) {
+  claim fails
+    == (record.content is :record(_, uses, replaces)
+      and replaces.size > 0
+      and is_late_report
+      and @are_current(uses))
+
+  :record(_, uses, [_, ..]) = record.content else return
+  is_current = uses.all(id => @lineage.is_current(@position_of(id)))
+  if is_late_report and is_current {
+    fail Obstacle { name: record.name, problem: :has_current_record }
+  }
+}
+
 // Whether this record of the name is in a dispute, on versions that are still current.
 pub spec fn Notebook.is_disputed_record(self, at: Int, name: Str) -> Bool {
   @is_candidate(at, name)

@@ -36,6 +36,8 @@ pub fn obstacle(obstacle: Obstacle) -> Text {
     :not_resting_on(figure) => "{name} doesn't rest on {figure}"
     :no_number(id) => "{name} has no number {id}"
     :ambiguous_number(id) => "{name} has more than one number {id}"
+    :has_current_record =>
+      "{name} already has a record on the current versions; to replace it, leave out using"
   }
 }
 

@@ -121,6 +121,7 @@ fn record(edit machine: Machine, name: Str, value: F64, tested: Map<Text, Text>)
 
   uses = machine.running().book.basis(name, tested)
   version = machine.running().book.recording(name, value, uses) else return ["unchanged"]
+  machine.running().book.refuse_slip(version, is_late_report: not tested.is_empty())
   was_disputed = version.content is :record(_, _, replaces) and replaces.size > 1
   at = machine.save(version)
   line = describe_result(machine.running().book, name, at)
