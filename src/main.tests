@@ -817,3 +817,35 @@ test "a late report on an earlier external(...) replaces no record, even a dispu
     """
   expect_transcript(transcript, exit_code: 1)
 }
+
+test "a record that's made before recalc doesn't correct the last speed's test" with scenarios {
+  transcript = """
+    > laptops a
+    > a: kn = 14
+    > a: V = kn * 0.5144
+    > a: RT = external(V)
+    > a: calc V
+      V = 7.2016, current
+    > a: record RT = 671
+      RT = 671, current
+    > a: kn = 15
+    > a: record RT = 790
+      refused: RT already has a record on these outdated versions; recalc, or name them with using
+    > a: record RT = 671
+      unchanged
+    > a: record RT = 668 using V 0e7cb02c
+      RT = 668, stale (a change to kn)
+    > a: recalc
+      V = 7.716, current
+      record RT from V
+    > a: record RT = 790
+      RT = 790, current
+    > a: kn = 16
+    > a: calc V
+      V = 8.2304, current
+    > a: kn = 17
+    > a: record RT = 900
+      RT = 900, stale (a change to kn)
+    """
+  expect_transcript(transcript, exit_code: 1)
+}
