@@ -96,6 +96,18 @@ fn record(edit machine: Machine, name: Str, value: F64, tested: Map<Text, Text>)
     }
   }
 
+  // The harm: the number for today's design overwrites an earlier design's test. A record that
+  // names no versions leaves in play every record that rests on an outdated one.
+  claim if tested.is_empty() {
+    before = (old machine).running().book.lineage.nodes
+    after = machine.running().book.lineage.nodes
+    every at, node in before {
+      if any used in node.uses { not rests_on_accepted(before, used) } {
+        is_replaced(after, at) == is_replaced(before, at)
+      }
+    }
+  }
+
   // Repeating the only record in play on those versions changes nothing, so nothing goes stale.
   claim every Notebook.basis returned uses {
     book = (old machine).running().book

@@ -184,6 +184,13 @@ fn Trial.record(edit self, laptop: Size, name: Str, tested: Map<Text, Int>) {
     return
   }
 
+  if tested.is_empty() and is_late and not sides.is_empty() {
+    advice = "recalc, or name them with using"
+    expect said == ["refused: {name} already has a record on these outdated versions; {advice}"]
+    @cases_seen.add("a record without using spares an outdated one")
+    return
+  }
+
   item = Item { name, meaning: :record(number, sides), links }
   @expect_save(laptop, item)
   after = @view(laptop)
@@ -458,6 +465,7 @@ test "the trials with records reach their rare cases" {
     "a late report meets a current record",
     "a late report spares the current record",
     "a late report spares disputed records",
+    "a record without using spares an outdated one",
     "a result reaches two records of one figure",
     "a current result rests on several records",
   ]))
