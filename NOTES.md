@@ -33,7 +33,8 @@
     laptop has on exactly the same versions, and rules 4 and 9 apply among them as to an input.
     Records on different versions never conflict.
 13. A record with `using` never displaces a current record. It's refused if it would replace records
-    on versions that are all current, even disputed ones.
+    on versions that are all current, even disputed ones. A record without `using` never corrects an
+    outdated one. It's refused if it would replace records on versions that aren't all current.
 14. `recalc` never makes a record, and the plan asks for one only if every figure that it's found
     from is current, or will be after the numbered recalculations.
 15. A version's id never changes from one release to the next, since scripts name versions by id.
@@ -72,6 +73,8 @@
 - A record always rests on its figure's present `external(...)`, and `using` can name only the
   figures in that. An id there is 8 lowercase hex digits, or the script can't be read. If two numbers
   of the figure share those digits, the record is refused.
+- The two refusals of rule 13 come after all the others, and after `unchanged`. A first record on any
+  versions is taken.
 - An id from before the rounding names the same work done on the rounded numbers. If the script no
   longer makes that version, the record is refused. That can happen if it types one number in two
   forms, so that a second record is now a correction, or if it builds on one of two stale results of

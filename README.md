@@ -115,7 +115,8 @@ labelled as a calculation is, so it goes stale when the figures that it was foun
   so does the `external(...)`. If today's versions have no record yet, the report becomes the current
   one, with no warning.
 - **A correction** is a new record on exactly the same versions. The old record, and all that's built
-  on it, is then stale.
+  on it, is then stale. On outdated versions it needs `using`, so a new design's number that's
+  recorded before `recalc` is refused, and doesn't overwrite the last test.
 - **A dispute** comes from different numbers that were recorded apart on the same versions. While
   those versions are current, the figure is disputed, and recording it again settles that.
 

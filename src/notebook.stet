@@ -32,6 +32,7 @@ pub type Problem =
   | no_number(short_id: Text)
   | ambiguous_number(short_id: Text)
   | has_current_record
+  | has_outdated_record
 
 // The figure to blame may be the one that was asked for, or one beneath it.
 pub data Obstacle { name: Text, problem: Problem }

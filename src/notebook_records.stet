@@ -150,18 +150,22 @@ pub spec fn Notebook.are_current(self, ids: [Id]) -> Bool {
 }
 
 // Refuses a record that would replace others by a slip. A late report takes what it doesn't name as
-// it is today, so it can land on today's versions though it's about an earlier design.
+// it is today, so it can land on today's versions though it's about an earlier design. Any other
+// record takes the numbers at hand, which are an earlier design's until they're recalculated.
 pub fn Notebook.refuse_slip(self, record: Version, is_late_report: Bool) {
   claim fails
     == (record.content is :record(_, uses, replaces)
       and replaces.size > 0
-      and is_late_report
-      and @are_current(uses))
+      and is_late_report == @are_current(uses))
 
   :record(_, uses, [_, ..]) = record.content else return
   is_current = uses.all(id => @lineage.is_current(@position_of(id)))
   if is_late_report and is_current {
     fail Obstacle { name: record.name, problem: :has_current_record }
+  }
+
+  if not is_late_report and not is_current {
+    fail Obstacle { name: record.name, problem: :has_outdated_record }
   }
 }
 

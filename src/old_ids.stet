@@ -4,7 +4,7 @@
 // and so had all that used it or replaced it. To find those ids, the script is run again without
 // the rounding. That happens only once a late report is refused, and only as far as its line.
 import ./network { Network }
-import ./script { Line }
+import ./script { Command, Line }
 import ./session { Refusal }
 import ./versions { Content, Id, Version, round_entered }
 
@@ -71,6 +71,20 @@ fn OldIds.saved_count(self, laptop: Size) -> Size {
   @network.machines[laptop].laptop?.log.size else 0
 }
 
+// Carries out a command as the earlier releases did, which refused no record as a slip.
+fn execute_as_before(edit network: Network, command: Command) {
+  :act(laptop, :record(name, value, tested)) = command else {
+    _ = session.execute(edit network, command)
+    return
+  }
+
+  edit machine = network.machines[laptop]
+  if not machine.is_running() { return }
+  uses = machine.running().book.basis(name, tested)
+  version = machine.running().book.recording(name, value, uses) else return
+  machine.save(version)
+}
+
 fn OldIds.run_up_to(edit self, line_number: Int) {
   if @lines.is_empty() {
     @lines = script.parse_unrounded(@script_text) catch _ { panic("the script has been read once") }
@@ -83,7 +97,7 @@ fn OldIds.run_up_to(edit self, line_number: Int) {
     known = if command is :act(laptop, _) { @saved_count(laptop) } else { 0 }
 
     // A command that's refused makes no version.
-    _ = session.execute(edit @network, command) catch Refusal { .. } { continue }
+    execute_as_before(edit @network, command) catch _ { continue }
     :act(laptop, _) = command else continue
     for entry in @network.machines[laptop].running().log[known..] {
       if @successor(entry.version) is some(version) { @successors[entry.version.id()] = version }

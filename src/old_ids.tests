@@ -23,13 +23,19 @@ fn script_of(steps: [(Bool, Work)]) -> Text {
 // only where an id chose between two results of the same logical time. Returns whether they did.
 fn check_until_tie(steps: [(Bool, Work)]) -> Bool {
   start: List<(Bool, Work)> = [(true, :speed), (true, :formula), (true, :calc), (true, :sync)]
-  text = "{script_of(start + steps)}\nsync\na: status"
-  lines = script.parse(text)
-  var network = Network(1), old_ids = OldIds(text, lines, 1)
-  for line in lines {
-    _ = session.execute(edit network, line.command) catch _ { continue }
+  var network = Network(1), text = ""
+  for line in script.parse("{script_of(start + steps)}\nsync\na: status") {
+    // Only the old run would save a slip, so that line is left out.
+    _ = session.execute(edit network, line.command) catch refusal {
+      if refusal.reason.contains("already has a record") { continue }
+      []
+    }
+
+    text.add("{line.text}\n")
   }
 
+  lines = script.parse(text)
+  var old_ids = OldIds(text, lines, 1)
   old_ids.run_up_to(lines[lines.size - 1].number)
 
   log = network.machines[0].running().log
@@ -75,5 +81,24 @@ test "a tie that now goes the other way doesn't make an old version stand for di
     (false, :recalc),
     (false, :sync),
     (false, :record),
+  ])
+}
+
+test "a tie can make a record a slip in only one of the runs" {
+  _ = check_until_tie([
+    (false, :speed),
+    (false, :speed),
+    (false, :speed),
+    (false, :speed),
+    (false, :sync),
+    (true, :speed),
+    (false, :recalc),
+    (true, :recalc),
+    (true, :record),
+    (false, :calc),
+    (false, :formula),
+    (false, :sync),
+    (false, :record),
+    (false, :speed),
   ])
 }

@@ -38,6 +38,8 @@ pub fn obstacle(obstacle: Obstacle) -> Text {
     :ambiguous_number(id) => "{name} has more than one number {id}"
     :has_current_record =>
       "{name} already has a record on the current versions; to replace it, leave out using"
+    :has_outdated_record =>
+      "{name} already has a record on these outdated versions; recalc, or name them with using"
   }
 }
 
