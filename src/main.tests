@@ -849,3 +849,91 @@ test "a record that's made before recalc doesn't correct the last speed's test" 
     """
   expect_transcript(transcript, exit_code: 1)
 }
+
+test "a plain number doesn't overrule a record that was made apart" with scenarios {
+  transcript = """
+    > laptops a b
+    > a: V = 14
+    > a: RT = external(V)
+    > a: PE = RT * V
+    > sync
+      a, b caught up in 8 ticks: 9 messages, 0 lost, 0 duplicated, 0 crashes
+    > a: record RT = 671
+      RT = 671, current
+    > b: RT = 600
+      refused: RT is external; use record
+    > sync
+      a, b caught up in 7 ticks: 10 messages, 0 lost, 0 duplicated, 0 crashes
+    > a: recalc
+      PE = 9394, current
+    > a: status
+      PE  9394  current
+      RT   671  current
+      V     14  input
+      nothing to recalculate
+    """
+  expect_transcript(transcript, exit_code: 1)
+}
+
+test "a plain number doesn't settle disputed records, but can follow an ordinary formula"
+    with scenarios {
+  transcript = """
+    > laptops a b
+    > a: V = 14
+    > a: RT = external(V)
+    > sync
+      a, b caught up in 8 ticks: 9 messages, 0 lost, 0 duplicated, 0 crashes
+    > a: record RT = 671
+      RT = 671, current
+    > b: record RT = 680
+      RT = 680, current
+    > sync
+      a, b caught up in 7 ticks: 7 messages, 0 lost, 0 duplicated, 0 crashes
+    > a: RT = 671
+      refused: RT is external; use record
+    > a: RT = 68.4 * 9.81
+      refused: RT is external; use record
+    > a: status
+      RT   -  disputed
+      V   14  input
+      settle RT: 671 (by a) or 680 (by b)
+    > a: RT = 3 * V^2
+      RT is no longer external
+    > a: recalc
+      RT = 588, current
+    > a: RT = 600
+    > a: status
+      RT  600  input
+      V    14  input
+      nothing to recalculate
+    """
+  expect_transcript(transcript, exit_code: 1)
+}
+
+test "an input can settle a dispute over a formula unless every side is external" with scenarios {
+  transcript = """
+    > laptops a b
+    > a: V = 14
+    > a: S = 1
+    > a: RT = external(V)
+    > b: RT = external(S, V)
+    > a: eta = external(V)
+    > b: eta = 0.6
+    > sync
+      a, b caught up in 10 ticks: 14 messages, 0 lost, 0 duplicated, 0 crashes
+    > a: RT = 600
+      refused: RT is external; use record
+    > a: RT = external(V)
+      this settles the dispute over RT
+    > a: eta = 0.65
+      eta is no longer external
+      this settles the dispute over eta
+    > a: status
+      RT      -  missing
+      S       1  input
+      V      14  input
+      eta  0.65  input
+      record RT from V
+    """
+  expect_transcript(transcript, exit_code: 1)
+}
