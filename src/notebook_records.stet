@@ -1,6 +1,20 @@
 // Records: the results of external figures, which an engineer enters from a tank test or CFD.
 part of notebook
 
+// Whether the name's formula, or a side of the dispute over it, is an `external(...)`.
+pub spec fn Notebook.has_external_side(self, name: Str) -> Bool {
+  any at, page in @pages {
+    is_head(@lineage.nodes, at, name) and page.version.content is :definition(:external(_), _)
+  }
+}
+
+// Whether the name is external however any dispute over its formula ends.
+pub spec fn Notebook.is_external(self, name: Str) -> Bool {
+  @has_external_side(name) and every at, page in @pages {
+    if is_head(@lineage.nodes, at, name) { page.version.content is :definition(:external(_), _) }
+  }
+}
+
 // Whether this page is a record of the name on exactly these versions, and none has replaced it.
 pub spec fn Notebook.is_side(self, at: Int, name: Str, uses: [Id]) -> Bool {
   @is_candidate(at, name) and @pages[at].version.content is :record(_, own, _) and own == uses

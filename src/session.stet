@@ -23,6 +23,17 @@ fn define(edit machine: Machine, name: Str, definition: Definition) -> List<Text
     result == ["unchanged"] and identical(machine, old machine)
   }
 
+  // The harm: a plain number takes a tank test's place, and no later change asks for another.
+  claim if definition is :input(_) and (old machine).running().book.is_external(name) {
+    identical(machine, old machine)
+  }
+
+  // Whoever makes a figure stop being external is told so first.
+  claim if (old machine).running().book.has_external_side(name)
+      and not machine.running().book.has_external_side(name) {
+    succeeds and result.size > 0 and result[0] == "{name} is no longer external"
+  }
+
   was_disputed = machine.running().book.heads(name).size > 1
   version = machine.running().book.redefinition(name, definition) else return ["unchanged"]
   machine.save(version)

@@ -62,16 +62,39 @@ fn Trial.any_form(edit self, number: Int) -> Text {
   forms[@typing.below(forms.size)]
 }
 
+fn Trial.answer(edit self, command: Command) -> List<Text> {
+  execute(edit @network, command) catch refusal { ["refused: {refusal.reason}"] }
+}
+
 fn Trial.define(edit self, laptop: Size, name: Str, meaning: Meaning) {
   text = if meaning is :number(number) { @any_form(number) } else { model.written(meaning) }
-  said = execute(edit @network, :act(laptop, :define(name, definition(text))))
+  said = @answer(:act(laptop, :define(name, definition(text))))
   heads = @view(laptop).heads(name)
   if heads is [only] and @items[only].meaning == meaning {
     expect said == ["unchanged"]
     return
   }
 
-  expect said.join("") == if heads.size > 1 { "this settles the dispute over {name}" } else { "" }
+  external_sides = heads.count(id => @items[id].meaning is :external(_))
+  if meaning is :number(_) and 0 < external_sides == heads.size {
+    expect said == ["refused: {name} is external; use record"]
+    @cases_seen.add(
+      if heads.size > 1 { "an input meets rival externals" } else { "an input meets an external" }
+    )
+
+    return
+  }
+
+  var lines = List<Text>()
+  if external_sides > 0 and meaning is not :external(_) {
+    lines.push("{name} is no longer external")
+    @cases_seen.add(
+      if meaning is :number(_) { "an input ends an external" } else { "a formula ends an external" }
+    )
+  }
+
+  if heads.size > 1 { lines.push("this settles the dispute over {name}") }
+  expect said == lines
   @expect_save(laptop, Item { name, meaning, links: heads })
   if heads.size == laptops.size { @cases_seen.add("a dispute among all laptops is settled") }
 }
@@ -100,7 +123,15 @@ fn Trial.dispute_and_settle(edit self, laptop: Size, figure: Size) {
   @exchange(:sync([]))
   @check(laptop)
   @define_any(laptop, figure)
-  expect @book(laptop).heads(@chain[figure]).size == 1
+
+  // An input is refused if every side is external, and then a formula settles it.
+  name = copy @chain[figure]
+  if @view(laptop).heads(name).all(id => @items[id].meaning is :external(_))
+      and @view(laptop).heads(name).size > 1 {
+    @define(laptop, name, :formula([@chain[0]]))
+  }
+
+  expect @book(laptop).heads(name).size == 1
 }
 
 // The result that calculating a figure should save, or none if that should be refused.
@@ -162,7 +193,7 @@ fn Trial.record(edit self, laptop: Size, name: Str, tested: Map<Text, Int>) {
     return
   }
 
-  said = execute(edit @network, command) catch refusal { ["refused: {refusal.reason}"] }
+  said = @answer(command)
   sides = before.sides(links)
   if sides is [only] and before.value(only) == F64(number) {
     expect said == ["unchanged"]
@@ -465,6 +496,10 @@ test "the trials with records reach their rare cases" {
     "a late report meets a current record",
     "a late report spares the current record",
     "a late report spares disputed records",
+    "an input meets an external",
+    "an input meets rival externals",
+    "an input ends an external",
+    "a formula ends an external",
     "a record without using spares an outdated one",
     "a result reaches two records of one figure",
     "a current result rests on several records",
