@@ -31,7 +31,8 @@
     versions. A result that reaches two records of one figure is mixed.
 12. No recorded number is overruled by someone who hadn't seen it. A record replaces those that its
     laptop has on exactly the same versions, and rules 4 and 9 apply among them as to an input.
-    Records on different versions never conflict.
+    Records on different versions never conflict. A change of method, which replaces the
+    `external(...)`, outdates the records, seen or not, as a change of speed does.
 13. A record with `using` never displaces a current record. It's refused if it would replace records
     on versions that are all current, even disputed ones. A record without `using` never corrects an
     outdated one. It's refused if it would replace records on versions that aren't all current.
@@ -42,6 +43,8 @@
     in all these rules. Typing a figure's present number again, in another form, never makes a
     current result stale.
 17. After a change that shows in the 12 digits, nothing that was built on the old number is current.
+18. Whoever makes a figure stop being external is told so. An input is refused if the figure's formula
+    on that laptop, or every side of a dispute over it, is an `external(...)`.
 
 ## Other rules
 - A label says what one laptop knows. A result can be current on an offline laptop and stale elsewhere.
@@ -50,7 +53,7 @@
   `history` has the others.
 - Entering what a figure already is changes nothing. Spaces and needless parentheses don't make a
   formula different.
-- An input can be replaced by a formula, and a formula by an input. Nothing is ever deleted.
+- An input can be replaced by a formula, and an ordinary formula by an input. Nothing is ever deleted.
 - `status` shows `missing` for a formula with no result yet, and `disputed` for a disputed figure
   with no result to show or with disputed records.
 - Formulas may name figures that don't exist yet, or form a circle. Their recalculations are listed

@@ -119,6 +119,10 @@ labelled as a calculation is, so it goes stale when the figures that it was foun
   recorded before `recalc` is refused, and doesn't overwrite the last test.
 - **A dispute** comes from different numbers that were recorded apart on the same versions. While
   those versions are current, the figure is disputed, and recording it again settles that.
+- **A plain number,** such as `RT = 671`, is refused with `RT is external; use record`, unless RT's
+  formula is disputed and some side isn't external. An ordinary formula may replace the
+  `external(...)`, and an input may then replace that. The entry that ends the tracking is answered
+  `RT is no longer external`.
 
 ## How it works
 A version's id is the hash of its content and of the versions that it replaced or used, so the same

@@ -23,6 +23,7 @@ pub type Problem =
   | disputed
   | is_input
   | is_external
+  | takes_only_records
   | not_external
   | not_calculated
   | needs_record

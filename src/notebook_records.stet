@@ -15,6 +15,23 @@ pub spec fn Notebook.is_external(self, name: Str) -> Bool {
   }
 }
 
+// Whether this definition would replace an `external(...)` with something that isn't one. It fails
+// for an input of an external figure, which is most likely a record without the word `record`.
+pub fn Notebook.ends_external(self, name: Str, definition: Definition) -> Bool {
+  claim fails == (definition is :input(_) and @is_external(name))
+  claim if succeeds {
+    result == (@has_external_side(name) and definition is not :external(_))
+  }
+
+  sides = @heads(name)
+  if not sides.any(at => @definition_at(at) is :external(_)) { return false }
+  if definition is :input(_) and sides.all(at => @definition_at(at) is :external(_)) {
+    fail Obstacle { name, problem: :takes_only_records }
+  }
+
+  definition is not :external(_)
+}
+
 // Whether this page is a record of the name on exactly these versions, and none has replaced it.
 pub spec fn Notebook.is_side(self, at: Int, name: Str, uses: [Id]) -> Bool {
   @is_candidate(at, name) and @pages[at].version.content is :record(_, own, _) and own == uses

@@ -71,18 +71,23 @@ fn OldIds.saved_count(self, laptop: Size) -> Size {
   @network.machines[laptop].laptop?.log.size else 0
 }
 
-// Carries out a command as the earlier releases did, which refused no record as a slip.
+// Carries out a command as the earlier releases did, which refused no input or record as a slip.
 fn execute_as_before(edit network: Network, command: Command) {
-  :act(laptop, :record(name, value, tested)) = command else {
-    _ = session.execute(edit network, command)
-    return
+  match command {
+    :act(laptop, _) if not network.machines[laptop].is_running() => {}
+    :act(laptop, :define(name, definition)) => {
+      edit machine = network.machines[laptop]
+      version = machine.running().book.redefinition(name, definition) else return
+      machine.save(version)
+    }
+    :act(laptop, :record(name, value, tested)) => {
+      edit machine = network.machines[laptop]
+      uses = machine.running().book.basis(name, tested)
+      version = machine.running().book.recording(name, value, uses) else return
+      machine.save(version)
+    }
+    else => _ = session.execute(edit network, command)
   }
-
-  edit machine = network.machines[laptop]
-  if not machine.is_running() { return }
-  uses = machine.running().book.basis(name, tested)
-  version = machine.running().book.recording(name, value, uses) else return
-  machine.save(version)
 }
 
 fn OldIds.run_up_to(edit self, line_number: Int) {

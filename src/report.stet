@@ -28,6 +28,7 @@ pub fn obstacle(obstacle: Obstacle) -> Text {
     :disputed => "{name} is disputed"
     :is_input => "{name} is an input"
     :is_external => "{name} is external"
+    :takes_only_records => "{name} is external; use record"
     :not_external => "{name} isn't external"
     :not_calculated => "{name} hasn't been calculated"
     :needs_record => "{name} needs a record"

@@ -16,17 +16,18 @@ fn settled(name: Str) -> Text { "this settles the dispute over {name}" }
 fn define(edit machine: Machine, name: Str, definition: Definition) -> List<Text> {
   // Whatever dispute there was, the figure is now just what was entered. The `if` leaves out a
   // NaN, which no script can enter.
-  claim if definition == definition { machine.running().book.defines_as(name, definition) }
+  claim if succeeds and definition == definition {
+    machine.running().book.defines_as(name, definition)
+  }
 
   // Entering what it already is changes nothing on the laptop, so nothing goes stale.
   claim if (old machine).running().book.defines_as(name, definition) {
-    result == ["unchanged"] and identical(machine, old machine)
+    succeeds and result == ["unchanged"] and identical(machine, old machine)
   }
 
   // The harm: a plain number takes a tank test's place, and no later change asks for another.
-  claim if definition is :input(_) and (old machine).running().book.is_external(name) {
-    identical(machine, old machine)
-  }
+  claim fails == (definition is :input(_) and (old machine).running().book.is_external(name))
+  claim if fails { identical(machine, old machine) }
 
   // Whoever makes a figure stop being external is told so first.
   claim if (old machine).running().book.has_external_side(name)
@@ -36,8 +37,13 @@ fn define(edit machine: Machine, name: Str, definition: Definition) -> List<Text
 
   was_disputed = machine.running().book.heads(name).size > 1
   version = machine.running().book.redefinition(name, definition) else return ["unchanged"]
+  is_no_longer_external = machine.running().book.ends_external(name, definition)
   machine.save(version)
-  if was_disputed { [settled(name)] } else { [] }
+
+  var lines = List<Text>()
+  if is_no_longer_external { lines.push("{name} is no longer external") }
+  if was_disputed { lines.push(settled(name)) }
+  lines
 }
 
 fn describe_result(book: Notebook, name: Str, at: Size) -> Text {

@@ -134,6 +134,15 @@ fn Trial.dispute_and_settle(edit self, laptop: Size, figure: Size) {
   expect @book(laptop).heads(name).size == 1
 }
 
+// Two laptops declare a figure external apart, and then one of them enters it again.
+fn Trial.dispute_external(edit self, laptop: Size, other: Size, figure: Size) {
+  name = copy @chain[figure]
+  @define(laptop, name, :external([@chain[0]]))
+  @define(other, name, :external([@chain[1]]))
+  @exchange(:sync([laptop, other]))
+  @define_any(laptop, figure)
+}
+
 // The result that calculating a figure should save, or none if that should be refused.
 fn Trial.expected_result(self, laptop: Size, name: Str) -> Item? {
   view = @view(laptop)
@@ -412,7 +421,7 @@ fn Trial.step(edit self) {
   other = (laptop + 1) % laptops.size
   figure = @rng.below(figures.size)
   ticks = @rng.below(10)
-  match @rng.below(if @has_externals { 30 } else { 17 }) {
+  match @rng.below(if @has_externals { 31 } else { 17 }) {
     0..=2 => @define_any(laptop, figure)
     3..=8 => @calc(laptop, @chain[figure])
     9..=10 => @follow_plan(laptop)
@@ -428,6 +437,7 @@ fn Trial.step(edit self) {
       @exchange(:event(laptop, :restart))
     }
     17..=19 => @finish_work(laptop)
+    20 => @dispute_external(laptop, other, figure)
     else => @record_any(laptop, other, figure)
   }
 
