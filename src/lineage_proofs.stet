@@ -183,10 +183,15 @@ pub proof fn current_goes_down(lineage: Lineage, top: Size, below: Size) {
   }
 }
 
-// A record on outdated versions can only displace one that was stale already.
+// A record on outdated versions can only displace one that was stale already, and the first on its
+// versions displaces none.
 pub proof fn late_record_keeps_current(before: Lineage, after: Lineage, node: Node, at: Size) {
   require after.nodes == before.nodes + [node] and at < before.nodes.size
-  require any used in node.uses { not rests_on_accepted(before.nodes, used) }
+  require (any used in node.uses { not rests_on_accepted(before.nodes, used) })
+    or every rival in 0..before.nodes.size {
+      not is_entered_for(before.nodes, rival, node.subject())
+    }
+
   claim rests_on_accepted(after.nodes, at) == rests_on_accepted(before.nodes, at)
   decreases at
 

@@ -302,3 +302,69 @@ proof fn late_report_keeps_current(before: Notebook, after: Notebook, report: Ve
 
   lineage.rests_through_uses(after.lineage, at)
 }
+
+// The lineage has a new record on just the versions that it names.
+proof fn recording_adds_node(before: Notebook, after: Notebook, record: Version, at: Size) {
+  require before.is_recording(record) and is_added(before, after, record, at)
+
+  spec node = after.lineage.nodes[at]
+  claim at == before.pages.size and after.lineage.nodes == before.lineage.nodes + [node]
+  claim record.content is :record(_, uses, replaces)
+    and node.replaces.size == replaces.size
+    and before.are_current(uses)
+      == every used in node.uses { rests_on_accepted(before.lineage.nodes, used) }
+
+  if at < before.pages.size { recording_is_new(before, record, at) }
+  if record.content is :record(_, uses, _) {
+    prove points_to(after.pages, node.uses, uses)
+    prove every i in 0..uses.size { before.place(uses[i]) >= 0 }
+    prove every i in 0..uses.size { node.uses[i] == before.place(uses[i]) }
+  }
+}
+
+// A record replaces only others on its own versions, and those are current just when its own are.
+pub proof fn recording_spares_others(before: Notebook, after: Notebook, record: Version, at: Size) {
+  require before.is_recording(record) and is_added(before, after, record, at)
+  claim record.content is :record(_, uses, replaces) and every other, node in before.lineage.nodes {
+    is_replaced(after.lineage.nodes, other) == is_replaced(before.lineage.nodes, other)
+      or (replaces.size > 0
+        and before.are_current(uses)
+          == every used in node.uses { rests_on_accepted(before.lineage.nodes, used) })
+  }
+
+  recording_adds_node(before, after, record, at)
+}
+
+pub proof fn recording_keeps_current(before: Notebook, after: Notebook, record: Version, at: Size) {
+  require before.is_recording(record) and is_added(before, after, record, at)
+  require record.content is :record(_, uses, replaces)
+    and (replaces.size == 0 or not before.are_current(uses))
+  claim every other in 0..before.pages.size {
+    rests_on_accepted(after.lineage.nodes, other) == rests_on_accepted(before.lineage.nodes, other)
+  }
+
+  recording_adds_node(before, after, record, at)
+  node = after.lineage.nodes[at]
+  if record.content is :record(_, uses, replaces) and replaces.size == 0 {
+    prove every head in 0..at { not is_in_play(before.lineage.nodes, head, node.subject()) } by {
+      records_are_rivals(after, at, head)
+      if is_in_play(before.lineage.nodes, head, node.subject()) {
+        prove before.is_side(head, record.name, uses)
+      }
+    }
+
+    prove every rival in 0..at {
+      not is_entered_for(before.lineage.nodes, rival, node.subject())
+    } by {
+      if is_entered_for(before.lineage.nodes, rival, node.subject()) {
+        has_head(before, rival, node.subject())
+      }
+    }
+  }
+
+  prove every other in 0..before.pages.size {
+    rests_on_accepted(after.lineage.nodes, other) == rests_on_accepted(before.lineage.nodes, other)
+  } by {
+    lineage.late_record_keeps_current(before.lineage, after.lineage, node, other)
+  }
+}

@@ -125,6 +125,15 @@ fn record(edit machine: Machine, name: Str, value: F64, tested: Map<Text, Text>)
     }
   }
 
+  // A first record is always taken, and so is a correction that's no such slip.
+  claim every Notebook.basis returned uses {
+    book = (old machine).running().book
+    if tested.is_empty() == book.are_current(uses)
+        or every at in 0..book.pages.size { not book.is_side(at, name, uses) } {
+      succeeds
+    }
+  }
+
   // Repeating the only record in play on those versions changes nothing, so nothing goes stale.
   claim every Notebook.basis returned uses {
     book = (old machine).running().book
@@ -152,7 +161,14 @@ fn record(edit machine: Machine, name: Str, value: F64, tested: Map<Text, Text>)
   version = machine.running().book.recording(name, value, uses) else return ["unchanged"]
   machine.running().book.refuse_slip(version, is_late_report: not tested.is_empty())
   was_disputed = version.content is :record(_, _, replaces) and replaces.size > 1
+  spec start = machine.running().book
+  spec record = version
   at = machine.save(version)
+  proof notebook.recording_spares_others(start, machine.running().book, record, at)
+  proof if not tested.is_empty() {
+    notebook.recording_keeps_current(start, machine.running().book, record, at)
+  }
+
   line = describe_result(machine.running().book, name, at)
   if was_disputed { [line, settled(name)] } else { [line] }
 }
