@@ -937,3 +937,68 @@ test "an input can settle a dispute over a formula unless every side is external
     """
   expect_transcript(transcript, exit_code: 1)
 }
+
+test "an input's old id works though it settled a dispute that the rounding removes"
+    with scenarios {
+  transcript = """
+    > laptops a b
+    > a: RT = external(V)
+    > a: V = 15 * 0.5144
+    > b: V = 7.716
+    > b: V = 9
+    > sync
+      a, b caught up in 10 ticks: 14 messages, 0 lost, 0 duplicated, 0 crashes
+    > a: V = 10
+    > a: record RT = 671 using V 9c4e0a1e
+      RT = 671, current
+    > a: status
+      RT  671  current
+      V    10  input
+      nothing to recalculate
+    """
+  expect_transcript(transcript)
+}
+
+test "so do the old ids of the work that was built on that input" with scenarios {
+  transcript = """
+    > laptops a b
+    > a: RT = external(W)
+    > a: W = V * 2
+    > a: V = 15 * 0.5144
+    > b: V = 7.716
+    > b: V = 9
+    > sync
+      a, b caught up in 10 ticks: 14 messages, 0 lost, 0 duplicated, 0 crashes
+    > a: V = 10
+    > a: calc W
+      W = 20, current
+    > a: V = 11
+    > a: calc W
+      W = 22, current
+    > a: record RT = 671 using W 67fba288
+      RT = 671, stale (a change to V)
+    > a: record RT = 671 using W 799ad729
+      unchanged
+    > a: record RT = 790 using W ca12a10c
+      RT = 790, current
+    """
+  expect_transcript(transcript)
+}
+
+test "an old id works though it replaced a line that's now refused" with scenarios {
+  start = "a: V = 14\na: RT = external(V)\na: T = external(RT)\na: RT = 600\na: RT = 3 * V\n"
+  with_tool(() => {
+    expect last_output("{start}a: RT = 500\na: record T = 1 using RT ec7e5d5e") == "T = 1, current"
+    expect last_output("{start}a: RT = 500\na: record T = 1 using RT ee938bd9")
+      == "refused: RT has no number ee938bd9"
+  })
+}
+
+test "an old id that's also today's id for another number names neither" with scenarios {
+  start = "a: V = 58001 / 7\nb: V = 21332\nb: RT = external(V)\n"
+  late = "b: record RT = 671 using V 33326660"
+  with_tool(() => {
+    expect last_output("{start}sync\n{late}") == "refused: V has more than one number 33326660"
+    expect last_output("{start}{late}") == "RT = 671, current"
+  })
+}
