@@ -1,11 +1,7 @@
 # Notes
 
 ## Open questions
-- **Which id should `history` print for a number that's typed with more than 12 digits?** Earlier
-  releases printed #f633ff1c for `V = 15 * 0.5144`, and #9337dfbf for `V = 7.716`. Typed apart on two
-  laptops, those are now one version (rules 4 and 9), which can have only one id. So the rounded
-  number is what's saved, and `history` prints its id, which hasn't changed. To keep rule 15, `using`
-  still takes the old id too, and the old ids of all that was built on it or replaced it.
+None.
 
 ## Rules that must always hold
 1. A result is never called current unless everything beneath it is current and undisputed.
@@ -39,6 +35,10 @@
 14. `recalc` never makes a record, and the plan asks for one only if every figure that it's found
     from is current, or will be after the numbered recalculations.
 15. A version's id never changes from one release to the next, since scripts name versions by id.
+    The one exception is a number that was saved with more than 12 digits, and all that followed from
+    it: `history` prints the rounded number's id, and `using` takes both. An input's old id works
+    whenever its line still enters that number, whatever it replaced, and so do the old ids of the
+    same work built on it. An old id never names a different number.
 16. An input or a record counts to 12 significant digits, and two that show alike are the same number
     in all these rules. Typing a figure's present number again, in another form, never makes a
     current result stale.
@@ -75,13 +75,15 @@
 - `settle` lists records smallest first. Equal numbers, and the sides of other disputes, go by id.
 - A record always rests on its figure's present `external(...)`, and `using` can name only the
   figures in that. An id there is 8 lowercase hex digits, or the script can't be read. If two numbers
-  of the figure share those digits, the record is refused.
+  of the figure share those digits, by their old ids or today's, the record is refused.
 - The two refusals of rule 13 come after all the others, and after `unchanged`. A first record on any
   versions is taken.
-- An id from before the rounding names the same work done on the rounded numbers. If the script no
-  longer makes that version, the record is refused. That can happen if it types one number in two
-  forms, so that a second record is now a correction, or if it builds on one of two stale results of
-  the same logical time, since their ids choose between them.
+- An id from before the rounding is the one that the script gave then, when rules 13 and 18 refused
+  nothing. A result's old id names the same calculation on the rounded numbers, so its last digits
+  can differ. A record's names what its line records today, or else another record of that number, if
+  that rests on the same work. If the laptop has no such version, the report is refused. That can
+  happen if the line is now refused, or now takes other versions, as when ids choose between two stale
+  results of the same logical time.
 - A script's lines may end with LF, CR LF or CR.
 - Messages move only during `run` and `sync`, and take 1 to 5 ticks. A laptop that the network
   crashes restarts at once, while `crash` keeps one down until `restart`.

@@ -79,7 +79,8 @@ Calculated results are shown to six digits, and passed on in full. The numbers i
 names a figure are left as they are.
 
 Earlier releases saved a longer number in full, so `history` printed other ids for it and for what
-followed from it. `using` still takes those, if the script still makes that version (see NOTES.md).
+followed from it. `using` still takes an input's old id whenever its line still enters that number,
+and the old ids of the same work built on it (see NOTES.md).
 
 ## Tank tests and CFD
 A figure that's found elsewhere is declared `external`, and its results are records. A record is
@@ -130,7 +131,8 @@ calculation has the same id on any laptop (src/versions.stet). The rules that ea
 in src/laptop.stet for the exchange, src/notebook.stet for merging and calculating,
 src/notebook_records.stet for recording, src/lineage.stet for the labels and src/plan.stet for the
 order. src/machine.stet and src/network.stet simulate the rest. src/old_ids.stet finds the ids from
-before the rounding by running the script again without it, which takes two to four times as long.
+before the rounding by running the script again without it, as far as the last late report. That
+takes two to three times as long, and is done only if a number was rounded or an entry refused.
 The files that end in _proofs.stet, and src/notebook_agreement.stet, hold only proofs.
 
 A change visits only the results that it makes stale. Labelling a result that isn't current walks all

@@ -1002,3 +1002,21 @@ test "an old id that's also today's id for another number names neither" with sc
     expect last_output("{start}{late}") == "RT = 671, current"
   })
 }
+
+test "a record's old id works if its line is refused and another records its number"
+    with scenarios {
+  start = """
+    a: V = 15 * 0.5144
+    a: RT = external(V)
+    a: T = external(RT)
+    a: record RT = 671
+    a: record RT = 668 using V f633ff1c
+    """
+  late = "a: record T = 1 using RT d1efff4b"
+  with_tool(() => {
+    expect last_output(start).starts_with("refused: RT already has a record on the current")
+    expect last_output("{start}\na: record RT = 670\n{late}")
+      == "refused: RT has no number d1efff4b"
+    expect last_output("{start}\na: record RT = 668\n{late}") == "T = 1, current"
+  })
+}

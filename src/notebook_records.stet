@@ -154,6 +154,12 @@ pub fn Notebook.basis(self, name: Str, tested: Map<Text, Text> = Map()) -> List<
   uses
 }
 
+// The name's records on exactly these versions that nothing has replaced, in the order of their
+// ids.
+pub fn Notebook.records_on(self, name: Str, uses: [Id]) -> List<Size> {
+  @in_play(Subject { name, uses: uses.map(id => @position_of(id)) })
+}
+
 // The record that gives a name this number on these versions, in place of all that it has on them
 // now. It's none if it has just that number on them already.
 pub fn Notebook.recording(self, name: Str, value: F64, uses: [Id]) -> Version? {
@@ -170,7 +176,7 @@ pub fn Notebook.recording(self, name: Str, value: F64, uses: [Id]) -> Version? {
       and @is_recording(version)
   }
 
-  sides = @in_play(Subject { name, uses: uses.map(id => @position_of(id)) })
+  sides = @records_on(name, uses)
   if sides is [only] and @pages[only].version.value() == value { return none }
 
   Version { name, content: :record(value, uses, sides.map(at => @pages[at].id)) }

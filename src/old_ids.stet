@@ -1,79 +1,63 @@
 // Keeps scripts working that name versions by the ids which earlier releases printed (rule 15).
 //
 // Those releases saved inputs and records in full. So a number that's now rounded had another id,
-// and so had all that used it or replaced it. To find those ids, the script is run again without
-// the rounding. That happens only once a late report is refused, and only as far as its line.
+// and so had all that used it or replaced it. To find those ids, the script is run again as they
+// ran it. That happens only for a late report, and only as far as its line. It happens even if the
+// report's id is one of today's, since an old id may have the same digits.
+import ./machine { Machine }
 import ./network { Network }
-import ./script { Command, Line }
+import ./notebook { Notebook, Obstacle }
+import ./report
+import ./script { Action, Command, Line }
 import ./session { Refusal }
-import ./versions { Content, Id, Version, round_entered }
+import ./versions { Id, Version, round_entered }
+
+// A version of the earlier run. What it replaced doesn't matter, since the rounding changes that.
+type OldVersion {
+  uses: List<Id>,
+  number: F64?,               // rounded, and only for a record
+  entered_as: List<Id> = [],  // for a definition or a record, what its lines entered today
+}
+
+fn OldVersion.of(version: Version) -> OldVersion {
+  match version.content {
+    :definition(_, _) => OldVersion { uses: [], number: none }
+    :result(_, uses) => OldVersion { uses, number: none }
+    :record(number, uses, _) => OldVersion { uses, number: round_entered(number) }
+  }
+}
+
+// Whether a record has to come from the old one's line, or just has to have its number.
+type Likeness = same_line | same_number
 
 pub type OldIds {
   script_text: Str,
-  rounded_lines: [Line],
+  last_report: Int,               // the line number of the script's last late report, or 0
+  entered: Map<Int, Id> = Map(),  // by line number, the version that it saved or repeated today
+  may_differ: Bool = false,       // a line so far was rounded, or was an entry that's refused
+
+  // The earlier run.
   lines: List<Line> = [],  // unrounded, and read when they're first needed
-  has_rounding: Bool = false,
   lines_done: Size = 0,
   network: Network,
-
-  // For each version of the unrounded run, the same work done on the rounded numbers.
-  successors: Map<Id, Version> = Map(),
+  versions: Map<Id, OldVersion> = Map(),
+  by_short_id: Map<Text, List<Id>> = Map(),
 }
 
 pub fn OldIds.new(script_text: Str, rounded_lines: [Line], seed: Int) -> OldIds {
-  OldIds { script_text, rounded_lines, network: Network(seed) }
+  last = rounded_lines.last_where(line => {
+    line.command is :act(_, :record(_, _, tested)) and not tested.is_empty()
+  })
+
+  OldIds { script_text, last_report: last?.number else 0, network: Network(seed) }
 }
 
-fn OldIds.successors_of(self, ids: [Id]) -> List<Version>? {
-  found = ids.filter_map(id => @successors.get(id).map(version => copy version))
-  if found.size == ids.size { found } else { none }
-}
-
-fn ids_of(versions: [Version]) -> List<Id> { versions.map(version => version.id()) }
-
-fn distinct_ids_of(versions: [Version]) -> List<Id> { Set.of(ids_of(versions)).keys().sorted() }
-
-// It's none if a calculation gives no finite number once its inputs are rounded.
-fn OldIds.rounded(self, content: Content) -> Content? {
-  match content {
-    :definition(:input(value), replaces) => {
-      :definition(:input(round_entered(value)), distinct_ids_of(try @successors_of(replaces)))
-    }
-    :definition(other, replaces) =>
-      :definition(other, distinct_ids_of(try @successors_of(replaces)))
-    :record(value, uses, replaces) => {
-      replaced = distinct_ids_of(try @successors_of(replaces))
-      :record(round_entered(value), ids_of(try @successors_of(uses)), replaced)
-    }
-    :result(_, uses) => {
-      used = try @successors_of(uses)
-      :definition(:formula(formula), _) = used[0].content else panic("a result uses its formula")
-      numbers = used[1..].map(operand => operand.value() else panic("an operand has a number"))
-      :result(try formula.value_with(numbers), ids_of(used))
-    }
-  }
-}
-
-fn OldIds.successor(self, version: Version) -> Version? {
-  rounded = Version { name: version.name, content: try @rounded(version.content) }
-
-  // Typing a number again in another form made a new version, and now leaves the one that's there.
-  if version.content is :definition(_, replaces) | :record(_, _, replaces)
-      and rounded.content is :definition(_, [_]) | :record(_, _, [_]) {
-    replaced = @successors[replaces[0]]
-    if replaced.value() is some(number) and rounded.value() == number { return replaced }
-  }
-
-  rounded
-}
-
-fn OldIds.saved_count(self, laptop: Size) -> Size {
-  @network.machines[laptop].laptop?.log.size else 0
-}
+fn saved_count(machine: Machine) -> Size { machine.laptop?.log.size else 0 }
 
 // Carries out a command as the earlier releases did, which refused no input or record as a slip.
 fn execute_as_before(edit network: Network, command: Command) {
   match command {
+    :act(_, :status | :history(_)) => {}  // These save nothing.
     :act(laptop, _) if not network.machines[laptop].is_running() => {}
     :act(laptop, :define(name, definition)) => {
       edit machine = network.machines[laptop]
@@ -93,48 +77,119 @@ fn execute_as_before(edit network: Network, command: Command) {
 fn OldIds.run_up_to(edit self, line_number: Int) {
   if @lines.is_empty() {
     @lines = script.parse_unrounded(@script_text) catch _ { panic("the script has been read once") }
-    @has_rounding = @lines != @rounded_lines
   }
 
-  while @has_rounding and @lines[@lines_done].number < line_number {
-    command = @lines[@lines_done].command
+  while @lines[@lines_done].number < line_number {
+    Line { number, command, .. } = @lines[@lines_done]
     @lines_done += 1
-    known = if command is :act(laptop, _) { @saved_count(laptop) } else { 0 }
+    known = if command is :act(laptop, _) { saved_count(@network.machines[laptop]) } else { 0 }
 
     // A command that's refused makes no version.
     execute_as_before(edit @network, command) catch _ { continue }
     :act(laptop, _) = command else continue
-    for entry in @network.machines[laptop].running().log[known..] {
-      if @successor(entry.version) is some(version) { @successors[entry.version.id()] = version }
+    some(running) = @network.machines[laptop].laptop else continue
+    for entry in running.log[known..] {
+      id = entry.version.id()
+      @by_short_id.get_or_insert(id.short(), []).push_unique(id)
+      edit version = @versions.get_or_insert(id, OldVersion.of(entry.version))
+      if @entered.get(number) is some(today) { version.entered_as.push_unique(today) }
     }
   }
 }
 
-// Today's id for the number that had this short id on this laptop.
-fn OldIds.present_id(self, laptop: Size, figure: Str, short_id: Str) -> Id? {
-  book = @network.machines[laptop].running().book
-  at = book.number_called(figure, short_id) catch _ { return none }
-  @successors.get(book.pages[at].id)?.id()
+// Whether this page is the old version's work as it's done today. That is, it's what the same line
+// entered, or else a calculation, and the same goes for each of the versions that it used.
+fn OldIds.is_same_work(self, old_id: Id, book: Notebook, top: Size, likeness: Likeness) -> Bool {
+  var pairs = Set.of([(old_id, top)]), checked: Size = 0
+  while checked < pairs.size {
+    (id, at) = pairs.key_at(checked)
+    checked += 1
+    if book.pages[at].id == id { continue }
+
+    version = @versions[id]
+    node = book.lineage.nodes[at]
+    is_match = not node.is_entered
+      or version.entered_as.has(book.pages[at].id)
+      or (likeness is :same_number
+        and book.pages[at].version.content is :record(number, _, _)
+        and version.number == number)
+    if not is_match or node.uses.size != version.uses.size { return false }
+    for index, used in node.uses { pairs.add((version.uses[index], used)) }
+  }
+
+  true
 }
 
-// Carries out a line. A late report that's refused is tried again with its old ids brought up to
-// date, where the laptop has the versions that they now stand for.
+// Today's short id for the number that a report on this line names, by an old id or by today's. If
+// that could be either of two numbers, it doesn't guess.
+fn OldIds.present_id(
+  edit self,
+  line_number: Int,
+  book: Notebook,
+  figure: Str,
+  short_id: Str,
+) -> Text {
+  numbers = book.history(figure).filter(at => book.pages[at].version.value() is not none)
+  var found = numbers.filter(at => book.pages[at].id.short() == short_id)
+  if found == numbers { return short_id }  // There's no other number that it could name.
+
+  @run_up_to(line_number)
+  old_ids = @by_short_id.get(short_id) else return short_id
+  for id in old_ids {
+    if found.any(at => book.pages[at].id == id) { continue }
+    successor = numbers.first_where(at => @is_same_work(id, book, at, :same_line))
+      else numbers.first_where(at => @is_same_work(id, book, at, :same_number))
+      else continue
+    found.push_unique(successor)
+  }
+
+  match found {
+    [] => short_id
+    [only] => book.pages[only].id.short()
+    else => fail Refusal {
+      reason: report.obstacle(Obstacle { name: figure, problem: :ambiguous_number(short_id) }),
+    }
+  }
+}
+
+// The version that an entry found in place, when its answer was `unchanged`.
+fn repeated(book: Notebook, action: Action) -> Size {
+  match action {
+    :define(name, _) => book.accepted(name)
+    :record(name, _, tested) => book.records_on(name, book.basis(name, tested))[0]
+    else => panic("this is an entry")
+  }
+}
+
+// Carries out a line. A late report has its old ids brought up to date first, where the laptop has
+// the versions that they now stand for.
 pub fn OldIds.execute(edit self, edit network: Network, line: Line) -> List<Text> fails Refusal {
-  session.execute(edit network, line.command) catch refusal {
-    :act(laptop, :record(name, value, tested)) = line.command else fail refusal
-    if tested.is_empty() or not network.machines[laptop].is_running() { fail refusal }
+  if line.number > @last_report { return session.execute(edit network, line.command) }
+  :act(laptop, :define(_, _) | :record(_, _, _)) =
+    line.command else return session.execute(edit network, line.command)
 
-    @run_up_to(line.number)
-    if not @has_rounding { fail refusal }
-
-    book = network.machines[laptop].running().book
-    var renamed = copy tested
-    for figure, short_id in tested {
-      id = @present_id(laptop, figure, short_id) else continue
-      if book.history(figure).any(at => book.pages[at].id == id) { renamed[figure] = id.short() }
-    }
-
-    if renamed == tested { fail refusal }
-    session.execute(edit network, :act(laptop, :record(name, value, renamed)))
+  var command = copy line.command
+  if @may_differ
+      and edit command is :act(_, :record(_, _, tested))
+      and network.machines[laptop].laptop is some(running) {
+    for figure, edit id in tested { id = @present_id(line.number, running.book, figure, id) }
   }
+
+  known = saved_count(network.machines[laptop])
+  output = session.execute(edit network, command) catch refusal {
+    @may_differ = true
+    fail refusal
+  }
+
+  if line.is_rounded { @may_differ = true }
+  :act(_, action) = command else panic("this is an entry")
+  book = network.machines[laptop].running().book
+  at = if saved_count(network.machines[laptop]) > known {
+    book.pages.size - 1
+  } else {
+    repeated(book, action) catch _ { panic("the entry wasn't refused") }
+  }
+
+  @entered[line.number] = book.pages[at].id
+  output
 }

@@ -1,6 +1,4 @@
 import random
-import ./notebook { Notebook }
-import ./script { Action }
 
 type Work = speed | formula | calc | record | recalc | sync | restart
 
@@ -28,7 +26,8 @@ fn script_of(steps: [(Bool, Work)]) -> Text {
 fn check_until_tie(steps: [(Bool, Work)]) -> Bool {
   start: List<(Bool, Work)> = [(true, :speed), (true, :formula), (true, :calc), (true, :sync)]
   var network = Network(1), text = ""
-  for line in script.parse("{script_of(start + steps)}\nsync\na: status") {
+  late_report = "a: record RT = 1 using V 00000000"  // Only the lines before one are followed.
+  for line in script.parse("{script_of(start + steps)}\nsync\n{late_report}") {
     // Only the old run would save a slip, so that line is left out.
     _ = session.execute(edit network, line.command) catch refusal {
       if refusal.reason.contains("already has a record") { continue }
@@ -39,18 +38,27 @@ fn check_until_tie(steps: [(Bool, Work)]) -> Bool {
   }
 
   lines = script.parse(text)
-  var old_ids = OldIds(text, lines, 1)
+  var old_ids = OldIds(text, lines, 1), today = Network(1)
+  for line in lines {
+    _ = old_ids.execute(edit today, line) catch _ { continue }
+  }
+
   old_ids.run_up_to(lines[lines.size - 1].number)
 
-  log = network.machines[0].running().log
+  log = today.machines[0].running().log
+  book = today.machines[0].running().book
   old_log = old_ids.network.machines[0].running().log
+  var successors = Map<Id, Id>()
   for at, entry in old_log {
-    successor = old_ids.successors[entry.version.id()]
-    if successor == log[at].version { continue }
+    id = log[at].version.id()
+    successors[entry.version.id()] = id
+    page = book.pages.find_where(page => page.id == id) else panic("a save has a page")
+    if old_ids.is_same_work(entry.version.id(), book, page, :same_line) { continue }
 
-    ours = uses_of(successor)
+    ours = uses_of(entry.version).map(used => successors[used])
     theirs = uses_of(log[at].version)
-    differing = ours.find_where(id => not theirs.has(id)) else panic("they used different versions")
+    differing =
+      ours.find_where(used => not theirs.has(used)) else panic("they used different versions")
     expect log.any(one => {
       one.version.id() == ours[differing]
         and log.any(other => other.version.id() == theirs[differing] and other.clock == one.clock)
@@ -181,6 +189,37 @@ fn version_entered(before: Notebook, after: Notebook, action: Action) -> Version
   }
 }
 
+// For each old version, those that it can stand for today. That's what its line still enters, the
+// same calculation, or perhaps another line's record of its number, all on the same work.
+fn successors_of(
+  saves: [List<Version>],
+  entered: Map<Int, Version>,
+  book: Notebook,
+  takes_any_line: Bool,
+) -> Map<Id, List<Id>> {
+  var successors = Map<Id, List<Id>>()
+  for index, saved in saves {
+    for version in saved {
+      pages = book.pages.filter(page => {
+        is_alike = match (version.content, page.version.content) {
+          (:result(_, _), :result(_, _)) => true
+          (:record(then, _, _), :record(now, _, _)) => takes_any_line and round_entered(then) == now
+          else => false
+        }
+
+        (ours, theirs) = (uses_of(version), uses_of(page.version))
+        (is_alike or page.version == version or entered.get(index) == page.version)
+          and ours.size == theirs.size
+          and every at, id in ours { successors[id].has(theirs[at]) }
+      })
+
+      successors.get_or_insert(version.id(), []).append(pages.map(page => page.id))
+    }
+  }
+
+  successors
+}
+
 // Gives every old number's id to a late report. Returns how many named a version with another id.
 fn check_old_ids(steps: [Step]) -> Int {
   start = "laptops a b\na: RT = external(V, T)\na: P = RT * V\na: T = V / 3\nsync"
@@ -205,32 +244,17 @@ fn check_old_ids(steps: [Step]) -> Int {
     if version_entered(books.0, books.1, action) is some(version) { entered[index] = version }
   }
 
-  // An old version is today's if its line still enters that, or if it's the same calculation.
   book = network.machines[0].running().book
-  var successors = Map<Id, List<Id>>()
-  for index, saved in saves {
-    for version in saved {
-      var candidates = book.pages.map(page => copy page.version).filter(today => {
-        today.id() == version.id()
-          or if version.content is :result(_, _) {
-            today.content is :result(_, _)
-          } else {
-            entered.get(index) == today
-          }
-      })
-
-      candidates.retain(today => {
-        (ours, theirs) = (uses_of(version), uses_of(today))
-        ours.size == theirs.size and every at, id in ours { successors[id].has(theirs[at]) }
-      })
-
-      successors.get_or_insert(version.id(), []).append(candidates.map(today => today.id()))
-    }
-  }
-
+  by_line = successors_of(saves, entered, book, takes_any_line: false)
+  by_number = successors_of(saves, entered, book, takes_any_line: true)
   var renamed_count = 0
   for index, number in numbers {
-    expected = successors[number.id()]
+    expected = if by_line[number.id()] == [] {
+      by_number[number.id()]
+    } else {
+      by_line[number.id()]
+    }
+
     report = book.latest_result("x{index}") else {
       expect expected == []
       continue

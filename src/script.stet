@@ -26,7 +26,12 @@ pub type Command =
   | sync(laptops: List<Size>)  // none stands for all that can be reached
 
 // `text` is the command as it was written, but with spaces for its other blanks.
-pub data Line { number: Int, text: Text, command: Command }
+pub data Line {
+  number: Int,
+  text: Text,
+  command: Command,
+  is_rounded: Bool = false,  // its input or record isn't quite the number that was typed
+}
 
 const digits = ascii_set("0123456789")
 const hex_digits = ascii_set("0123456789abcdef")
@@ -249,7 +254,9 @@ pub fn parse(script: Str) -> List<Line> {
   var lines = parse_unrounded(script)
   for edit line in lines {
     if edit line.command is :act(_, :define(_, :input(number)) | :record(_, number, _)) {
-      number = round_entered(number)
+      rounded = round_entered(number)
+      line.is_rounded = rounded != number
+      number = rounded
     }
   }
 

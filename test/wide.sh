@@ -4,14 +4,14 @@
 set -eu
 count=50000
 
-# Prints the commands once for each weight, with its number in place of N.
-for_each() { seq $count | awk -v commands="$1" '{ line = commands; gsub("N", $1, line); print line }'; }
+# Prints the commands once for each weight, with its number in place of &.
+for_each() { seq $count | sed "s|.*|$1|"; }
 
 # Prints a formula that adds up the figures with this letter.
 sum_of() { seq $count | sed "s/^/$1/" | paste -sd+; }
 
 { printf 'laptops a b\na: V = 15 * 0.5144\na: RT = external(V)\n'
-  for_each 'a: wN = N\na: sN = wN / total'
+  for_each 'a: w& = &\na: s& = w& / total'
   echo "a: total = $(sum_of w)"
 } > start
 
