@@ -29,3 +29,6 @@ expect_count() {
 
 printf 'a: recalc\na: record RT = 671 using V f633ff1c\n' | run 'an old id'
 expect_count 1 '^  RT = 671, current$'
+
+printf 'a: recalc\na: w1 = 7\na: status\n' | run 'one weight'
+expect_count $((count + 1)) ' stale +a change to w1$'
