@@ -136,9 +136,11 @@ takes two to three times as long, and is done only if a number was rounded or an
 The files that end in _proofs.stet, and src/notebook_agreement.stet, hold only proofs.
 
 A change visits only the results that it makes stale. Labelling a result that isn't current walks all
-that's beneath it, so with a single chain of 5,000 stale figures a status takes about a second, and
-with 20,000 about twenty. That's accepted: `status` needn't be quicker on very deep chains. A laptop
-reads its whole log again after each crash.
+that's beneath it, and `status` does that for 64 results at once (src/lineage_batches.stet). With
+50,000 weights, their total and each one's share, it takes under a second after one weight changes,
+and about three after they all do. That time still grows with the square of their number. `calc`,
+`record` and `history` take one result at a time. `status` needn't be quick on very deep chains. A
+laptop reads its whole log again after each crash.
 
 ## What's proved, and what's tested
 The numbers are those of the rules in NOTES.md. A version is *in play* if nothing has replaced it, so

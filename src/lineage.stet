@@ -1,6 +1,6 @@
 // Which versions were built on which, and the label that follows from that. Numbers, formulas and
 // laptops don't matter here: a version is just a position in a list that only grows.
-part lineage_proofs
+part lineage_batches, lineage_proofs
 
 // One version of a figure. A definition is an input or a formula that someone entered. A result is
 // what a calculation saved, or a record, which someone entered too.
@@ -186,22 +186,42 @@ pub fn Lineage.is_current(self, at: Size) -> Bool {
   @is_fresh[at]
 }
 
-// The node itself and all that it was built on, directly or not, each once.
-pub fn Lineage.beneath(self, top: Size) -> List<Size> {
-  require top < @nodes.size
-  claim every below: Size { result.has(below) == reaches(@nodes, top, below) }
+// These nodes and all that they were built on, directly or not, each once.
+pub fn Lineage.beneath(self, tops: [Size]) -> List<Size> {
+  require every top in tops { top < @nodes.size }
+  claim every below: Size {
+    result.has(below) == any top in tops { reaches(@nodes, top, below) }
+  }
 
-  var found: List<Size> = [top], is_found = List.filled(top + 1, false), visited: Size = 0
-  is_found[top] = true
+  claim are_distinct(result)
+
+  last = tops.max() else return []
+  var found = List<Size>(), is_found = List.filled(last + 1, false), visited: Size = 0
+  for index, top in tops {
+    invariant is_found.size == last + 1 and is_search_of(@nodes, tops, found, is_found)
+    invariant every done in 0..index { is_found[tops[done]] }
+
+    if not is_found[top] {
+      is_found[top] = true
+      found.push(top)
+    }
+  }
+
   while visited < found.size {
-    invariant visited <= found.size and is_search_of(@nodes, top, found, is_found)
+    invariant visited <= found.size and is_search_of(@nodes, tops, found, is_found)
+    invariant is_found.size == last + 1 and every top in tops { is_found[top] }
     invariant every at in 0..visited { has_uses(@nodes, found[at], is_found) }
 
     uses = @nodes[found[visited]].uses
     for index, used in uses {
-      invariant every done in 0..index { uses[done] <= top and is_found[uses[done]] }
+      invariant every done in 0..index { uses[done] <= last and is_found[uses[done]] }
 
-      proof reaches_one_further(@nodes, top, found[visited], used)
+      prove every top in tops {
+        if reaches(@nodes, top, found[visited]) { reaches(@nodes, top, used) }
+      } by {
+        reaches_one_further(@nodes, top, found[visited], used)
+      }
+
       if not is_found[used] {
         is_found[used] = true
         found.push(used)
@@ -211,8 +231,10 @@ pub fn Lineage.beneath(self, top: Size) -> List<Size> {
     visited += 1
   }
 
-  prove every below: Size {
-    if reaches(@nodes, top, below) { found.has(below) }
+  prove every top in tops {
+    every below: Size {
+      if reaches(@nodes, top, below) { found.has(below) }
+    }
   } by {
     closed_has_all(@nodes, is_found, top, below)
   }
@@ -258,5 +280,5 @@ pub fn Lineage.label(self, at: Size) -> Label {
 
   // A subject has at most one lone head, so a fresh node can't be mixed.
   if @is_current(at) { return :current }
-  if has_two_versions(@nodes, @beneath(at)) { :mixed } else { :stale }
+  if has_two_versions(@nodes, @beneath([at])) { :mixed } else { :stale }
 }

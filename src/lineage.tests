@@ -11,7 +11,7 @@ fn diamond() -> Lineage {
 
 test "two paths to one version are current" {
   expect diamond().label(each(0..5)) == :current
-  expect diamond().beneath(4).sorted() == [0, 1, 2, 3, 4]
+  expect diamond().beneath([4]).sorted() == [0, 1, 2, 3, 4]
 }
 
 test "a new version makes everything above the old one stale" {

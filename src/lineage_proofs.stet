@@ -64,12 +64,18 @@ proof fn flag_means_accepted(nodes: [Node], is_fresh: [Bool], top: Size) {
   }
 }
 
-// The search has found only what `top` reaches, and its list and its marks agree.
-spec fn is_search_of(nodes: [Node], top: Int, found: [Size], is_found: [Bool]) -> Bool {
-  0 <= top
-    and is_found.size == top + 1
-    and is_found[top]
-    and (every at in found { at <= top and reaches(nodes, top, at) })
+spec fn are_distinct(positions: [Size]) -> Bool {
+  every j in 0..positions.size {
+    every i in 0..j { positions[i] != positions[j] }
+  }
+}
+
+// The search has found only what `tops` reach, and its list and its marks agree.
+spec fn is_search_of(nodes: [Node], tops: [Size], found: [Size], is_found: [Bool]) -> Bool {
+  are_distinct(found)
+    and (every at in found {
+      at < is_found.size and is_found[at] and any top in tops { reaches(nodes, top, at) }
+    })
     and every at in 0..is_found.size {
       if is_found[at] { found.any(other => other == at) }
     }
@@ -204,5 +210,58 @@ pub proof fn late_record_keeps_current(before: Lineage, after: Lineage, node: No
 
   if before.nodes[at].subject() != node.subject() {
     prove is_accepted(after.nodes, at) == is_accepted(before.nodes, at)
+  }
+}
+
+pub spec fn is_label_of(nodes: [Node], top: Int, label: Label) -> Bool {
+  (label is :current) == rests_on_accepted(nodes, top)
+    and (label is :mixed) == reaches_two_versions(nodes, top)
+}
+
+spec fn has_bits(word: u64, bits: u64) -> Bool {
+  every k in 0..64 {
+    if has_bit(bits, k) { has_bit(word, k) }
+  }
+}
+
+spec fn marks_only_reached(nodes: [Node], batch: [Size], words: [u64]) -> Bool {
+  every at in 0..words.size {
+    every k, top in batch {
+      if has_bit(words[at], k) { reaches(nodes, top, at) }
+    }
+  }
+}
+
+spec fn is_passed_down(nodes: [Node], words: [u64], at: Int) -> Bool {
+  0 <= at < nodes.size
+    and at < words.size
+    and every used in nodes[at].uses { used < words.size and has_bits(words[used], words[at]) }
+}
+
+proof fn bit_reaches_all(nodes: [Node], words: [u64], k: Int, top: Size, below: Size) {
+  require every at in 0..words.size { is_passed_down(nodes, words, at) }
+  require top < words.size and has_bit(words[top], k) and reaches(nodes, top, below)
+  claim below < words.size and has_bit(words[below], k)
+  decreases top
+
+  if nodes[top].uses.first_where(used => used < top and reaches(nodes, used, below)) is some(used) {
+    bit_reaches_all(nodes, words, k, used, below)
+  }
+}
+
+spec fn are_rivals(nodes: [Node], rivals: [Size]) -> Bool {
+  every j in 0..rivals.size {
+    every i in 0..j { are_two_versions(nodes, rivals[i], rivals[j]) }
+  }
+}
+
+// Whether any two versions of one subject that `top` reaches are in one of the lists.
+spec fn lists_rivals_beneath(nodes: [Node], top: Int, rivalries: [List<Size>]) -> Bool {
+  every a in 0..nodes.size {
+    every b in 0..nodes.size {
+      if reaches(nodes, top, a) and reaches(nodes, top, b) and are_two_versions(nodes, a, b) {
+        any rivals in rivalries { rivals.has(a) and rivals.has(b) }
+      }
+    }
   }
 }

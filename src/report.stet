@@ -1,7 +1,7 @@
 // What a notebook says, in words for an engineer.
 import printf
 import unicode
-import ./lineage { is_head, reaches_two_versions, rests_on_accepted }
+import ./lineage { Label, is_head, reaches_two_versions, rests_on_accepted }
 import ./notebook { Notebook, Obstacle }
 import ./plan { Plan }
 
@@ -44,13 +44,12 @@ pub fn obstacle(obstacle: Obstacle) -> Text {
   }
 }
 
-fn listed(names: [Str]) -> Text {
-  first = names.first_items(max_names_in_note).join(", ")
-  if names.size > max_names_in_note {
-    "{first} and {names.size - max_names_in_note} more"
-  } else {
-    first
-  }
+// Some figures for a note.
+type Names { first: List<Str> = [], count: Size = 0 }
+
+fn Names.text(self) -> Text {
+  first = @first.join(", ")
+  if @count > @first.size { "{first} and {@count - @first.size} more" } else { first }
 }
 
 // What can be wrong with a figure beneath a result, from the worst down.
@@ -59,8 +58,6 @@ table Fault | words: Str {
   disputed  | "a dispute over"
   changed   | "a change to"
 }
-
-type Culprit { at: Size, fault: Fault }
 
 // What's wrong with this definition or record itself, whatever it rests on.
 fn own_fault(book: Notebook, at: Size) -> Fault? {
@@ -72,36 +69,84 @@ fn own_fault(book: Notebook, at: Size) -> Fault? {
   if heads.size > 1 and (node.is_definition() or heads.has(at)) { :disputed } else { :changed }
 }
 
-// Names the figures that keep a result from being current, each for the worst of its faults.
+// A version that may keep a result from being current, by its own fault or by meeting a rival.
+type Suspect { at: Size, name: Str, rivalry: Size, fault: Fault? }
+
+// Those beneath these results, sorted by name, with rivals side by side.
+fn suspects(book: Notebook, results: [Size]) -> List<Suspect> {
+  var found = List<Suspect>()
+  for rivalry, rivals in book.lineage.rivalries(book.lineage.beneath(results)) {
+    for at in rivals {
+      name = book.lineage.nodes[at].name[..]
+      found.push(Suspect { at, name, rivalry, fault: own_fault(book, at) })
+    }
+  }
+
+  found.sort_by(suspect => suspect.name)
+  found
+}
+
+// For each fault, the results of a batch that find it in this figure, as a bit for each.
+type Culprit { name: Str, found_by: [u64; 3] = [0; 3] }
+
+// `reached_by` takes a position in `suspects`, and gives the results that reach that one.
+fn culprits(suspects: [Suspect], reached_by: fn(Size) -> u64) -> List<Culprit> {
+  var found = List<Culprit>(), rivalry: Size? = none, reached_rival: u64 = 0
+  for index, suspect in suspects {
+    reached = reached_by(index)
+    if reached == 0 { continue }
+    if found.last()?.name != suspect.name { found.push(Culprit { name: suspect.name }) }
+    if rivalry != suspect.rivalry { reached_rival = 0 }
+
+    edit found_by = found[found.size - 1].found_by
+    found_by[Int(Fault.mixed)] |= reached & reached_rival
+    if suspect.fault is some(fault) { found_by[Int(fault)] |= reached }
+    rivalry = suspect.rivalry
+    reached_rival |= reached
+  }
+
+  found
+}
+
+// The note of each result in a batch, which names each figure for the worst of its faults.
+fn batch_notes(culprits: [Culprit], result_count: Size) -> List<Text> {
+  // Neighbors such as a list of weights are mostly alike, and are then counted together.
+  runs = culprits.chunks_by(culprit => culprit.found_by)
+  List.filled_by(result_count, k => {
+    var blamed = Fault.all.map(_ => Names {})
+    for run in runs {
+      worst = run[0].found_by.find_where(word => word & lineage.bit(k) != 0) else continue
+      edit names = blamed[worst]
+      for culprit in run.first_items(max_names_in_note - names.first.size) {
+        names.first.push(culprit.name)
+      }
+
+      names.count += run.size
+    }
+
+    Fault.all
+      .filter(fault => blamed[Int(fault)].count > 0)
+      .map(fault => "{fault.words} {blamed[Int(fault)].text()}")
+      .join("; ")
+  })
+}
+
+// Names the figures that keep a result from being current.
 pub fn note(book: Notebook, at: Size) -> Text {
   if book.lineage.is_current(at) { return "" }
+  batch_notes(culprits(suspects(book, [at]), _ => lineage.bit(0)), 1)[0]
+}
 
-  nodes = book.lineage.nodes
-  entered = book.lineage.beneath(at).filter(below => nodes[below].is_entered)
-  var by_subject = Map<(Str, [Size]), Culprit>()
-  for below in entered {
-    if book.lineage.is_current(below) { continue }
-    fault = own_fault(book, below) else continue
-    by_subject[(nodes[below].name, nodes[below].uses)] = Culprit { at: below, fault }
-  }
+// The same for many results, which is much quicker than taking them one at a time.
+fn notes(book: Notebook, results: [Size]) -> List<Text> {
+  beneath = suspects(book, results)
 
-  for below in entered {
-    edit culprit = by_subject.get((nodes[below].name, nodes[below].uses)) else continue
-    if culprit.at != below { culprit.fault = :mixed }
-  }
-
-  var culprits = by_subject.values()
-  culprits.sort_by(culprit => (nodes[culprit.at].name[..], Int(culprit.fault)))
-  culprits.dedup_by(culprit => nodes[culprit.at].name[..])
-
-  var parts = List<Text>()
-  for fault in Fault.all {
-    names =
-      culprits.filter(culprit => culprit.fault == fault).map(culprit => nodes[culprit.at].name[..])
-    if not names.is_empty() { parts.push("{fault.words} {listed(names)}") }
-  }
-
-  parts.join("; ")
+  // Every batch reads these, so they're kept compact.
+  positions = beneath.map(suspect => suspect.at)
+  results.chunks(lineage.batch_size).list().flat_map(batch => {
+    reach = book.lineage.reach(batch)
+    batch_notes(culprits(beneath, index => reach.of(positions[index])), batch.size)
+  })
 }
 
 // The word for a result. Being mixed comes before whatever else is wrong with it.
@@ -137,7 +182,38 @@ spec fn is_status_row(book: Notebook, row: [Text]) -> Bool {
   }
 }
 
-fn status_row(book: Notebook, name: Str) -> List<Text> {
+type Verdict { label: Label, note: Text }
+
+spec fn are_right(book: Notebook, verdicts: Map<Size, Verdict>) -> Bool {
+  every at, verdict in verdicts { verdict.label.name == label_word(book, at) }
+}
+
+// The label and the note of each result that's shown for these figures and isn't current.
+fn verdicts(book: Notebook, names: [Text]) -> Map<Size, Verdict> {
+  claim are_right(book, result)
+
+  results = names.filter_map(name => {
+    at = try book.latest_result(name)
+    if book.lineage.is_current(at) or not book.disputed_records(name).is_empty() {
+      none
+    } else {
+      at
+    }
+  })
+
+  labels = book.lineage.labels(results)
+  var found = Map<Size, Verdict>()
+  for index, note in take notes(book, results) {
+    invariant are_right(book, found)
+
+    found[results[index]] = Verdict { label: labels[index], note }
+  }
+
+  found
+}
+
+fn status_row(book: Notebook, name: Str, verdicts: Map<Size, Verdict>) -> List<Text> {
+  proved require are_right(book, verdicts)
   claim is_status_row(book, result) and result[0] == name
 
   if not book.disputed_records(name).is_empty() { return [name, "-", "disputed"] }
@@ -146,7 +222,8 @@ fn status_row(book: Notebook, name: Str) -> List<Text> {
   has_formula = heads.any(at => book.definition_at(at) is :formula(_) | :external(_))
   prove has_formula == has_formula_in_play(book, name)
   if has_formula and book.latest_result(name) is some(at) {
-    return [name, content(book, at), book.label(at).name, note(book, at)]
+    verdict = verdicts.get(at) else Verdict { label: book.label(at), note: note(book, at) }
+    return [name, content(book, at), verdict.label.name, verdict.note]
   }
 
   proof if heads.size != 1 { notebook.none_is_accepted(book, name, heads) }
@@ -196,7 +273,9 @@ pub fn status(book: Notebook) -> List<Text> {
     }
   }
 
-  rows = book.names().map(name => status_row(book, name))
+  names = book.names()
+  not_current = verdicts(book, names)
+  rows = names.map(name => status_row(book, name, not_current))
   table_lines(rows, [:left, :right]) + work_to_do(book, plan.of(book))
 }
 

@@ -1,3 +1,4 @@
+import random
 import ./helpers { calculate, enter, merge, record, ship, tank_test }
 
 expect status(Notebook.new()) == ["nothing to recalculate"]
@@ -123,4 +124,30 @@ test "a result on records from two speeds is mixed, and the note blames the spee
   record(edit book, "resistance", 790.0)
   calculate(edit book, "gap")
   expect status(book)[0] == "gap          552  mixed    different versions of speed"
+}
+
+// The trials have only six figures, so their statuses never need a second batch.
+test "results have the same labels and notes together as they have one at a time" (seed: Int) {
+  var rng = random.new(seed), book = Notebook.new(), other = Notebook.new()
+  inputs = List.filled_by(12, index => "x{index}")
+  var figures = copy inputs
+  for name in inputs { enter(edit book, name, "1") }
+  for index in 0..3 * lineage.batch_size {
+    name = "f{rng.below(10)}_{index}"
+    terms = List.filled_by(3, _ => copy figures[rng.below(figures.size)])
+    enter(edit book, name, "min({terms[0]}, {terms[1]}) + {terms[2]} / 1000")
+    calculate(edit book, name)
+    figures.push(name)
+    if rng.below(20) == 0 { enter(edit book, inputs[rng.below(inputs.size)], "{index}") }
+  }
+
+  enter(edit other, inputs[0], "2", "jun")
+  for name in inputs[1..9] { enter(edit book, name, "-1") }
+  merge(edit book, other)
+
+  together = verdicts(book, book.names())
+  expect together.size > lineage.batch_size
+  for at, verdict in together {
+    expect verdict == Verdict { label: book.label(at), note: note(book, at) }
+  }
 }
