@@ -1,7 +1,10 @@
 # Notes
 
 ## Open questions
-None.
+- **Should `using` take the ids that the last release printed after a line that's now refused?** Such
+  a line no longer makes a version, so what replaced it has another id. The earlier ids are taken if
+  no number before them was rounded, since they're then the ids from before the rounding too.
+  Otherwise they're refused, as finding them would take a third run of the script.
 
 ## Rules that must always hold
 1. A result is never called current unless everything beneath it is current and undisputed.

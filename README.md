@@ -155,13 +155,18 @@ tested, except where it's said below.
   no such result to save. A laptop makes no versions but these results, inputs, formulas and records.
 - **Records (11, 12).** A record has the number that was given, once it's rounded. It rests on its
   figure's undisputed `external(...)`, on the versions that `using` names, and otherwise on those that
-  a calculation would take. It's refused only if there are no such versions, or an id fits two.
+  a calculation would take. It's refused only if there are no such versions, an id fits two, or it
+  would replace records against rule 13.
   Nothing is current if it rests on a record that's corrected, disputed or made on outdated versions.
   A replaced record is never the latest result.
-- **Late reports (13).** If a report rests on an outdated version, every current result stays
-  current, and stays its figure's latest. But the `external(...)`, and any figure that `using` leaves
-  out, are taken as they are now. If only those have changed since the test, the report counts as a
-  new test, and replaces the current record.
+- **Late reports and corrections (13).** After a record with `using`, all that was current on that
+  laptop is still current, and no record on current versions has been replaced, even a disputed one.
+  A record without `using` replaces none that rests on an outdated version. A report on outdated
+  versions leaves every current result current, and its figure's latest, on any laptop that gets it.
+  But a first record on the current versions can still start a dispute with one that was made apart.
+- **External figures (18).** An entry is refused, and changes nothing, exactly when it's an input and
+  the figure's formula, or every side of a dispute over it, is an `external(...)`. An entry that takes
+  the last `external(...)` out of play is answered `RT is no longer external` first.
 - **Labels (1, 2, 7, 8).** A result is current exactly when every input, formula and record beneath
   it is neither replaced nor disputed. It's mixed exactly when it reaches two versions of one input
   or formula, or two records of one figure on the same versions. "Beneath" means the versions that
@@ -201,13 +206,14 @@ tested, except where it's said below.
 - That a result which reaches two records on different versions is mixed (11). That's so because
   those versions lead down to two of one input, formula or record.
 - That a version's id stays the same from one release to the next (15), for one version of each kind,
-  and that `using` takes the ids from before the rounding.
+  and that `using` takes the ids from before the rounding, and never for a different number.
 - The printing around a label: the columns, the notes, the list of work, and which rows a history has.
 - That an equal number is the same version only if it replaced the same versions (9), and that the
   same change or record on two laptops is one (4).
 - The simulated network, that a `sync` leaves its laptops with the same versions and times, and that
   they then list the same recalculations (6).
-- That work on a figure stays quick among 100,000 others that are unrelated to it.
+- That work on a figure stays quick among 100,000 others that are unrelated to it, and that `status`
+  and old ids stay quick when 50,000 results rest on one total.
 
 Besides examples, random work on five laptops with every kind of fault is compared with a plain model
 after each step, as is all that `status`, `history`, `calc`, `record` and `recalc` print. That test
