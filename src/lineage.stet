@@ -197,9 +197,8 @@ pub fn Lineage.beneath(self, tops: [Size]) -> List<Size> {
 
   last = tops.max() else return []
   var found = List<Size>(), is_found = List.filled(last + 1, false), visited: Size = 0
-  for index, top in tops {
+  for top in tops {
     invariant is_found.size == last + 1 and is_search_of(@nodes, tops, found, is_found)
-    invariant every done in 0..index { is_found[tops[done]] }
 
     if not is_found[top] {
       is_found[top] = true

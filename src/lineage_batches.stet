@@ -30,7 +30,6 @@ pub fn Lineage.reach(self, batch: [Size]) -> Reach {
   last = batch.max() else return Reach { words: [] }
   var words = List.filled(last + 1, u64(0))
   for index, top in batch {
-    invariant words.size == last + 1 and marks_only_reached(@nodes, batch, words)
     invariant every k in 0..index { has_bit(words[batch[k]], k) }
 
     words[top] |= bit(index)

@@ -535,6 +535,8 @@ pub proof fn change_outdates_what_was_built(
 
   if before.is_redefinition(change) {
     if at < before.pages.size { redefinition_is_new(before, change, at) }
+
+    // The new definition is the only one in play, so the earlier one isn't accepted.
     redefinition_is_accepted(before, after, change, at)
   } else {
     if at < before.pages.size { recording_is_new(before, change, at) }

@@ -317,7 +317,6 @@ proof fn recording_adds_node(before: Notebook, after: Notebook, record: Version,
   if at < before.pages.size { recording_is_new(before, record, at) }
   if record.content is :record(_, uses, _) {
     prove points_to(after.pages, node.uses, uses)
-    prove every i in 0..uses.size { before.place(uses[i]) >= 0 }
     prove every i in 0..uses.size { node.uses[i] == before.place(uses[i]) }
   }
 }
@@ -348,9 +347,6 @@ pub proof fn recording_keeps_current(before: Notebook, after: Notebook, record: 
   if record.content is :record(_, uses, replaces) and replaces.size == 0 {
     prove every head in 0..at { not is_in_play(before.lineage.nodes, head, node.subject()) } by {
       records_are_rivals(after, at, head)
-      if is_in_play(before.lineage.nodes, head, node.subject()) {
-        prove before.is_side(head, record.name, uses)
-      }
     }
 
     prove every rival in 0..at {
