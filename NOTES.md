@@ -4,7 +4,7 @@
 - **Should `using` take the ids that the last release printed after a line that's now refused?** Such
   a line no longer makes a version, so what replaced it has another id. The earlier ids are taken if
   no number before them was rounded, since they're then the ids from before the rounding too.
-  Otherwise they're refused, as finding them would take a third run of the script.
+  Otherwise they may be refused, as finding them would take a third run of the script.
 
 ## Rules that must always hold
 1. A result is never called current unless everything beneath it is current and undisputed.
@@ -82,11 +82,11 @@
 - The two refusals of rule 13 come after all the others, and after `unchanged`. A first record on any
   versions is taken.
 - An id from before the rounding is the one that the script gave then, when rules 13 and 18 refused
-  nothing. A result's old id names the same calculation on the rounded numbers, so its last digits
-  can differ. A record's names what its line records today, or else another record of that number, if
-  that rests on the same work. If the laptop has no such version, the report is refused. That can
-  happen if the line is now refused, or now takes other versions, as when ids choose between two stale
-  results of the same logical time.
+  nothing. A result's old id names the same calculation on the rounded numbers, so its number
+  can differ by what the rounding changes. A record's old id names what its line records today, or
+  else another record of that number, if that rests on the same work. If the laptop has no such
+  version, the report is refused. That can happen if the line is now refused, or now takes other
+  versions, as when ids choose between two stale results of the same logical time.
 - A script's lines may end with LF, CR LF or CR.
 - Messages move only during `run` and `sync`, and take 1 to 5 ticks. A laptop that the network
   crashes restarts at once, while `crash` keeps one down until `restart`.
