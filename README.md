@@ -149,25 +149,25 @@ the rules that a laptop follows. That each command applies them and prints their
 tested, except where it's said below.
 
 **Proved**
-- **Calculations (10).** A result has the number that its figure's undisputed formula gives, and
+- **Calculations (8).** A result has the number that its figure's undisputed formula gives, and
   records that formula and the very versions that it used. For each figure in the formula, that's the
   input or the latest result, and the figure is undisputed. A calculation is refused only if there's
   no such result to save. A laptop makes no versions but these results, inputs, formulas and records.
-- **Records (11, 12).** A record has the number that was given, once it's rounded. It rests on its
+- **Records (1, 4).** A record has the number that was given, once it's rounded. It rests on its
   figure's undisputed `external(...)`, on the versions that `using` names, and otherwise on those that
   a calculation would take. It's refused only if there are no such versions, an id fits two, or it
-  would replace records against rule 13.
+  would replace records against rule 9.
   Nothing is current if it rests on a record that's corrected, disputed or made on outdated versions.
   A replaced record is never the latest result.
-- **Late reports and corrections (13).** After a record with `using`, all that was current on that
+- **Late reports and corrections (9).** After a record with `using`, all that was current on that
   laptop is still current, and no record on current versions has been replaced, even a disputed one.
   A record without `using` replaces none that rests on an outdated version. A report on outdated
   versions leaves every current result current, and its figure's latest, on any laptop that gets it.
   But a first record on the current versions can still start a dispute with one that was made apart.
-- **External figures (18).** An entry is refused, and changes nothing, exactly when it's an input and
+- **External figures (10).** An entry is refused, and changes nothing, exactly when it's an input and
   the figure's formula, or every side of a dispute over it, is an `external(...)`. An entry that takes
   the last `external(...)` out of play is answered `RT is no longer external` first.
-- **Labels (1, 2, 7, 8).** A result is current exactly when every input, formula and record beneath
+- **Labels (1, 2).** A result is current exactly when every input, formula and record beneath
   it is neither replaced nor disputed. It's mixed exactly when it reaches two versions of one input
   or formula, or two records of one figure on the same versions. "Beneath" means the versions that
   it used, those that they used, and so on. That label is the word that `status`, `history`, `calc`
@@ -175,43 +175,43 @@ tested, except where it's said below.
   result, or else the word `missing` or `disputed`.
 - **Merging (3).** Two laptops that calculate from the same versions get the same version. Saving it
   again adds no second result, and no calculation ever starts or ends a dispute.
-- **Disputes (4, 12).** A new input or formula replaces exactly the figure's versions that are in play
+- **Disputes (4).** A new input or formula replaces exactly the figure's versions that are in play
   on that laptop, and is then the only one in play there. A record does the same among the records on
   the same versions. A version stays in play until another names it as replaced. The plan has exactly
   the disputed figures.
-- **Entering a number again (16).** If the rounded number is already the figure's undisputed input on
+- **Entering a number again (11).** If the rounded number is already the figure's undisputed input on
   that laptop, or its only record in play on those versions, the answer is `unchanged` and nothing
   changes. This doesn't cover a laptop that hasn't received the number yet. Entering it there can
-  start a dispute between equal numbers (9), which makes results stale.
-- **Changing a number (17).** Any other number gives a new version. Once that's saved, nothing that
+  start a dispute between equal numbers (5), which makes results stale.
+- **Changing a number (1).** Any other number gives a new version. Once that's saved, nothing that
   was built on an earlier input, or on an earlier record on those versions, is current on that laptop.
-- **Recalculations (5, 14).** Done in order, as `recalc` does them, every listed recalculation
+- **Recalculations (6).** Done in order, as `recalc` does them, every listed recalculation
   succeeds, and afterward all those figures are current. None is listed that's current already, and
   `recalc` makes no record. A record is asked for only if the figure has no current one, and each
   figure that it's found from is current, or will be after the listed recalculations.
-- **Crashes (6).** Whatever a laptop has finished saving or receiving is on its disk, and comes back
+- **Crashes (7).** Whatever a laptop has finished saving or receiving is on its disk, and comes back
   after any crash and restart, even one in the middle of a later write. No command, and no fault of
   the network, takes any of it away.
-- **The exchange (6).** When one laptop asks another for news, the reply has the first saves that it
+- **The exchange (7).** When one laptop asks another for news, the reply has the first saves that it
   lacks, in order and with none skipped. Once it has handled the reply, it has each of them. Laptops
   with the same versions have the same labels and disputes. If they also know the same times for the
   saves, they show the same results.
 
 **Only tested**
 - Reading scripts and formulas, the arithmetic, and how numbers are written.
-- That inputs and records are rounded to 12 digits, and are equal just when they show alike (16, 17).
+- That inputs and records are rounded to 12 digits, and are equal just when they show alike (1, 11).
 - That each command uses the rules above on the laptop that it names, and prints their answer.
 - That every recalculation or record which could be done is listed, and the reasons given for the
   blocked ones and for refusals.
-- That a result which reaches two records on different versions is mixed (11). That's so because
+- That a result which reaches two records on different versions is mixed (2). That's so because
   those versions lead down to two of one input, formula or record.
-- That a version's id stays the same from one release to the next (15), for one version of each kind,
+- That a version's id stays the same from one release to the next (12), for one version of each kind,
   and that `using` takes the ids from before the rounding, and never for a different number.
 - The printing around a label: the columns, the notes, the list of work, and which rows a history has.
-- That an equal number is the same version only if it replaced the same versions (9), and that the
+- That an equal number is the same version only if it replaced the same versions (5), and that the
   same change or record on two laptops is one (4).
 - The simulated network, that a `sync` leaves its laptops with the same versions and times, and that
-  they then list the same recalculations (6).
+  they then list the same recalculations (7).
 - That work on a figure stays quick among 100,000 others that are unrelated to it, and that `status`
   and old ids stay quick when 50,000 results rest on one total.
 

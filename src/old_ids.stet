@@ -1,4 +1,4 @@
-// Keeps scripts working that name versions by the ids which earlier releases printed (rule 15).
+// Keeps scripts working that name versions by the ids which earlier releases printed (rule 12).
 //
 // Those releases saved inputs and records in full. So a number that's now rounded had another id,
 // and so had all that used it or replaced it. To find those ids, the script is run again as they
