@@ -125,6 +125,19 @@ labelled as a calculation is, so it goes stale when the figures that it was foun
   `external(...)`, and an input may then replace that. The entry that ends the tracking is answered
   `RT is no longer external`.
 
+## Limits
+- A number that ends in 5 at the 13th digit can round either way. `1360.9 * 0.73549875` is saved as
+  1000.94024888, and `1000.940248875` as 1000.94024887, so typing one after the other is a change. Only
+  a tie that's exact in binary goes to the even digit.
+- Subtraction can leave noise in the 12 digits. `10000.3 - 10000` is 0.299999999999, and
+  `0.1 + 0.2 - 0.3` is 5.55111512313e-17.
+- Typing a figure's number again is harmless only on a laptop that already has that number. On any
+  other it's a change. If the two changes replaced different versions, the equal numbers are disputed
+  after a sync, and the results and tank tests that rest on them go stale.
+- A long series on one figure is slow. 10,000 rounds of a new speed, `record` and `recalc` take about
+  16 seconds.
+- Crashes slow a large sync, since a laptop reads its whole log again after each one.
+
 ## How it works
 A version's id is the hash of its content and of the versions that it replaced or used, so the same
 calculation has the same id on any laptop (src/versions.stet). The rules that each laptop follows are
@@ -139,8 +152,7 @@ A change visits only the results that it makes stale. Labelling a result that is
 that's beneath it, and `status` does that for 64 results at once (src/lineage_batches.stet). With
 50,000 weights, their total and each one's share, it takes under a second after one weight changes,
 and about three after they all do. That time still grows with the square of their number. `calc`,
-`record` and `history` take one result at a time. `status` needn't be quick on very deep chains. A
-laptop reads its whole log again after each crash.
+`record` and `history` take one result at a time. `status` needn't be quick on very deep chains.
 
 ## What's proved, and what's tested
 The numbers are those of the rules in NOTES.md. A version is *in play* if nothing has replaced it, so
@@ -181,8 +193,7 @@ tested, except where it's said below.
   the disputed figures.
 - **Entering a number again (11).** If the rounded number is already the figure's undisputed input on
   that laptop, or its only record in play on those versions, the answer is `unchanged` and nothing
-  changes. This doesn't cover a laptop that hasn't received the number yet. Entering it there can
-  start a dispute between equal numbers (5), which makes results stale.
+  changes.
 - **Changing a number (1).** Any other number gives a new version. Once that's saved, nothing that
   was built on an earlier input, or on an earlier record on those versions, is current on that laptop.
 - **Recalculations (6).** Done in order, as `recalc` does them, every listed recalculation
