@@ -16,11 +16,15 @@ pub fn last_output(script: Str) -> Text {
   lines[last + 1..].map(line => line.trim()).join("\n")
 }
 
+// The commands that a transcript repeats.
+pub fn script_of(transcript: Str) -> Text {
+  transcript.lines().filter_map(line => line.strip_prefix("> ")).join("\n")
+}
+
 // Runs the commands that a transcript repeats, and expects them to print just that transcript.
 pub fn expect_transcript(transcript: Str, exit_code: u8 = 0) {
-  script = transcript.lines().filter_map(line => line.strip_prefix("> ")).join("\n")
   with_tool(() => {
-    result = run_command("", input: script)
+    result = run_command("", input: script_of(transcript))
     expect result.stdout == "{transcript}\n" and result.exit_code == exit_code
   })
 }

@@ -152,3 +152,19 @@ test "an old id that's also today's id for another number names neither" with sc
     expect last_output("{start}{late}") == "RT = 671, current"
   })
 }
+
+test "an id names one number until a sync brings another that it used to name" with scenarios {
+  transcript = """
+    > laptops a b
+    > a: V = 58001 / 7
+    > b: V = 21332
+    > b: RT = external(V)
+    > b: record RT = 671 using V 33326660
+      RT = 671, current
+    > sync
+      a, b caught up in 10 ticks: 14 messages, 0 lost, 0 duplicated, 0 crashes
+    > b: record RT = 668 using V 33326660
+      refused: V has more than one number 33326660
+    """
+  expect_transcript(transcript, exit_code: 1)
+}
