@@ -1,33 +1,77 @@
+// Tries the old ids of random scripts. The ids that earlier releases really printed are in
+// src/topics/ids.tests.
 import random
 
-type Work = speed | formula | calc | record | recalc | sync | restart
+// What an engineer can type. & stands for the step's position, and $ for the next.
+table Typed  | text: Str {
+  new_speed  | "V = & + 1 / 3"
+  in_knots   | "V = 15 * 0.5144"
+  in_metres  | "V = 7.716"
+  faster     | "V = 9"
+  new_scale  | "T = V / $"
+  scale      | "T = V / 3"
+  rescale    | "T = V / 4"
+  fix_scale  | "T = 7 / 3"
+  calc       | "calc T"
+  recalc     | "recalc"
+  new_record | "record RT = & + 1 / 7"
+  in_kgf     | "record RT = 68.4 * 9.81"
+  in_newton  | "record RT = 671.004"
+  retest     | "record RT = 680"
+  slip       | "RT = 2000 / 3"
+  estimate   | "RT = 90 * V"
+  external   | "RT = external(V, T)"
+}
 
-// Each number that's entered is new, so the rounding changes the versions but not how many.
-fn script_of(steps: [(Bool, Work)]) -> Text {
+// Each number that these enter is new, so the rounding changes the versions but not how many.
+const new_numbers: List<Typed> = [:new_speed, :new_scale, :calc, :new_record, :recalc]
+
+// These type the same numbers in several forms, and make the slips that are now refused.
+const repeats_and_slips = Typed.all.filter(typed => not typed.name.starts_with("new_"))
+
+type LaptopName = a | b
+type Step = on(LaptopName, Typed) | restart(LaptopName) | sync | run
+
+fn random_steps(seed: Int, count: Size, choices: [Typed]) -> List<Step> {
+  var rng = random.new(seed)
+  List.filled_by(count, _ => {
+    laptop = LaptopName.all[rng.below(2)]
+    match rng.below(11) {
+      0..=6 => :on(laptop, choices[rng.below(choices.size)])
+      7..=8 => :sync
+      9 => :run
+      else => :restart(laptop)
+    }
+  })
+}
+
+// A script that takes these steps between two syncs.
+fn script_of(steps: [Step]) -> Text {
   var lines: List<Text> = ["laptops a b", "a: RT = external(V, T)", "a: P = RT * V", "sync"]
-  for index, (is_first, work) in steps {
-    laptop = if is_first { "a" } else { "b" }
-    lines.push(match work {
-      :speed => "{laptop}: V = {index} + 1 / 3"
-      :formula => "{laptop}: T = V / {index + 1}"
-      :calc => "{laptop}: calc T"
-      :record => "{laptop}: record RT = {index} + 1 / 7"
-      :recalc => "{laptop}: recalc"
+  for index, step in steps {
+    lines.push(match step {
+      :on(laptop, typed) =>
+        "{laptop}: {typed.text}".replace("&", "{index}").replace("$", "{index + 1}")
+      :restart(laptop) => "crash {laptop}\nrestart {laptop}"
       :sync => "sync"
-      :restart => "crash {laptop}\nrestart {laptop}"
+      :run => "run 4"
     })
   }
 
-  lines.join("\n")
+  "{lines.join("\n")}\nsync"
+}
+
+fn uses_of(version: Version) -> List<Id> {
+  if version.content is :result(_, uses) | :record(_, uses, _) { uses } else { [] }
 }
 
 // Expects each old version to stand for the one that the same save makes today. The runs may part
 // only where an id chose between two results of the same logical time. Returns whether they did.
-fn check_until_tie(steps: [(Bool, Work)]) -> Bool {
-  start: List<(Bool, Work)> = [(true, :speed), (true, :formula), (true, :calc), (true, :sync)]
+fn check_until_tie(steps: [Step]) -> Bool {
+  start: List<Step> = [:on(:a, :new_speed), :on(:a, :new_scale), :on(:a, :calc), :sync]
   var network = Network(1), text = ""
   late_report = "a: record RT = 1 using V 00000000"  // Only the lines before one are followed.
-  for line in script.parse("{script_of(start + steps)}\nsync\n{late_report}") {
+  for line in script.parse("{script_of(start + steps)}\n{late_report}") {
     // Only the old run would save a slip, so that line is left out.
     _ = session.execute(edit network, line.command) catch refusal {
       if refusal.reason.contains("already has a record") { continue }
@@ -71,78 +115,47 @@ fn check_until_tie(steps: [(Bool, Work)]) -> Bool {
   false
 }
 
-fn uses_of(version: Version) -> List<Id> {
-  if version.content is :result(_, uses) | :record(_, uses, _) { uses } else { [] }
-}
+type StepCount = Int where 0 <= it <= 500
 
 test "each old version stands for the one that the same save makes today" (
-  steps: List<(Bool, Work)>,
+  seed: Int,
+  count: StepCount,
 ) {
-  _ = check_until_tie(steps)
+  _ = check_until_tie(random_steps(seed, count, new_numbers))
 }
 
 test "a tie that now goes the other way doesn't make an old version stand for different work" {
   expect check_until_tie([
-    (false, :sync),
-    (false, :record),
-    (false, :restart),
-    (true, :record),
-    (false, :speed),
-    (true, :formula),
-    (true, :recalc),
-    (false, :recalc),
-    (false, :sync),
-    (false, :record),
+    :sync,
+    :on(:b, :new_record),
+    :restart(:b),
+    :on(:a, :new_record),
+    :on(:b, :new_speed),
+    :on(:a, :new_scale),
+    :on(:a, :recalc),
+    :on(:b, :recalc),
+    :sync,
+    :on(:b, :new_record),
   ])
 }
 
 test "a tie can make a record a slip in only one of the runs" {
   _ = check_until_tie([
-    (false, :speed),
-    (false, :speed),
-    (false, :speed),
-    (false, :speed),
-    (false, :sync),
-    (true, :speed),
-    (false, :recalc),
-    (true, :recalc),
-    (true, :record),
-    (false, :calc),
-    (false, :formula),
-    (false, :sync),
-    (false, :record),
-    (false, :speed),
+    :on(:b, :new_speed),
+    :on(:b, :new_speed),
+    :on(:b, :new_speed),
+    :on(:b, :new_speed),
+    :sync,
+    :on(:a, :new_speed),
+    :on(:b, :recalc),
+    :on(:a, :recalc),
+    :on(:a, :new_record),
+    :on(:b, :calc),
+    :on(:b, :new_scale),
+    :sync,
+    :on(:b, :new_record),
+    :on(:b, :new_speed),
   ])
-}
-
-// The rest tries every old id of a script that types its numbers in several forms, and that makes
-// the slips which are now refused.
-table Typed | text: Str {
-  in_knots  | "V = 15 * 0.5144"
-  in_metres | "V = 7.716"
-  faster    | "V = 9"
-  scale     | "T = V / 3"
-  rescale   | "T = V / 4"
-  fix_scale | "T = 7 / 3"
-  calc      | "calc T"
-  recalc    | "recalc"
-  in_kgf    | "record RT = 68.4 * 9.81"
-  in_newton | "record RT = 671.004"
-  retest    | "record RT = 680"
-  slip      | "RT = 2000 / 3"
-  estimate  | "RT = 90 * V"
-  external  | "RT = external(V, T)"
-}
-
-type Step = on_a(Typed) | on_b(Typed) | sync | run
-
-fn Step.text(self) -> Text {
-  match self {
-    :on_a(typed) => "a: {typed.text}"
-    :on_b(typed) => "b: {typed.text}"
-    :sync => "sync"
-    :run => "run 4"
-  }
 }
 
 // The versions that each line saved before the rounding, when no slip was refused.
@@ -222,8 +235,8 @@ fn successors_of(
 
 // Gives every old number's id to a late report. Returns how many named a version with another id.
 fn check_old_ids(steps: [Step]) -> Int {
-  start = "laptops a b\na: RT = external(V, T)\na: P = RT * V\na: T = V / 3\nsync"
-  var text = ([Text(start)] + steps.map(step => step.text()) + ["sync"]).join("\n")
+  start: List<Step> = [:on(:a, :scale), :sync]
+  var text = script_of(start + steps)
   saves = old_saves(text)
   numbers = saves.flat_map(saved => copy saved).filter(version => version.value() is not none)
   for index, number in numbers {
@@ -274,21 +287,10 @@ fn check_old_ids(steps: [Step]) -> Int {
 }
 
 test "an old id names what its line enters today, or the same work on that" (seed: Int) {
-  var rng = random.new(seed), steps = List<Step>()
-  for _ in 0..40 {
-    typed = Typed.all[rng.below(Typed.all.size)]
-    steps.push(match rng.below(10) {
-      0..=3 => :on_a(typed)
-      4..=6 => :on_b(typed)
-      7..=8 => :sync
-      else => :run
-    })
-  }
-
-  _ = check_old_ids(steps)
+  _ = check_old_ids(random_steps(seed, 44, repeats_and_slips))
 }
 
 test "a record's old id works though it now corrects another, and so does what's built on it" {
   typed: List<Typed> = [:in_knots, :calc, :in_kgf, :in_metres, :calc, :retest, :recalc]
-  expect check_old_ids(typed.map(each => Step.on_a(each))) == 7
+  expect check_old_ids(typed.map(each => Step.on(:a, each))) == 7
 }
