@@ -1,4 +1,5 @@
-// How a laptop's log is laid out on its disk. Each entry is its size, its checksum and its bytes.
+// How a laptop's log is laid out on its disk. Each entry is written as a frame, which is its size,
+// its checksum and its bytes.
 part journal_proofs
 
 import bytes
@@ -8,12 +9,12 @@ import ./laptop { Entry, extends }
 const header_size = 12
 
 // Whether the bytes are one entry in full, as it was written or as it has been read.
-spec fn is_record(record: [u8], entry: Entry) -> Bool {
-  if not header_size <= record.size <= Size.max_items() { return false }
+spec fn is_frame(frame: [u8], entry: Entry) -> Bool {
+  if not header_size <= frame.size <= Size.max_items() { return false }
 
-  body = record[header_size..]
-  little_endian(record[..8]) == body.size
-    and little_endian(record[8..header_size]) == crc.crc32c_of(0, body)
+  body = frame[header_size..]
+  little_endian(frame[..8]) == body.size
+    and little_endian(frame[8..header_size]) == crc.crc32c_of(0, body)
     and (bytes.spells(body, entry) or identical(decoded(body), some(entry)))
 }
 
@@ -26,7 +27,7 @@ pub spec fn end_of(disk: [u8], entries: [Entry]) -> Int {
   if start < 0 or start + header_size > disk.size { return -1 }
 
   end = start + header_size + little_endian(disk[start..start + 8])
-  if end <= disk.size and is_record(disk[start..end], last) { end } else { -1 }
+  if end <= disk.size and is_frame(disk[start..end], last) { end } else { -1 }
 }
 
 pub fn encode(entries: [Entry]) -> List<u8> {
@@ -42,9 +43,9 @@ pub fn encode(entries: [Entry]) -> List<u8> {
     encoded.put_le32(crc.crc32c(0, body))
     encoded.extend(body)
 
-    spec record = encoded[before.size..]
-    prove little_endian(record[..8]) == body.size
-    prove little_endian(record[8..header_size]) == crc.crc32c_of(0, body)
+    spec frame = encoded[before.size..]
+    prove little_endian(frame[..8]) == body.size
+    prove little_endian(frame[8..header_size]) == crc.crc32c_of(0, body)
     proof rest_is_ignored(before, encoded, entries[..at])
   }
 
@@ -55,10 +56,10 @@ fn decoded(body: [u8]) -> Entry? { bytes.try_decode<Entry>(body) }
 
 // Returns the first entry and the bytes that it takes up, or none if a crash cut it short.
 fn first_entry(disk: [u8]) -> (Entry, Size)? {
-  claim if result is some((entry, size)) { size <= disk.size and is_record(disk[..size], entry) }
+  claim if result is some((entry, size)) { size <= disk.size and is_frame(disk[..size], entry) }
   claim every size in 0..=disk.size {
     every entry: Entry {
-      if is_record(disk[..size], entry) { result is some((found, _)) and identical(found, entry) }
+      if is_frame(disk[..size], entry) { result is some((found, _)) and identical(found, entry) }
     }
   }
 
@@ -94,7 +95,7 @@ pub fn recover(edit disk: List<u8>) -> List<Entry> {
         identical(saved[entries.size], entry)
       }
     } by {
-      next_record(disk, saved, entries.size)
+      next_frame(disk, saved, entries.size)
     }
 
     entries.push(entry)
@@ -104,7 +105,7 @@ pub fn recover(edit disk: List<u8>) -> List<Entry> {
   prove every saved: List<Entry> {
     if end_of(disk, saved) >= 0 { extends(entries, saved) }
   } by {
-    if entries.size < saved.size { next_record(disk, saved, entries.size) }
+    if entries.size < saved.size { next_frame(disk, saved, entries.size) }
   }
 
   disk.truncate(intact_size)

@@ -10,16 +10,16 @@ pub proof fn rest_is_ignored(disk: [u8], other: [u8], entries: [Entry]) {
   if entries.size > 0 { rest_is_ignored(disk, other, entries[..entries.size - 1]) }
 }
 
-proof fn next_record(disk: [u8], entries: [Entry], at: Size) {
+proof fn next_frame(disk: [u8], entries: [Entry], at: Size) {
   require end_of(disk, entries) >= 0 and at < entries.size
 
   spec start = end_of(disk, entries[..at])
   spec end = end_of(disk, entries[..at + 1])
-  claim 0 <= start <= end and is_record(disk[start..][..end - start], entries[at])
+  claim 0 <= start <= end and is_frame(disk[start..][..end - start], entries[at])
 
   decreases entries.size
 
-  if at < entries.size - 1 { next_record(disk, entries[..entries.size - 1], at) }
+  if at < entries.size - 1 { next_frame(disk, entries[..entries.size - 1], at) }
 }
 
 // Entries that are added to the end of an intact disk follow those that it had.

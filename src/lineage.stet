@@ -92,13 +92,13 @@ pub type Lineage {
   users: List<List<Size>> = [],
 
   // For each node, whether all that was entered beneath it is the only head of its subject.
-  is_fresh: List<Bool> = [],
+  current_flags: List<Bool> = [],
 }
   claim refers_backward(@nodes)
   claim lists_heads(@nodes, @heads)
   claim lists_users(@nodes, @users)
-  claim @is_fresh.size == @nodes.size
-  claim every at in 0..@nodes.size { is_flag_right(@nodes, @is_fresh, at) }
+  claim @current_flags.size == @nodes.size
+  claim every at in 0..@nodes.size { is_flag_right(@nodes, @current_flags, at) }
 
 pub fn Lineage.new() -> Lineage { Lineage {} }
 
@@ -118,22 +118,25 @@ pub fn Lineage.has_replaced(self, at: Size) -> Bool {
 
 // Clears the flags of a version that's no longer accepted, and of all that was built on it. A
 // flag is never set again, so each link is followed at most once, however many changes there are.
-fn spoil(nodes: [Node], users: [List<Size>], edit is_fresh: List<Bool>, displaced: Size) {
+fn spoil(nodes: [Node], users: [List<Size>], edit current_flags: List<Bool>, displaced: Size) {
   proved require refers_backward(nodes) and lists_users(nodes, users)
-  proved require is_fresh.size == nodes.size and is_spoiled(nodes, is_fresh, displaced)
-  proved require every at in 0..nodes.size { at == displaced or is_flag_right(nodes, is_fresh, at) }
-  claim is_fresh.size == nodes.size
-  claim every at in 0..nodes.size { is_flag_right(nodes, is_fresh, at) }
+  proved require current_flags.size == nodes.size and is_spoiled(nodes, current_flags, displaced)
+  proved require every at in 0..nodes.size {
+    at == displaced or is_flag_right(nodes, current_flags, at)
+  }
+
+  claim current_flags.size == nodes.size
+  claim every at in 0..nodes.size { is_flag_right(nodes, current_flags, at) }
 
   var waiting: List<Size> = [displaced]
   while waiting.pop() is some(at) {
-    invariant every other in waiting { is_spoiled(nodes, is_fresh, other) }
+    invariant every other in waiting { is_spoiled(nodes, current_flags, other) }
     invariant every other in 0..nodes.size {
-      waiting.has(other) or is_flag_right(nodes, is_fresh, other)
+      waiting.has(other) or is_flag_right(nodes, current_flags, other)
     }
 
-    if is_fresh[at] {
-      is_fresh[at] = false
+    if current_flags[at] {
+      current_flags[at] = false
       waiting.extend(users[at])
     }
   }
@@ -148,11 +151,11 @@ pub fn Lineage.add_entered(edit self, subject: Subject, replaces: [Size]) {
   claim @nodes == old @nodes + [node]
 
   spec before = @nodes
-  spec was_fresh = @is_fresh
+  spec old_flags = @current_flags
   rivals = @heads_of(subject)
   var heads = rivals.filter(rival => not replaces.has(rival))
-  is_fresh = heads.is_empty() and subject.uses.all(used => @is_fresh[used])
-  @is_fresh.push(is_fresh)
+  is_current = heads.is_empty() and subject.uses.all(used => @current_flags[used])
+  @current_flags.push(is_current)
   heads.push(@nodes.size)
   @heads[subject] = heads
   for used in subject.uses { @users[used].push(@nodes.size) }
@@ -160,10 +163,10 @@ pub fn Lineage.add_entered(edit self, subject: Subject, replaces: [Size]) {
   @nodes.push(Node { name: subject.name, is_entered: true, uses: subject.uses, replaces })
 
   prove lists_heads(@nodes, @heads)
-  proof entering_keeps_flags(before, was_fresh, node, rivals, is_fresh)
+  proof entering_keeps_flags(before, old_flags, node, rivals, is_current)
 
   // A lone head is now either replaced or disputed. Several heads were disputed already.
-  if rivals is [displaced] { spoil(@nodes, @users, edit @is_fresh, displaced) }
+  if rivals is [displaced] { spoil(@nodes, @users, edit @current_flags, displaced) }
 }
 
 pub fn Lineage.add_calculated(edit self, name: Str, uses: [Size]) {
@@ -171,8 +174,8 @@ pub fn Lineage.add_calculated(edit self, name: Str, uses: [Size]) {
   require every used in uses { used < @nodes.size }
   claim @nodes == old @nodes + [Node { name, is_entered: false, uses }]
 
-  is_fresh = uses.all(used => @is_fresh[used])
-  @is_fresh.push(is_fresh)
+  is_current = uses.all(used => @current_flags[used])
+  @current_flags.push(is_current)
   for used in uses { @users[used].push(@nodes.size) }
   @users.push([])
   @nodes.push(Node { name, is_entered: false, uses })
@@ -182,8 +185,8 @@ pub fn Lineage.is_current(self, at: Size) -> Bool {
   require at < @nodes.size
   claim result == rests_on_accepted(@nodes, at)
 
-  proof flag_means_accepted(@nodes, @is_fresh, at)
-  @is_fresh[at]
+  proof flag_means_accepted(@nodes, @current_flags, at)
+  @current_flags[at]
 }
 
 // These nodes and all that they were built on, directly or not, each once.
@@ -277,7 +280,7 @@ pub fn Lineage.label(self, at: Size) -> Label {
   claim (result is :current) == rests_on_accepted(@nodes, at)
   claim (result is :mixed) == reaches_two_versions(@nodes, at)
 
-  // A subject has at most one lone head, so a fresh node can't be mixed.
+  // A subject has at most one lone head, so a current node can't be mixed.
   if @is_current(at) { return :current }
   if has_two_versions(@nodes, @beneath([at])) { :mixed } else { :stale }
 }

@@ -88,18 +88,18 @@ pub fn Lineage.rivalries(self, among: [Size]) -> List<List<Size>> {
   for index, at in among {
     invariant every _, rivals in by_subject { rivals.size == 0 }
     invariant every done in among[..index] {
-      if @nodes[done].is_entered and not @is_fresh[done] {
+      if @nodes[done].is_entered and not @current_flags[done] {
         by_subject.has((@nodes[done].name, @nodes[done].uses))
       }
     }
 
     node = @nodes[at]
-    if node.is_entered and not @is_fresh[at] { by_subject[(node.name, node.uses)] = [] }
+    if node.is_entered and not @current_flags[at] { by_subject[(node.name, node.uses)] = [] }
   }
 
   for index, at in among {
     invariant every other in among {
-      if @nodes[other].is_entered and not @is_fresh[other] {
+      if @nodes[other].is_entered and not @current_flags[other] {
         by_subject.has((@nodes[other].name, @nodes[other].uses))
       }
     }

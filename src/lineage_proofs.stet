@@ -38,29 +38,29 @@ spec fn lists_users(nodes: [Node], users: [List<Size>]) -> Bool {
 }
 
 // A flag only has to agree with the flags just below it. `flag_means_accepted` does the rest.
-spec fn is_flag_right(nodes: [Node], is_fresh: [Bool], at: Int) -> Bool {
+spec fn is_flag_right(nodes: [Node], current_flags: [Bool], at: Int) -> Bool {
   0 <= at < nodes.size
-    and at < is_fresh.size
-    and is_fresh[at]
+    and at < current_flags.size
+    and current_flags[at]
       == ((not nodes[at].is_entered or is_accepted(nodes, at))
-        and every used in nodes[at].uses { used < is_fresh.size and is_fresh[used] })
+        and every used in nodes[at].uses { used < current_flags.size and current_flags[used] })
 }
 
 // Whether a node's flag should be clear, going by the flags just below it.
-spec fn is_spoiled(nodes: [Node], is_fresh: [Bool], at: Int) -> Bool {
+spec fn is_spoiled(nodes: [Node], current_flags: [Bool], at: Int) -> Bool {
   0 <= at < nodes.size
     and ((nodes[at].is_entered and not is_accepted(nodes, at))
-      or any used in nodes[at].uses { used < is_fresh.size and not is_fresh[used] })
+      or any used in nodes[at].uses { used < current_flags.size and not current_flags[used] })
 }
 
-proof fn flag_means_accepted(nodes: [Node], is_fresh: [Bool], top: Size) {
-  require refers_backward(nodes) and is_fresh.size == nodes.size and top < nodes.size
-  require every at in 0..nodes.size { is_flag_right(nodes, is_fresh, at) }
-  claim is_fresh[top] == rests_on_accepted(nodes, top)
+proof fn flag_means_accepted(nodes: [Node], current_flags: [Bool], top: Size) {
+  require refers_backward(nodes) and current_flags.size == nodes.size and top < nodes.size
+  require every at in 0..nodes.size { is_flag_right(nodes, current_flags, at) }
+  claim current_flags[top] == rests_on_accepted(nodes, top)
   decreases top
 
-  prove every used in nodes[top].uses { is_fresh[used] == rests_on_accepted(nodes, used) } by {
-    flag_means_accepted(nodes, is_fresh, used)
+  prove every used in nodes[top].uses { current_flags[used] == rests_on_accepted(nodes, used) } by {
+    flag_means_accepted(nodes, current_flags, used)
   }
 }
 
@@ -133,21 +133,21 @@ proof fn accepted_after_entering(before: [Node], node: Node, rivals: [Size], at:
 
 proof fn entering_keeps_flags(
   before: [Node],
-  was_fresh: [Bool],
+  old_flags: [Bool],
   node: Node,
   rivals: [Size],
-  is_fresh: Bool,
+  is_current: Bool,
 ) {
-  require can_enter(before, node, rivals) and was_fresh.size == before.size
-  require every at in 0..before.size { is_flag_right(before, was_fresh, at) }
-  require is_fresh
+  require can_enter(before, node, rivals) and old_flags.size == before.size
+  require every at in 0..before.size { is_flag_right(before, old_flags, at) }
+  require is_current
     == ((every rival in rivals { node.replaces.has(rival) })
-      and every used in node.uses { was_fresh[used] })
+      and every used in node.uses { old_flags[used] })
   claim if rivals.size == 1 { not is_accepted(before + [node], rivals[0]) }
 
   claim every at in 0..=before.size {
     if not (rivals.size == 1 and rivals[0] == at) {
-      is_flag_right(before + [node], was_fresh + [is_fresh], at)
+      is_flag_right(before + [node], old_flags + [is_current], at)
     }
   } by {
     accepted_after_entering(before, node, rivals, at)

@@ -446,7 +446,7 @@ pub fn Notebook.calculation(self, name: Str) -> Version {
 
   // It's only refused if there's no such result, so never when its operands are current and the
   // formula gives a finite number for them.
-  claim if @fresh_number(name) is not none { succeeds }
+  claim if @recalculated_number(name) is not none { succeeds }
   claim if fails {
     every version: Version { not (version.name == name and @is_calculation(version)) }
   }
@@ -506,7 +506,7 @@ pub spec fn Notebook.current_number(self, name: Str) -> F64? {
 }
 
 // What a figure's formula gives, if every one of its operands has a current number.
-pub spec fn Notebook.fresh_number(self, name: Str) -> F64? {
+pub spec fn Notebook.recalculated_number(self, name: Str) -> F64? {
   formula = try @formula_of(name)
   formula.value_if_known(formula.figures().map(operand => @current_number(operand)))
 }

@@ -119,11 +119,16 @@ proof fn result_keeps_standing(before: Notebook, after: Notebook, version: Versi
   }
 }
 
-proof fn fresh_result_is_current(before: Notebook, after: Notebook, version: Version, at: Size) {
+proof fn recalculated_result_is_current(
+  before: Notebook,
+  after: Notebook,
+  version: Version,
+  at: Size,
+) {
   require before.is_calculation(version) and is_added(before, after, version, at)
-  require before.fresh_number(version.name) is not none
+  require before.recalculated_number(version.name) is not none
   claim rests_on_accepted(after.lineage.nodes, at)
-  claim identical(version.value(), before.fresh_number(version.name))
+  claim identical(version.value(), before.recalculated_number(version.name))
 
   result_keeps_standing(before, after, version, at)
   if version.content is :result(_, uses) {
@@ -199,8 +204,13 @@ proof fn result_keeps_number(
 }
 
 // Calculating from current numbers gives that figure a current number, and changes no other's.
-pub proof fn fresh_step(before: Notebook, after: Notebook, version: Version, at: Size) {
-  require before.is_calculation(version) and before.fresh_number(version.name) is not none
+pub proof fn recalculation_changes_one_figure(
+  before: Notebook,
+  after: Notebook,
+  version: Version,
+  at: Size,
+) {
+  require before.is_calculation(version) and before.recalculated_number(version.name) is not none
   require is_added(before, after, version, at) and is_saved_last(before, after, at)
   claim every name: Text { identical(after.formula_of(name), before.formula_of(name)) } by {
     result_keeps_formula(before, after, version, at, name)
@@ -214,10 +224,10 @@ pub proof fn fresh_step(before: Notebook, after: Notebook, version: Version, at:
     result_keeps_number(before, after, version, at, name)
   }
 
-  claim identical(after.current_number(version.name), before.fresh_number(version.name))
+  claim identical(after.current_number(version.name), before.recalculated_number(version.name))
 
   result_keeps_standing(before, after, version, at)
-  fresh_result_is_current(before, after, version, at)
+  recalculated_result_is_current(before, after, version, at)
   current_number_is(after, at, version.name)
 }
 

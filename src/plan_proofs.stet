@@ -59,9 +59,17 @@ pub spec fn is_reached(book: Notebook, steps: [Text], now: Notebook) -> Bool {
   }
 }
 
-pub proof fn next_is_fresh(book: Notebook, steps: [Text], at: Size, now: Notebook) {
+pub proof fn next_step_gives_planned_number(
+  book: Notebook,
+  steps: [Text],
+  at: Size,
+  now: Notebook,
+) {
   require at < steps.size and is_reached(book, steps[..at], now)
-  claim identical(now.fresh_number(steps[at]), number_after(book, steps[..at + 1], steps[at]))
+  claim identical(
+    now.recalculated_number(steps[at]),
+    number_after(book, steps[..at + 1], steps[at]),
+  )
 
   if book.formula_of(steps[at]) is some(formula) {
     prove identical(
@@ -83,13 +91,17 @@ pub proof fn next_is_reached(
     identical(next.formula_of(name), now.formula_of(name))
       and identical(
         next.current_number(name),
-        if name == steps[at] { now.fresh_number(steps[at]) } else { now.current_number(name) },
+        if name == steps[at] {
+          now.recalculated_number(steps[at])
+        } else {
+          now.current_number(name)
+        },
       )
   }
 
   claim is_reached(book, steps[..at + 1], next)
 
-  next_is_fresh(book, steps, at, now)
+  next_step_gives_planned_number(book, steps, at, now)
 }
 
 pub proof fn stays_current(book: Notebook, steps: [Text], name: Str) {

@@ -68,12 +68,16 @@ fn calculate(edit machine: Machine, name: Str) -> Text {
   }
 
   // From current operands it gives a current result, and leaves every other figure as it was.
-  claim if before.fresh_number(name) is not none {
+  claim if before.recalculated_number(name) is not none {
     succeeds and machine.laptop is some(laptop) and every other: Text {
       identical(laptop.book.formula_of(other), before.formula_of(other))
         and identical(
           laptop.book.current_number(other),
-          if other == name { before.fresh_number(name) } else { before.current_number(other) },
+          if other == name {
+            before.recalculated_number(name)
+          } else {
+            before.current_number(other)
+          },
         )
     }
   }
@@ -81,8 +85,8 @@ fn calculate(edit machine: Machine, name: Str) -> Text {
   version = machine.running().book.calculation(name)
   spec saved = version
   at = machine.save(version)
-  proof if before.fresh_number(name) is not none {
-    notebook.fresh_step(before, machine.running().book, saved, at)
+  proof if before.recalculated_number(name) is not none {
+    notebook.recalculation_changes_one_figure(before, machine.running().book, saved, at)
   }
 
   describe_result(machine.running().book, name, at)
@@ -193,7 +197,7 @@ fn recalculate(edit machine: Machine) -> List<Text> {
     invariant machine.laptop is some(laptop) and plan.is_reached(start, steps[..at], laptop.book)
 
     spec before = machine.running().book
-    proof plan.next_is_fresh(start, steps, at, before)
+    proof plan.next_step_gives_planned_number(start, steps, at, before)
     lines.push(calculate(edit machine, name) catch _ { panic("the plan rehearsed this step") })
   }
 
