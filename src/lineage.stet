@@ -1,5 +1,8 @@
 // Which versions were built on which, and the label that follows from that. Numbers, formulas and
 // laptops don't matter here: a version is just a position in a list that only grows.
+//
+// A version that someone entered is "in play" until a rival replaces it. If it's the only one in
+// play it's "accepted", and if there are several they're the "sides" of a dispute.
 part lineage_batches, lineage_proofs
 
 // One version of a figure. A definition is an input or a formula that someone entered. A result is
@@ -43,7 +46,7 @@ pub spec fn is_in_play(nodes: [Node], at: Int, subject: Subject) -> Bool {
 }
 
 // Whether this is a definition of the name, and no other has replaced it.
-pub spec fn is_head(nodes: [Node], at: Int, name: Str) -> Bool {
+pub spec fn is_definition_in_play(nodes: [Node], at: Int, name: Str) -> Bool {
   is_in_play(nodes, at, Subject { name })
 }
 
@@ -86,34 +89,34 @@ pub type Lineage {
   pub readonly nodes: List<Node> = [],
 
   // For each subject, the versions that nothing has replaced. Two or more are a dispute.
-  heads: Map<Subject, List<Size>> = Map(),
+  in_play: Map<Subject, List<Size>> = Map(),
 
   // For each node, the results that use it directly.
   users: List<List<Size>> = [],
 
-  // For each node, whether all that was entered beneath it is the only head of its subject.
+  // For each node, whether all that was entered beneath it is accepted.
   current_flags: List<Bool> = [],
 }
   claim refers_backward(@nodes)
-  claim lists_heads(@nodes, @heads)
+  claim lists_in_play(@nodes, @in_play)
   claim lists_users(@nodes, @users)
   claim @current_flags.size == @nodes.size
   claim every at in 0..@nodes.size { is_flag_right(@nodes, @current_flags, at) }
 
 pub fn Lineage.new() -> Lineage { Lineage {} }
 
-pub fn Lineage.heads_of(self, subject: Subject) -> List<Size> {
+pub fn Lineage.in_play_for(self, subject: Subject) -> List<Size> {
   claim every at: Size { result.has(at) == is_in_play(@nodes, at, subject) }
   claim is_rising(result)
 
-  if @heads.get(subject) is some(heads) { heads } else { [] }
+  if @in_play.get(subject) is some(in_play) { in_play } else { [] }
 }
 
 pub fn Lineage.has_replaced(self, at: Size) -> Bool {
   require at < @nodes.size
   claim result == is_replaced(@nodes, at)
 
-  @nodes[at].is_entered and not @heads_of(@nodes[at].subject()).has(at)
+  @nodes[at].is_entered and not @in_play_for(@nodes[at].subject()).has(at)
 }
 
 // Clears the flags of a version that's no longer accepted, and of all that was built on it. A
@@ -152,20 +155,20 @@ pub fn Lineage.add_entered(edit self, subject: Subject, replaces: [Size]) {
 
   spec before = @nodes
   spec old_flags = @current_flags
-  rivals = @heads_of(subject)
-  var heads = rivals.filter(rival => not replaces.has(rival))
-  is_current = heads.is_empty() and subject.uses.all(used => @current_flags[used])
+  rivals = @in_play_for(subject)
+  var in_play = rivals.filter(rival => not replaces.has(rival))
+  is_current = in_play.is_empty() and subject.uses.all(used => @current_flags[used])
   @current_flags.push(is_current)
-  heads.push(@nodes.size)
-  @heads[subject] = heads
+  in_play.push(@nodes.size)
+  @in_play[subject] = in_play
   for used in subject.uses { @users[used].push(@nodes.size) }
   @users.push([])
   @nodes.push(Node { name: subject.name, is_entered: true, uses: subject.uses, replaces })
 
-  prove lists_heads(@nodes, @heads)
+  prove lists_in_play(@nodes, @in_play)
   proof entering_keeps_flags(before, old_flags, node, rivals, is_current)
 
-  // A lone head is now either replaced or disputed. Several heads were disputed already.
+  // A rival that was alone in play is now replaced or disputed. Several were disputed already.
   if rivals is [displaced] { spoil(@nodes, @users, edit @current_flags, displaced) }
 }
 
@@ -280,7 +283,7 @@ pub fn Lineage.label(self, at: Size) -> Label {
   claim (result is :current) == rests_on_accepted(@nodes, at)
   claim (result is :mixed) == reaches_two_versions(@nodes, at)
 
-  // A subject has at most one lone head, so a current node can't be mixed.
+  // A subject has at most one accepted version, so a current node can't be mixed.
   if @is_current(at) { return :current }
   if has_two_versions(@nodes, @beneath([at])) { :mixed } else { :stale }
 }

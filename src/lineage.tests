@@ -17,7 +17,7 @@ test "two paths to one version are current" {
 test "a new version makes everything above the old one stale" {
   var lineage = diamond()
   lineage.add_entered(Subject { name: "speed" }, [0])
-  expect lineage.heads_of(Subject { name: "speed" }) == [5]
+  expect lineage.in_play_for(Subject { name: "speed" }) == [5]
   expect lineage.label(2) == :stale and lineage.label(4) == :stale
 }
 
@@ -31,7 +31,7 @@ test "a dispute makes results stale until a version replaces both sides" {
   var lineage = diamond()
   lineage.add_entered(Subject { name: "speed" }, [])
   lineage.add_calculated("resistance", [1, 5])
-  expect lineage.heads_of(Subject { name: "speed" }) == [0, 5]
+  expect lineage.in_play_for(Subject { name: "speed" }) == [0, 5]
   expect lineage.label(2) == :stale and lineage.label(6) == :stale
 
   lineage.add_entered(Subject { name: "speed" }, [0, 5])

@@ -14,13 +14,13 @@ spec fn is_rising(positions: [Size]) -> Bool {
   }
 }
 
-spec fn lists_heads(nodes: [Node], heads: Map<Subject, List<Size>>) -> Bool {
-  (every subject, listed in heads {
+spec fn lists_in_play(nodes: [Node], in_play: Map<Subject, List<Size>>) -> Bool {
+  (every subject, listed in in_play {
     is_rising(listed) and every at in listed { is_in_play(nodes, at, subject) }
   })
     and every at in 0..nodes.size {
       if is_in_play(nodes, at, nodes[at].subject()) {
-        heads.get(nodes[at].subject()) is some(listed) and listed.any(head => head == at)
+        in_play.get(nodes[at].subject()) is some(listed) and listed.any(other => other == at)
       }
     }
 }
@@ -117,10 +117,12 @@ spec fn can_enter(before: [Node], node: Node, rivals: [Size]) -> Bool {
     and (every used in node.uses { used < before.size })
     and (every replaced in node.replaces { replaced < before.size })
     and is_rising(rivals)
-    and every head: Size { rivals.has(head) == is_in_play(before, head, node.subject()) }
+    and every other: Size {
+      rivals.has(other) == is_in_play(before, other, node.subject())
+    }
 }
 
-// The only version that a new one can stop from being accepted is the lone head of its subject.
+// The only version that a new one can stop from being accepted is its lone rival in play.
 proof fn accepted_after_entering(before: [Node], node: Node, rivals: [Size], at: Size) {
   require can_enter(before, node, rivals) and at <= before.size
   claim is_accepted(before + [node], at)

@@ -32,11 +32,11 @@ pub fn View.is_corrected(self, id: Int) -> Bool {
 }
 
 // The records in play on exactly these versions.
-pub fn View.sides(self, links: [Int]) -> List<Int> {
+pub fn View.records_in_play(self, links: [Int]) -> List<Int> {
   @known.filter(id => @is_record(id) and @items[id].links == links and not @is_corrected(id))
 }
 
-pub fn View.heads(self, name: Str) -> List<Int> {
+pub fn View.definitions_in_play(self, name: Str) -> List<Int> {
   definitions = @known.filter(id => @items[id].name == name and not @is_result(id))
   definitions.filter(id => not definitions.any(other => @items[other].links.has(id)))
 }
@@ -73,9 +73,13 @@ pub fn View.label(self, id: Int) -> Text {
   beneath = @definitions_beneath(id)
   records = @records_beneath(id)
   if @has_two_of_one_figure(beneath) or @has_two_of_one_figure(records) { return "mixed" }
-  if records.any(each => @sides(@items[each].links) != [each]) { return "stale" }
+  if records.any(each => @records_in_play(@items[each].links) != [each]) { return "stale" }
 
-  if beneath.all(each => @heads(@items[each].name) == [each]) { "current" } else { "stale" }
+  if beneath.all(each => @definitions_in_play(@items[each].name) == [each]) {
+    "current"
+  } else {
+    "stale"
+  }
 }
 
 pub fn View.current_results(self, name: Str) -> List<Int> {
@@ -92,7 +96,7 @@ pub fn View.live_records(self, name: Str) -> List<Int> {
 }
 
 pub fn View.is_disputed(self, name: Str) -> Bool {
-  @heads(name).size > 1 or @live_records(name).size > 1
+  @definitions_in_play(name).size > 1 or @live_records(name).size > 1
 }
 
 pub fn View.value(self, id: Int) -> F64 {
@@ -116,7 +120,7 @@ pub fn apply(terms: [F64]) -> F64? {
 // longer than the number of figures has gone in a circle.
 pub fn View.true_value(self, name: Str, figure_count: Int) -> F64? {
   if figure_count == 0 { return none }
-  [only] = @heads(name) else return none
+  [only] = @definitions_in_play(name) else return none
   if @is_external(name) {
     [found] = @live_records(name) else return none
     tested = @items[found].links[1..].map(used => some(@value(used)))
@@ -136,16 +140,22 @@ pub fn View.true_value(self, name: Str, figure_count: Int) -> F64? {
 
 // The terms of a figure's formula. There are none if it's an input, undefined or disputed.
 pub fn View.terms(self, name: Str) -> List<Text> {
-  if @heads(name) is [only] and @items[only].meaning is :formula(terms) { terms } else { [] }
+  if @definitions_in_play(name) is [only] and @items[only].meaning is :formula(terms) {
+    terms
+  } else {
+    []
+  }
 }
 
 pub fn View.is_external(self, name: Str) -> Bool {
-  @heads(name) is [only] and @items[only].meaning is :external(_)
+  @definitions_in_play(name) is [only] and @items[only].meaning is :external(_)
 }
 
 // The terms, each once, in the order that the formula first names them, or else the sources.
 pub fn View.operands(self, name: Str) -> List<Text> {
-  if @heads(name) is [only] and @items[only].meaning is :external(sources) { return sources }
+  if @definitions_in_play(name) is [only] and @items[only].meaning is :external(sources) {
+    return sources
+  }
 
   terms = @terms(name)
   Set.of(terms.first_items(1) + terms.last_items(1) + terms).keys()
@@ -178,7 +188,7 @@ pub fn View.latest_result(self, name: Str) -> Int? {
 
 // The number that a calculation takes for a figure, or none if it should be refused.
 pub fn View.at_hand(self, name: Str) -> Int? {
-  [only] = @heads(name) else return none
+  [only] = @definitions_in_play(name) else return none
   if @is_disputed(name) { return none }
   if @operands(name).is_empty() { only } else { @latest_result(name) }
 }
@@ -212,10 +222,15 @@ fn View.fault(self, name: Str, beneath: Set<Int>, records_beneath: Set<Int>) -> 
   reached = beneath.filter(id => @items[id].name == name).keys()
   records = records_beneath.filter(id => @items[id].name == name).keys()
   has_twins = records.any(a => records.any(b => a != b and @items[a].links == @items[b].links))
-  has_side = records.any(id => not @is_corrected(id) and @sides(@items[id].links).size > 1)
+  is_in_dispute =
+    records.any(id => not @is_corrected(id) and @records_in_play(@items[id].links).size > 1)
   if reached.size > 1 or has_twins { return "different versions of" }
-  if @heads(name).size > 1 or has_side { return "a dispute over" }
-  if @heads(name) != reached or records.any(id => @is_corrected(id)) { "a change to" } else { "" }
+  if @definitions_in_play(name).size > 1 or is_in_dispute { return "a dispute over" }
+  if @definitions_in_play(name) != reached or records.any(id => @is_corrected(id)) {
+    "a change to"
+  } else {
+    ""
+  }
 }
 
 pub fn View.note(self, id: Int) -> Text {
@@ -241,24 +256,24 @@ pub fn View.answer(self, id: Int) -> Text {
 }
 
 pub fn View.status_row(self, name: Str) -> Text {
-  heads = @heads(name)
-  are_inputs = heads.all(id => @items[id].meaning is :number(_))
-  if are_inputs and heads is [only] { return "{name} {@value(only)} input" }
+  in_play = @definitions_in_play(name)
+  are_inputs = in_play.all(id => @items[id].meaning is :number(_))
+  if are_inputs and in_play is [only] { return "{name} {@value(only)} input" }
   if @live_records(name).size > 1 { return "{name} - disputed" }
   if not are_inputs and @latest_result(name) is some(id) {
     return "{name} {@content(id)} {@label(id)} {@note(id)}".trim()
   }
 
-  if heads.size > 1 { "{name} - disputed" } else { "{name} - missing" }
+  if in_play.size > 1 { "{name} - disputed" } else { "{name} - missing" }
 }
 
 pub fn View.history(self, name: Str) -> List<Text> {
   @oldest_first(@versions(name)).map(id => {
     standing = if @is_result(id) {
       @label(id)
-    } else if @heads(name) == [id] {
+    } else if @definitions_in_play(name) == [id] {
       "accepted"
-    } else if @heads(name).has(id) {
+    } else if @definitions_in_play(name).has(id) {
       "disputed"
     } else {
       "replaced"
@@ -274,8 +289,8 @@ pub fn View.history(self, name: Str) -> List<Text> {
 }
 
 pub fn View.dispute_line(self, name: Str) -> Text {
-  sides = if @heads(name).size > 1 {
-    @heads(name).sorted_by(id => @hashes[id][..])
+  sides = if @definitions_in_play(name).size > 1 {
+    @definitions_in_play(name).sorted_by(id => @hashes[id][..])
   } else {
     @live_records(name).sorted_by(id => (@value(id), @hashes[id][..]))
   }

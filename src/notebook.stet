@@ -4,8 +4,8 @@ part notebook_agreement, notebook_proofs, notebook_records
 
 import ./formula { Formula }
 import ./lineage {
-  Label, Lineage, Node, Subject, are_two_versions, is_accepted, is_entered_for, is_head, is_in_play,
-  is_replaced, reaches, reaches_two_versions, rests_on_accepted,
+  Label, Lineage, Node, Subject, are_two_versions, is_accepted, is_entered_for,
+  is_definition_in_play, is_in_play, is_replaced, reaches, reaches_two_versions, rests_on_accepted,
 }
 import ./versions { Definition, Id, Version }
 
@@ -176,8 +176,8 @@ pub fn Notebook.add(edit self, version: Version, author: Str, clock: Size) -> ig
 
   // A definition stays in play unless the new version names it as replaced.
   claim every at, page in old @pages {
-    if is_head(old @lineage.nodes, at, page.version.name) {
-      is_head(@lineage.nodes, at, page.version.name)
+    if is_definition_in_play(old @lineage.nodes, at, page.version.name) {
+      is_definition_in_play(@lineage.nodes, at, page.version.name)
         or (version.content is :definition(_, replaces) and replaces.has(page.id))
     }
   }
@@ -244,12 +244,15 @@ fn Notebook.in_play(self, subject: Subject) -> List<Size> {
     every i in 0..j { @pages[result[i]].id < @pages[result[j]].id }
   }
 
-  @lineage.heads_of(subject).sorted_by(at => @pages[at].id)
+  @lineage.in_play_for(subject).sorted_by(at => @pages[at].id)
 }
 
 // The definitions of a name that nothing has replaced, in the order of their ids.
-pub fn Notebook.heads(self, name: Str) -> List<Size> {
-  claim every at: Size { result.has(at) == is_head(@lineage.nodes, at, name) }
+pub fn Notebook.definitions_in_play(self, name: Str) -> List<Size> {
+  claim every at: Size {
+    result.has(at) == is_definition_in_play(@lineage.nodes, at, name)
+  }
+
   claim every j in 0..result.size {
     every i in 0..j { @pages[result[i]].id < @pages[result[j]].id }
   }
@@ -264,7 +267,7 @@ pub fn Notebook.definition_at(self, at: Size) -> read Definition {
 
 // Whether this page has the one definition of the name that's in play.
 pub spec fn Notebook.accepts(self, at: Int, name: Str) -> Bool {
-  is_accepted(@lineage.nodes, at) and is_head(@lineage.nodes, at, name)
+  is_accepted(@lineage.nodes, at) and is_definition_in_play(@lineage.nodes, at, name)
 }
 
 pub spec fn Notebook.defines_as(self, name: Str, definition: Definition) -> Bool {
@@ -273,15 +276,17 @@ pub spec fn Notebook.defines_as(self, name: Str, definition: Definition) -> Bool
   }
 }
 
-// Whether a version is a definition that replaces every side that this notebook has for its name,
+// Whether a version is a definition that replaces all that this notebook has in play for its name,
 // and nothing else. Its ids are in order, so that the same change has the same id on any laptop.
 pub spec fn Notebook.is_redefinition(self, version: Version) -> Bool {
   :definition(_, replaces) = version.content else return false
   (every at, page in @pages {
-    if is_head(@lineage.nodes, at, version.name) { replaces.has(page.id) }
+    if is_definition_in_play(@lineage.nodes, at, version.name) { replaces.has(page.id) }
   })
     and (every id in replaces {
-      any at, page in @pages { page.id == id and is_head(@lineage.nodes, at, version.name) }
+      any at, page in @pages {
+        page.id == id and is_definition_in_play(@lineage.nodes, at, version.name)
+      }
     })
     and every j in 0..replaces.size {
       every i in 0..j { replaces[i] < replaces[j] }
@@ -299,12 +304,12 @@ pub fn Notebook.redefinition(self, name: Str, definition: Definition) -> Version
       and @is_redefinition(version)
   }
 
-  heads = @heads(name)
-  if heads is [only] and @definition_at(only) == definition { return none }
+  in_play = @definitions_in_play(name)
+  if in_play is [only] and @definition_at(only) == definition { return none }
 
-  proof if heads.size != 1 { none_is_accepted(self, name, heads) }
+  proof if in_play.size != 1 { none_is_accepted(self, name, in_play) }
 
-  Version { name, content: :definition(definition, heads.map(at => @pages[at].id)) }
+  Version { name, content: :definition(definition, in_play.map(at => @pages[at].id)) }
 }
 
 // The one definition of a name. It fails if there's none, or a dispute.
@@ -315,7 +320,7 @@ pub fn Notebook.accepted(self, name: Str) -> Size {
     every at in 0..@pages.size { not @accepts(at, name) }
   }
 
-  match @lineage.heads_of(Subject { name }) {
+  match @lineage.in_play_for(Subject { name }) {
     [only] => only
     [] => fail Obstacle { name, problem: :undefined }
     else => fail Obstacle { name, problem: :disputed }
@@ -331,8 +336,8 @@ pub fn Notebook.undisputed(self, name: Str) -> Size? {
   claim (result is not none) == @is_undisputed(name)
   claim if result is some(at) { @accepts(at, name) }
 
-  [only] = @heads(name) else {
-    proof none_is_accepted(self, name, @heads(name))
+  [only] = @definitions_in_play(name) else {
+    proof none_is_accepted(self, name, @definitions_in_play(name))
     return none
   }
 

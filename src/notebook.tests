@@ -1,7 +1,9 @@
 import ./helpers { calculate, definition, enter, merge, record, ship, tank_test }
 
 fn Notebook.speeds(self) -> List<F64> {
-  @heads("speed").filter_map(at => @pages[at].version.value()).sorted_by(value => value)
+  @definitions_in_play("speed")
+    .filter_map(at => @pages[at].version.value())
+    .sorted_by(value => value)
 }
 
 // Two laptops that agree that the speed is 14.
@@ -55,7 +57,8 @@ test "the same change on two laptops is one version" {
   enter(edit minji, "speed", "15")
   enter(edit jun, "speed", "15.0", "jun")
   merge(edit minji, jun)
-  expect minji.heads("speed") is [only] and minji.pages[only].authors == ["jun", "minji"]
+  expect minji.definitions_in_play("speed") is [only]
+    and minji.pages[only].authors == ["jun", "minji"]
 }
 
 test "a change that two laptops made apart is replaced by either one's next change" {

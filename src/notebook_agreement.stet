@@ -48,7 +48,8 @@ pub proof fn order_is_ignored(a: Notebook, at: Size, b: Notebook, twin: Size, na
   require is_within(a, b) and is_within(b, a) and are_twins(a, at, b, twin)
   claim rests_on_accepted(a.lineage.nodes, at) == rests_on_accepted(b.lineage.nodes, twin)
   claim reaches_two_versions(a.lineage.nodes, at) == reaches_two_versions(b.lineage.nodes, twin)
-  claim is_head(a.lineage.nodes, at, name) == is_head(b.lineage.nodes, twin, name)
+  claim is_definition_in_play(a.lineage.nodes, at, name)
+    == is_definition_in_play(b.lineage.nodes, twin, name)
   claim is_replaced(a.lineage.nodes, at) == is_replaced(b.lineage.nodes, twin)
   claim a.is_disputed_record(at, name) == b.is_disputed_record(twin, name)
 

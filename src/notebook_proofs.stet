@@ -16,16 +16,16 @@ spec fn indexes_names(pages: [Page], by_name: Map<Text, List<Size>>) -> Bool {
 }
 
 // Following what replaced a version always ends at one that's in play.
-proof fn has_head(book: Notebook, at: Size, subject: Subject) {
+proof fn has_one_in_play(book: Notebook, at: Size, subject: Subject) {
   require is_entered_for(book.lineage.nodes, at, subject)
-  claim any head in 0..book.pages.size { is_in_play(book.lineage.nodes, head, subject) }
+  claim any other in 0..book.pages.size { is_in_play(book.lineage.nodes, other, subject) }
   decreases book.pages.size - at
 
   nodes = book.lineage.nodes
   if nodes.find_where(
     node => node.is_entered and node.subject() == subject and node.replaces.has(at)
   ) is some(later) {
-    has_head(book, later, subject)
+    has_one_in_play(book, later, subject)
   }
 }
 
@@ -35,7 +35,7 @@ proof fn redefinition_is_new(book: Notebook, version: Version, at: Size) {
   claim book.pages[at].version != version
 
   if book.pages[at].version == version and version.content is :definition(_, replaces) {
-    has_head(book, at, Subject { name: version.name })
+    has_one_in_play(book, at, Subject { name: version.name })
   }
 }
 
@@ -231,9 +231,12 @@ pub proof fn recalculation_changes_one_figure(
   current_number_is(after, at, version.name)
 }
 
-pub proof fn none_is_accepted(book: Notebook, name: Str, heads: [Size]) {
-  require every at: Size { heads.has(at) == is_head(book.lineage.nodes, at, name) }
-  require heads.size == 0 or (heads.size > 1 and heads[0] != heads[1])
+pub proof fn none_is_accepted(book: Notebook, name: Str, in_play: [Size]) {
+  require every at: Size {
+    in_play.has(at) == is_definition_in_play(book.lineage.nodes, at, name)
+  }
+
+  require in_play.size == 0 or (in_play.size > 1 and in_play[0] != in_play[1])
   claim every at in 0..book.pages.size { not book.accepts(at, name) }
 }
 
@@ -255,12 +258,12 @@ proof fn recording_is_new(book: Notebook, version: Version, at: Size) {
 
   if book.pages[at].version == version and version.content is :record(_, uses, replaces) {
     nodes = book.lineage.nodes
-    has_head(book, at, nodes[at].subject())
-    prove every head in 0..nodes.size { not is_in_play(nodes, head, nodes[at].subject()) } by {
-      records_are_rivals(book, at, head)
-      if is_in_play(nodes, head, nodes[at].subject()) {
-        prove book.is_side(head, version.name, uses)
-        prove nodes[at].replaces.has(head)
+    has_one_in_play(book, at, nodes[at].subject())
+    prove every other in 0..nodes.size { not is_in_play(nodes, other, nodes[at].subject()) } by {
+      records_are_rivals(book, at, other)
+      if is_in_play(nodes, other, nodes[at].subject()) {
+        prove book.is_record_in_play(other, version.name, uses)
+        prove nodes[at].replaces.has(other)
       }
     }
   }
@@ -277,7 +280,7 @@ proof fn recording_is_accepted(before: Notebook, after: Notebook, version: Versi
     prove every rival in 0..at { not is_in_play(nodes, rival, nodes[at].subject()) } by {
       records_are_rivals(after, at, rival)
       if is_in_play(nodes, rival, nodes[at].subject()) {
-        prove before.is_side(rival, version.name, uses)
+        prove before.is_record_in_play(rival, version.name, uses)
         prove nodes[at].replaces.has(rival)
       }
     }
@@ -355,15 +358,15 @@ pub proof fn recording_keeps_current(before: Notebook, after: Notebook, record: 
   recording_adds_node(before, after, record, at)
   node = after.lineage.nodes[at]
   if record.content is :record(_, uses, replaces) and replaces.size == 0 {
-    prove every head in 0..at { not is_in_play(before.lineage.nodes, head, node.subject()) } by {
-      records_are_rivals(after, at, head)
+    prove every other in 0..at { not is_in_play(before.lineage.nodes, other, node.subject()) } by {
+      records_are_rivals(after, at, other)
     }
 
     prove every rival in 0..at {
       not is_entered_for(before.lineage.nodes, rival, node.subject())
     } by {
       if is_entered_for(before.lineage.nodes, rival, node.subject()) {
-        has_head(before, rival, node.subject())
+        has_one_in_play(before, rival, node.subject())
       }
     }
   }

@@ -2,16 +2,19 @@
 part of notebook
 
 // Whether the name's formula, or a side of the dispute over it, is an `external(...)`.
-pub spec fn Notebook.has_external_side(self, name: Str) -> Bool {
+pub spec fn Notebook.has_external_in_play(self, name: Str) -> Bool {
   any at, page in @pages {
-    is_head(@lineage.nodes, at, name) and page.version.content is :definition(:external(_), _)
+    is_definition_in_play(@lineage.nodes, at, name)
+      and page.version.content is :definition(:external(_), _)
   }
 }
 
 // Whether the name is external however any dispute over its formula ends.
 pub spec fn Notebook.is_external(self, name: Str) -> Bool {
-  @has_external_side(name) and every at, page in @pages {
-    if is_head(@lineage.nodes, at, name) { page.version.content is :definition(:external(_), _) }
+  @has_external_in_play(name) and every at, page in @pages {
+    if is_definition_in_play(@lineage.nodes, at, name) {
+      page.version.content is :definition(:external(_), _)
+    }
   }
 }
 
@@ -20,12 +23,12 @@ pub spec fn Notebook.is_external(self, name: Str) -> Bool {
 pub fn Notebook.ends_external(self, name: Str, definition: Definition) -> Bool {
   claim fails == (definition is :input(_) and @is_external(name))
   claim if succeeds {
-    result == (@has_external_side(name) and definition is not :external(_))
+    result == (@has_external_in_play(name) and definition is not :external(_))
   }
 
-  sides = @heads(name)
-  if not sides.any(at => @definition_at(at) is :external(_)) { return false }
-  if definition is :input(_) and sides.all(at => @definition_at(at) is :external(_)) {
+  in_play = @definitions_in_play(name)
+  if not in_play.any(at => @definition_at(at) is :external(_)) { return false }
+  if definition is :input(_) and in_play.all(at => @definition_at(at) is :external(_)) {
     fail Obstacle { name, problem: :takes_only_records }
   }
 
@@ -33,7 +36,7 @@ pub fn Notebook.ends_external(self, name: Str, definition: Definition) -> Bool {
 }
 
 // Whether this page is a record of the name on exactly these versions, and none has replaced it.
-pub spec fn Notebook.is_side(self, at: Int, name: Str, uses: [Id]) -> Bool {
+pub spec fn Notebook.is_record_in_play(self, at: Int, name: Str, uses: [Id]) -> Bool {
   @is_candidate(at, name) and @pages[at].version.content is :record(_, own, _) and own == uses
 }
 
@@ -54,15 +57,15 @@ spec fn Notebook.is_basis(self, name: Str, uses: [Id]) -> Bool {
     and every i, source in sources { @is_number_of(@place(uses[i + 1]), source) }
 }
 
-// Whether a version is a record that replaces every side that this notebook has on the same
+// Whether a version is a record that replaces all that this notebook has in play on the same
 // versions, and nothing else. Its ids are in order, so that it has the same id on any laptop.
 pub spec fn Notebook.is_recording(self, version: Version) -> Bool {
   :record(_, uses, replaces) = version.content else return false
   @is_basis(version.name, uses)
     and (every at, page in @pages {
-      if @is_side(at, version.name, uses) { replaces.has(page.id) }
+      if @is_record_in_play(at, version.name, uses) { replaces.has(page.id) }
     })
-    and (every id in replaces { @is_side(@place(id), version.name, uses) })
+    and (every id in replaces { @is_record_in_play(@place(id), version.name, uses) })
     and every j in 0..replaces.size {
       every i in 0..j { replaces[i] < replaces[j] }
     }
@@ -156,7 +159,7 @@ pub fn Notebook.basis(self, name: Str, tested: Map<Text, Text> = Map()) -> List<
 
 // The name's records on exactly these versions that nothing has replaced, in the order of their
 // ids.
-pub fn Notebook.records_on(self, name: Str, uses: [Id]) -> List<Size> {
+pub fn Notebook.records_in_play(self, name: Str, uses: [Id]) -> List<Size> {
   @in_play(Subject { name, uses: uses.map(id => @position_of(id)) })
 }
 
@@ -165,7 +168,9 @@ pub fn Notebook.records_on(self, name: Str, uses: [Id]) -> List<Size> {
 pub fn Notebook.recording(self, name: Str, value: F64, uses: [Id]) -> Version? {
   proved require @is_basis(name, uses)
   claim (result is none) == any at, page in @pages {
-    @is_side(at, name, uses) and is_accepted(@lineage.nodes, at) and page.version.value() == value
+    @is_record_in_play(at, name, uses)
+      and is_accepted(@lineage.nodes, at)
+      and page.version.value() == value
   }
 
   claim if result is some(version) {
@@ -176,10 +181,10 @@ pub fn Notebook.recording(self, name: Str, value: F64, uses: [Id]) -> Version? {
       and @is_recording(version)
   }
 
-  sides = @records_on(name, uses)
-  if sides is [only] and @pages[only].version.value() == value { return none }
+  in_play = @records_in_play(name, uses)
+  if in_play is [only] and @pages[only].version.value() == value { return none }
 
-  Version { name, content: :record(value, uses, sides.map(at => @pages[at].id)) }
+  Version { name, content: :record(value, uses, in_play.map(at => @pages[at].id)) }
 }
 
 pub spec fn Notebook.are_current(self, ids: [Id]) -> Bool {
@@ -234,9 +239,9 @@ pub fn Notebook.disputed_records(self, name: Str) -> List<Size> {
 
   claim result.is_empty() != @has_disputed_records(name)
 
-  heads = @lineage.heads_of(Subject { name })
-  [accepted] = heads else {
-    proof none_is_accepted(self, name, heads)
+  in_play = @lineage.in_play_for(Subject { name })
+  [accepted] = in_play else {
+    proof none_is_accepted(self, name, in_play)
     return []
   }
 
@@ -263,14 +268,14 @@ pub proof fn current_rests_on_sound_records(book: Notebook, top: Size, at: Size)
   claim at < book.pages.size
     and if book.pages[at].version.content is :record(_, uses, _) {
       (every other in 0..book.pages.size {
-        book.is_side(other, book.pages[at].version.name, uses) == (other == at)
+        book.is_record_in_play(other, book.pages[at].version.name, uses) == (other == at)
       }) and every id in uses { rests_on_accepted(book.lineage.nodes, book.place(id)) }
     }
 
   lineage.current_goes_down(book.lineage, top, at)
   if book.pages[at].version.content is :record(_, uses, _) {
     prove every other in 0..book.pages.size {
-      book.is_side(other, book.pages[at].version.name, uses) == (other == at)
+      book.is_record_in_play(other, book.pages[at].version.name, uses) == (other == at)
     } by {
       records_are_rivals(book, at, other)
     }

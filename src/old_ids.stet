@@ -156,7 +156,7 @@ fn OldIds.present_id(
 fn repeated(book: Notebook, action: Action) -> Size {
   match action {
     :define(name, _) => book.accepted(name)
-    :record(name, _, tested) => book.records_on(name, book.basis(name, tested))[0]
+    :record(name, _, tested) => book.records_in_play(name, book.basis(name, tested))[0]
     else => panic("this is an entry")
   }
 }

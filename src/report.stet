@@ -1,7 +1,7 @@
 // What a notebook says, in words for an engineer.
 import printf
 import unicode
-import ./lineage { Label, is_head, reaches_two_versions, rests_on_accepted }
+import ./lineage { Label, is_definition_in_play, reaches_two_versions, rests_on_accepted }
 import ./notebook { Notebook, Obstacle }
 import ./plan { Plan }
 
@@ -62,11 +62,11 @@ table Fault | words: Str {
 // What's wrong with this definition or record itself, whatever it rests on.
 fn own_fault(book: Notebook, at: Size) -> Fault? {
   node = book.lineage.nodes[at]
-  heads = book.lineage.heads_of(node.subject())
-  if heads == [at] { return none }
+  in_play = book.lineage.in_play_for(node.subject())
+  if in_play == [at] { return none }
 
   // Any definition of a disputed figure is blamed on the dispute, but a replaced record isn't.
-  if heads.size > 1 and (node.is_definition() or heads.has(at)) { :disputed } else { :changed }
+  if in_play.size > 1 and (node.is_definition() or in_play.has(at)) { :disputed } else { :changed }
 }
 
 // A version that may keep a result from being current, by its own fault or by meeting a rival.
@@ -157,7 +157,7 @@ pub spec fn label_word(book: Notebook, at: Int) -> Str {
 
 spec fn has_formula_in_play(book: Notebook, name: Str) -> Bool {
   any at, page in book.pages {
-    is_head(book.lineage.nodes, at, name)
+    is_definition_in_play(book.lineage.nodes, at, name)
       and page.version.content is :definition(:formula(_) | :external(_), _)
   }
 }
@@ -218,16 +218,16 @@ fn status_row(book: Notebook, name: Str, verdicts: Map<Size, Verdict>) -> List<T
 
   if not book.disputed_records(name).is_empty() { return [name, "-", "disputed"] }
 
-  heads = book.heads(name)
-  has_formula = heads.any(at => book.definition_at(at) is :formula(_) | :external(_))
+  in_play = book.definitions_in_play(name)
+  has_formula = in_play.any(at => book.definition_at(at) is :formula(_) | :external(_))
   prove has_formula == has_formula_in_play(book, name)
   if has_formula and book.latest_result(name) is some(at) {
     verdict = verdicts.get(at) else Verdict { label: book.label(at), note: note(book, at) }
     return [name, content(book, at), verdict.label.name, verdict.note]
   }
 
-  proof if heads.size != 1 { notebook.none_is_accepted(book, name, heads) }
-  [only] = heads else return [name, "-", "disputed"]
+  proof if in_play.size != 1 { notebook.none_is_accepted(book, name, in_play) }
+  [only] = in_play else return [name, "-", "disputed"]
   if has_formula { [name, "-", "missing"] } else { [name, content(book, only), "input"] }
 }
 
@@ -240,8 +240,8 @@ pub fn work_to_do(book: Notebook, work: Plan) -> List<Text> {
 
   var lines = List<Text>()
   for name in work.disputed {
-    heads = book.heads(name)
-    versions = if heads.size > 1 { heads } else { book.disputed_records(name) }
+    in_play = book.definitions_in_play(name)
+    versions = if in_play.size > 1 { in_play } else { book.disputed_records(name) }
     sides = versions.map(at => "{content(book, at)} ({authors(book, at)})")
     lines.push("settle {name}: {sides.join(" or ")}")
   }
@@ -281,9 +281,9 @@ pub fn status(book: Notebook) -> List<Text> {
 
 fn short_id(book: Notebook, at: Size) -> Text { "#{book.pages[at].id.short()}" }
 
-fn standing(heads: [Size], definition: Size) -> Text {
-  if not heads.has(definition) { return "replaced" }
-  if heads.size > 1 { "disputed" } else { "accepted" }
+fn standing(in_play: [Size], definition: Size) -> Text {
+  if not in_play.has(definition) { return "replaced" }
+  if in_play.size > 1 { "disputed" } else { "accepted" }
 }
 
 // The content comes last, so that one long formula doesn't widen every row.
@@ -294,7 +294,7 @@ fn history_row(book: Notebook, at: Size) -> List<Text> {
       label_word(book, at)
     } else if book.accepts(at, book.pages[at].version.name) {
       "accepted"
-    } else if is_head(book.lineage.nodes, at, book.pages[at].version.name) {
+    } else if is_definition_in_play(book.lineage.nodes, at, book.pages[at].version.name) {
       "disputed"
     } else {
       "replaced"
@@ -304,7 +304,7 @@ fn history_row(book: Notebook, at: Size) -> List<Text> {
   if node.is_definition() {
     return [
       short_id(book, at),
-      standing(book.heads(node.name), at),
+      standing(book.definitions_in_play(node.name), at),
       authors(book, at),
       content(book, at),
     ]

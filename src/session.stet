@@ -30,12 +30,12 @@ fn define(edit machine: Machine, name: Str, definition: Definition) -> List<Text
   claim if fails { identical(machine, old machine) }
 
   // Whoever makes a figure stop being external is told so first.
-  claim if (old machine).running().book.has_external_side(name)
-      and not machine.running().book.has_external_side(name) {
+  claim if (old machine).running().book.has_external_in_play(name)
+      and not machine.running().book.has_external_in_play(name) {
     succeeds and result.size > 0 and result[0] == "{name} is no longer external"
   }
 
-  was_disputed = machine.running().book.heads(name).size > 1
+  was_disputed = machine.running().book.definitions_in_play(name).size > 1
   version = machine.running().book.redefinition(name, definition) else return ["unchanged"]
   is_no_longer_external = machine.running().book.ends_external(name, definition)
   machine.save(version)
@@ -133,7 +133,7 @@ fn record(edit machine: Machine, name: Str, value: F64, tested: Map<Text, Text>)
   claim every Notebook.basis returned uses {
     book = (old machine).running().book
     if tested.is_empty() == book.are_current(uses)
-        or every at in 0..book.pages.size { not book.is_side(at, name, uses) } {
+        or every at in 0..book.pages.size { not book.is_record_in_play(at, name, uses) } {
       succeeds
     }
   }
@@ -142,7 +142,7 @@ fn record(edit machine: Machine, name: Str, value: F64, tested: Map<Text, Text>)
   claim every Notebook.basis returned uses {
     book = (old machine).running().book
     every at, page in book.pages {
-      if book.is_side(at, name, uses)
+      if book.is_record_in_play(at, name, uses)
           and is_accepted(book.lineage.nodes, at)
           and page.version.value() == value {
         succeeds and result == ["unchanged"] and identical(machine, old machine)

@@ -69,34 +69,34 @@ fn Trial.answer(edit self, command: Command) -> List<Text> {
 fn Trial.define(edit self, laptop: Size, name: Str, meaning: Meaning) {
   text = if meaning is :number(number) { @any_form(number) } else { model.written(meaning) }
   said = @answer(:act(laptop, :define(name, definition(text))))
-  heads = @view(laptop).heads(name)
-  if heads is [only] and @items[only].meaning == meaning {
+  in_play = @view(laptop).definitions_in_play(name)
+  if in_play is [only] and @items[only].meaning == meaning {
     expect said == ["unchanged"]
     return
   }
 
-  external_sides = heads.count(id => @items[id].meaning is :external(_))
-  if meaning is :number(_) and 0 < external_sides == heads.size {
+  external_count = in_play.count(id => @items[id].meaning is :external(_))
+  if meaning is :number(_) and 0 < external_count == in_play.size {
     expect said == ["refused: {name} is external; use record"]
     @cases_seen.add(
-      if heads.size > 1 { "an input meets rival externals" } else { "an input meets an external" }
+      if in_play.size > 1 { "an input meets rival externals" } else { "an input meets an external" }
     )
 
     return
   }
 
   var lines = List<Text>()
-  if external_sides > 0 and meaning is not :external(_) {
+  if external_count > 0 and meaning is not :external(_) {
     lines.push("{name} is no longer external")
     @cases_seen.add(
       if meaning is :number(_) { "an input ends an external" } else { "a formula ends an external" }
     )
   }
 
-  if heads.size > 1 { lines.push("this settles the dispute over {name}") }
+  if in_play.size > 1 { lines.push("this settles the dispute over {name}") }
   expect said == lines
-  @expect_save(laptop, Item { name, meaning, links: heads })
-  if heads.size == laptops.size { @cases_seen.add("a dispute among all laptops is settled") }
+  @expect_save(laptop, Item { name, meaning, links: in_play })
+  if in_play.size == laptops.size { @cases_seen.add("a dispute among all laptops is settled") }
 }
 
 // Mostly the first few figures are inputs and the rest use earlier ones, but anything can happen.
@@ -126,12 +126,12 @@ fn Trial.dispute_and_settle(edit self, laptop: Size, figure: Size) {
 
   // An input is refused if every side is external, and then a formula settles it.
   name = copy @chain[figure]
-  if @view(laptop).heads(name).all(id => @items[id].meaning is :external(_))
-      and @view(laptop).heads(name).size > 1 {
+  if @view(laptop).definitions_in_play(name).all(id => @items[id].meaning is :external(_))
+      and @view(laptop).definitions_in_play(name).size > 1 {
     @define(laptop, name, :formula([@chain[0]]))
   }
 
-  expect @book(laptop).heads(name).size == 1
+  expect @book(laptop).definitions_in_play(name).size == 1
 }
 
 // Two laptops declare a figure external apart, and then one of them enters it again.
@@ -149,7 +149,7 @@ fn Trial.expected_result(self, laptop: Size, name: Str) -> Item? {
   operands = view.operands(name)
   if operands.is_empty() or view.is_external(name) { return none }
 
-  var links = view.heads(name)
+  var links = view.definitions_in_play(name)
   for operand in operands { links.push(try view.at_hand(operand)) }
 
   values = Map.of(links[1..], used => (@items[used].name, view.value(used)))
@@ -183,7 +183,7 @@ fn expected_basis(view: View, name: Str, tested: Map<Text, Int>) -> List<Int>? {
 
   if tested.any((_, id) => view.items[id].meaning is :formula(_) | :external(_)) { return none }
 
-  var links = view.heads(name)
+  var links = view.definitions_in_play(name)
   for source in sources {
     links.push(if tested.get(source) is some(id) { id } else { try view.at_hand(source) })
   }
@@ -203,18 +203,18 @@ fn Trial.record(edit self, laptop: Size, name: Str, tested: Map<Text, Int>) {
   }
 
   said = @answer(command)
-  sides = before.sides(links)
-  if sides is [only] and before.value(only) == F64(number) {
+  in_play = before.records_in_play(links)
+  if in_play is [only] and before.value(only) == F64(number) {
     expect said == ["unchanged"]
     return
   }
 
   is_late = links.any(used => before.label(used) != "current")
-  if not tested.is_empty() and not is_late and not sides.is_empty() {
+  if not tested.is_empty() and not is_late and not in_play.is_empty() {
     advice = "to replace it, leave out using"
     expect said == ["refused: {name} already has a record on the current versions; {advice}"]
     @cases_seen.add(
-      if sides.size > 1 {
+      if in_play.size > 1 {
         "a late report spares disputed records"
       } else {
         "a late report spares the current record"
@@ -224,21 +224,21 @@ fn Trial.record(edit self, laptop: Size, name: Str, tested: Map<Text, Int>) {
     return
   }
 
-  if tested.is_empty() and is_late and not sides.is_empty() {
+  if tested.is_empty() and is_late and not in_play.is_empty() {
     advice = "recalc, or name them with using"
     expect said == ["refused: {name} already has a record on these outdated versions; {advice}"]
     @cases_seen.add("a record without using spares an outdated one")
     return
   }
 
-  item = Item { name, meaning: :record(number, sides), links }
+  item = Item { name, meaning: :record(number, in_play), links }
   @expect_save(laptop, item)
   after = @view(laptop)
   expect said[0] == after.answer(@items.find(item) else panic("it was just saved"))
   expect said[1..].join("")
-    == if sides.size > 1 { "this settles the dispute over {name}" } else { "" }
+    == if in_play.size > 1 { "this settles the dispute over {name}" } else { "" }
 
-  if sides.size > 1 {
+  if in_play.size > 1 {
     @cases_seen.add(
       if is_late { "an outdated dispute is settled" } else { "disputed records are settled" }
     )
@@ -304,7 +304,7 @@ fn Trial.follow_plan(edit self, laptop: Size) {
 fn Trial.finish_work(edit self, laptop: Size) {
   for figure in 0..figures.size {
     name = @chain[figure]
-    if @view(laptop).heads(name).size > 1 { @define_any(laptop, figure) }
+    if @view(laptop).definitions_in_play(name).size > 1 { @define_any(laptop, figure) }
     if plan.of(@book(laptop)).to_record.any(each => each.name == name) {
       @follow_plan(laptop)
       @record(laptop, name, Map())
@@ -363,13 +363,13 @@ fn Trial.check_printed(edit self, laptop: Size) {
   for name in figures {
     expect @printed(laptop, :history(name)) == view.history(name)
 
-    heads = view.heads(name)
-    input_sides = heads.count(id => @items[id].meaning is :number(_))
-    if heads.size > 1 and view.status_row(name).contains("mixed") {
+    in_play = view.definitions_in_play(name)
+    input_sides = in_play.count(id => @items[id].meaning is :number(_))
+    if in_play.size > 1 and view.status_row(name).contains("mixed") {
       @cases_seen.add("a disputed formula has a mixed result")
     }
 
-    if 0 < input_sides < heads.size and not view.results(name).is_empty() {
+    if 0 < input_sides < in_play.size and not view.results(name).is_empty() {
       @cases_seen.add("a figure with a result is disputed between an input and a formula")
     }
   }
@@ -401,7 +401,8 @@ fn Trial.check(edit self, laptop: Size) {
 
   @check_printed(laptop)
   for name in figures {
-    expect book.heads(name).map(at => items[at]).sorted() == view.heads(name)
+    expect book.definitions_in_play(name).map(at => items[at]).sorted()
+      == view.definitions_in_play(name)
     expect view.current_results(name).size <= 1
     expect book.latest_result(name).map(at => items[at]) == view.latest_result(name)
   }
