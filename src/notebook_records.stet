@@ -18,21 +18,23 @@ pub spec fn Notebook.is_external(self, name: Str) -> Bool {
   }
 }
 
-// Whether this definition would replace an `external(...)` with something that isn't one. It fails
-// for an input of an external figure, which is most likely a record without the word `record`.
+// Whether this definition would replace an `external(...)` with something that isn't one.
 pub fn Notebook.ends_external(self, name: Str, definition: Definition) -> Bool {
-  claim fails == (definition is :input(_) and @is_external(name))
-  claim if succeeds {
-    result == (@has_external_in_play(name) and definition is not :external(_))
-  }
-
-  in_play = @definitions_in_play(name)
-  if not in_play.any(at => @definition_at(at) is :external(_)) { return false }
-  if definition is :input(_) and in_play.all(at => @definition_at(at) is :external(_)) {
-    fail Obstacle { name, problem: :takes_only_records }
-  }
+  claim result == (@has_external_in_play(name) and definition is not :external(_))
 
   definition is not :external(_)
+    and @definitions_in_play(name).any(at => @definition_at(at) is :external(_))
+}
+
+// Refuses an input for an external figure, which is most likely a record without the word `record`.
+pub fn Notebook.refuse_input_slip(self, name: Str, definition: Definition) {
+  claim fails == (definition is :input(_) and @is_external(name))
+
+  if definition is not :input(_) { return }
+  in_play = @definitions_in_play(name)
+  if not in_play.is_empty() and in_play.all(at => @definition_at(at) is :external(_)) {
+    fail Obstacle { name, problem: :takes_only_records }
+  }
 }
 
 // Whether this page is a record of the name on exactly these versions, and none has replaced it.
@@ -194,7 +196,7 @@ pub spec fn Notebook.are_current(self, ids: [Id]) -> Bool {
 // Refuses a record that would replace others by a slip. A late report takes what it doesn't name as
 // it is today, so it can land on today's versions though it's about an earlier design. Any other
 // record takes the numbers at hand, which are an earlier design's until they're recalculated.
-pub fn Notebook.refuse_slip(self, record: Version, is_late_report: Bool) {
+pub fn Notebook.refuse_record_slip(self, record: Version, is_late_report: Bool) {
   claim fails
     == (record.content is :record(_, uses, replaces)
       and replaces.size > 0

@@ -37,6 +37,7 @@ fn define(edit machine: Machine, name: Str, definition: Definition) -> List<Text
 
   was_disputed = machine.running().book.definitions_in_play(name).size > 1
   version = machine.running().book.redefinition(name, definition) else return ["unchanged"]
+  machine.running().book.refuse_input_slip(name, definition)
   is_no_longer_external = machine.running().book.ends_external(name, definition)
   machine.save(version)
 
@@ -163,7 +164,7 @@ fn record(edit machine: Machine, name: Str, value: F64, tested: Map<Text, Text>)
 
   uses = machine.running().book.basis(name, tested)
   version = machine.running().book.recording(name, value, uses) else return ["unchanged"]
-  machine.running().book.refuse_slip(version, is_late_report: not tested.is_empty())
+  machine.running().book.refuse_record_slip(version, is_late_report: not tested.is_empty())
   was_disputed = version.content is :record(_, _, replaces) and replaces.size > 1
   spec start = machine.running().book
   spec record = version
