@@ -192,8 +192,13 @@ pub proof fn current_goes_down(lineage: Lineage, top: Size, below: Size) {
 }
 
 // A record on outdated versions can only displace one that was stale already, and the first on its
-// versions displaces none.
-pub proof fn late_record_keeps_current(before: Lineage, after: Lineage, node: Node, at: Size) {
+// versions displaces none. This is the induction beneath the notebook's lemmas about records.
+pub proof fn first_or_outdated_keeps_current(
+  before: Lineage,
+  after: Lineage,
+  node: Node,
+  at: Size,
+) {
   require after.nodes == before.nodes + [node] and at < before.nodes.size
   require (any used in node.uses { not rests_on_accepted(before.nodes, used) })
     or every rival in 0..before.nodes.size {
@@ -207,7 +212,7 @@ pub proof fn late_record_keeps_current(before: Lineage, after: Lineage, node: No
   prove every used in before.nodes[at].uses {
     rests_on_accepted(after.nodes, used) == rests_on_accepted(before.nodes, used)
   } by {
-    late_record_keeps_current(before, after, node, used)
+    first_or_outdated_keeps_current(before, after, node, used)
   }
 
   if before.nodes[at].subject() != node.subject() {

@@ -1,6 +1,6 @@
 // All the versions that one laptop knows. What a notebook says depends only on which versions were
 // added to it, and not on their order, so laptops that know the same things agree.
-part notebook_agreement, notebook_proofs, notebook_records
+part notebook_agreement, notebook_proofs, notebook_records, notebook_rules
 
 import ./formula { Formula }
 import ./lineage {
@@ -514,40 +514,4 @@ pub spec fn Notebook.current_number(self, name: Str) -> F64? {
 pub spec fn Notebook.recalculated_number(self, name: Str) -> F64? {
   formula = try @formula_of(name)
   formula.value_if_known(formula.figures().map(operand => @current_number(operand)))
-}
-
-// The harm: an engineer changes an input or corrects a record, and then trusts a result that was
-// built on the old number.
-pub proof fn change_outdates_what_was_built(
-  before: Notebook,
-  after: Notebook,
-  change: Version,
-  at: Size,
-  earlier: Size,
-  top: Size,
-) {
-  require is_added(before, after, change, at)
-  require before.is_redefinition(change) or before.is_recording(change)
-  require earlier < before.pages.size and before.pages[earlier].version.name == change.name
-  require match (before.pages[earlier].version.content, change.content) {
-    (:definition(_, _), :definition(_, _)) => true
-    (:record(_, own, _), :record(_, uses, _)) => own == uses
-    else => false
-  }
-
-  require reaches(after.lineage.nodes, top, earlier)
-  claim not rests_on_accepted(after.lineage.nodes, top)
-
-  if before.is_redefinition(change) {
-    if at < before.pages.size { redefinition_is_new(before, change, at) }
-
-    // The new definition is the only one in play, so the earlier one isn't accepted.
-    redefinition_is_accepted(before, after, change, at)
-  } else {
-    if at < before.pages.size { recording_is_new(before, change, at) }
-
-    // The new record is the only one in play, so its earlier rival isn't accepted.
-    recording_is_accepted(before, after, change, at)
-    records_are_rivals(after, at, earlier)
-  }
 }

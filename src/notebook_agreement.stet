@@ -2,8 +2,8 @@
 // There's no code here, only claims that compare two notebooks.
 part of notebook
 
-// Two laptops that calculate from the same versions get the same version, whatever else each knows
-// and in whatever order it learned it.
+// Rule 3. Two laptops that calculate from the same versions get the same version, whatever else
+// each knows and in whatever order it learned it.
 pub proof fn same_calculation_is_one_version(a: Notebook, b: Notebook, x: Version, y: Version) {
   require a.is_calculation(x) and b.is_calculation(y)
   require x.content is :result(_, x_uses)
@@ -43,7 +43,7 @@ pub spec fn are_twins(a: Notebook, at: Int, b: Notebook, twin: Int) -> Bool {
   0 <= at < a.pages.size and 0 <= twin < b.pages.size and a.pages[at].id == b.pages[twin].id
 }
 
-// Notebooks with the same versions give each the same label, and have the same disputes.
+// Rule 7. Notebooks with the same versions give each the same label, and have the same disputes.
 pub proof fn order_is_ignored(a: Notebook, at: Size, b: Notebook, twin: Size, name: Str) {
   require is_within(a, b) and is_within(b, a) and are_twins(a, at, b, twin)
   claim rests_on_accepted(a.lineage.nodes, at) == rests_on_accepted(b.lineage.nodes, twin)
@@ -63,7 +63,7 @@ pub proof fn order_is_ignored(a: Notebook, at: Size, b: Notebook, twin: Size, na
   mixed_carries_over(b, twin, a, at)                  // and back
 }
 
-// If they have the same times for their saves too, they show the same result for a figure.
+// Rule 7. If they have the same times for their saves too, they show the same result for a figure.
 pub proof fn same_result_is_shown(a: Notebook, at: Size, b: Notebook, twin: Size, name: Str) {
   require is_within(a, b) and is_within(b, a) and are_twins(a, at, b, twin)
   require every page in b.pages { a.pages[a.place(page.id)].clock == page.clock }

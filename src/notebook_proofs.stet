@@ -1,4 +1,5 @@
-// What a Notebook's indexes hold, and how a new version changes what it says.
+// What a Notebook's indexes hold, and how a new version changes what it says. These are steps
+// toward other claims, and none is a user's rule by itself.
 part of notebook
 
 spec fn indexes_ids(pages: [Page], positions: Map<Id, Size>) -> Bool {
@@ -287,7 +288,9 @@ proof fn recording_is_accepted(before: Notebook, after: Notebook, version: Versi
   }
 }
 
-proof fn late_report_keeps_current(before: Notebook, after: Notebook, report: Version, at: Size) {
+// A record on outdated versions, whether it's saved here or received, is stale and leaves what's
+// current as it was. This is a step toward `current_result_survives_outdated_record`.
+proof fn adding_outdated_record(before: Notebook, after: Notebook, report: Version, at: Size) {
   require is_added(before, after, report, at)
   require report.content is :record(_, uses, _) and any id in uses {
     before.place(id) >= 0 and not rests_on_accepted(before.lineage.nodes, before.place(id))
@@ -309,7 +312,7 @@ proof fn late_report_keeps_current(before: Notebook, after: Notebook, report: Ve
     rests_on_accepted(after.lineage.nodes, other) == rests_on_accepted(before.lineage.nodes, other)
   } by {
     if at >= before.pages.size {
-      lineage.late_record_keeps_current(before.lineage, after.lineage, node, other)
+      lineage.first_or_outdated_keeps_current(before.lineage, after.lineage, node, other)
     }
   }
 
@@ -347,7 +350,14 @@ pub proof fn recording_spares_others(before: Notebook, after: Notebook, record: 
   recording_adds_node(before, after, record, at)
 }
 
-pub proof fn recording_keeps_current(before: Notebook, after: Notebook, record: Version, at: Size) {
+// The two kinds of record that `using` may save leave what's current as it was. This is a step
+// toward `session.record`'s claims for rule 9.
+pub proof fn saving_first_or_outdated_record(
+  before: Notebook,
+  after: Notebook,
+  record: Version,
+  at: Size,
+) {
   require before.is_recording(record) and is_added(before, after, record, at)
   require record.content is :record(_, uses, replaces)
     and (replaces.size == 0 or not before.are_current(uses))
@@ -374,6 +384,6 @@ pub proof fn recording_keeps_current(before: Notebook, after: Notebook, record: 
   prove every other in 0..before.pages.size {
     rests_on_accepted(after.lineage.nodes, other) == rests_on_accepted(before.lineage.nodes, other)
   } by {
-    lineage.late_record_keeps_current(before.lineage, after.lineage, node, other)
+    lineage.first_or_outdated_keeps_current(before.lineage, after.lineage, node, other)
   }
 }

@@ -262,59 +262,3 @@ pub fn Notebook.disputed_records(self, name: Str) -> List<Size> {
     (@pages[at].version.value() else panic("a record has a number"), @pages[at].id)
   })
 }
-
-// The harm: an engineer trusts a number that rests on a record which was corrected, is disputed, or
-// was found from figures that have changed since.
-pub proof fn current_rests_on_sound_records(book: Notebook, top: Size, at: Size) {
-  require rests_on_accepted(book.lineage.nodes, top) and reaches(book.lineage.nodes, top, at)
-  claim at < book.pages.size
-    and if book.pages[at].version.content is :record(_, uses, _) {
-      (every other in 0..book.pages.size {
-        book.is_record_in_play(other, book.pages[at].version.name, uses) == (other == at)
-      }) and every id in uses { rests_on_accepted(book.lineage.nodes, book.place(id)) }
-    }
-
-  lineage.current_goes_down(book.lineage, top, at)
-  if book.pages[at].version.content is :record(_, uses, _) {
-    prove every other in 0..book.pages.size {
-      book.is_record_in_play(other, book.pages[at].version.name, uses) == (other == at)
-    } by {
-      records_are_rivals(book, at, other)
-    }
-
-    prove every i, id in uses { book.place(id) == book.lineage.nodes[at].uses[i] }
-  }
-}
-
-// The harm: a report on an old design pushes aside the number for today's. Whether it's saved here
-// or arrives from another laptop, a figure's current result stays current, and stays its latest.
-pub proof fn late_report_displaces_nothing(
-  before: Notebook,
-  after: Notebook,
-  report: Version,
-  at: Size,
-  current: Size,
-  name: Str,
-) {
-  require is_added(before, after, report, at)
-  require report.content is :record(_, uses, _) and any id in uses {
-    before.place(id) >= 0 and not rests_on_accepted(before.lineage.nodes, before.place(id))
-  }
-
-  require every other, page in before.pages {
-    other == at or after.pages[other].clock == page.clock
-  }
-
-  require before.is_latest(current, name) and rests_on_accepted(before.lineage.nodes, current)
-  claim after.is_latest(current, name) and rests_on_accepted(after.lineage.nodes, current)
-
-  late_report_keeps_current(before, after, report, at)
-  lineage.rests_through_uses(after.lineage, current)
-  prove every other in 0..after.pages.size {
-    if after.is_candidate(other, name) and rests_on_accepted(after.lineage.nodes, other) {
-      other != at
-        and before.is_candidate(other, name)
-        and rests_on_accepted(before.lineage.nodes, other)
-    }
-  }
-}

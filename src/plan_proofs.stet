@@ -79,31 +79,6 @@ pub proof fn next_step_gives_planned_number(
   }
 }
 
-pub proof fn next_is_reached(
-  book: Notebook,
-  steps: [Text],
-  at: Size,
-  now: Notebook,
-  next: Notebook,
-) {
-  require at < steps.size and is_reached(book, steps[..at], now)
-  require every name: Text {
-    identical(next.formula_of(name), now.formula_of(name))
-      and identical(
-        next.current_number(name),
-        if name == steps[at] {
-          now.recalculated_number(steps[at])
-        } else {
-          now.current_number(name)
-        },
-      )
-  }
-
-  claim is_reached(book, steps[..at + 1], next)
-
-  next_step_gives_planned_number(book, steps, at, now)
-}
-
 pub proof fn stays_current(book: Notebook, steps: [Text], name: Str) {
   require is_workable(book, steps) and steps.has(name)
   claim number_after(book, steps, name) is not none

@@ -171,7 +171,7 @@ fn record(edit machine: Machine, name: Str, value: F64, tested: Map<Text, Text>)
   at = machine.save(version)
   proof notebook.recording_spares_others(start, machine.running().book, record, at)
   proof if not tested.is_empty() {
-    notebook.recording_keeps_current(start, machine.running().book, record, at)
+    notebook.saving_first_or_outdated_record(start, machine.running().book, record, at)
   }
 
   line = describe_result(machine.running().book, name, at)
