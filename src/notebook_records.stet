@@ -120,6 +120,20 @@ pub spec fn Notebook.is_basis_of_report(
     and every i, source in sources { @was_tested(@place(uses[i + 1]), source, tested) }
 }
 
+// Whether a version is a record of this number for the name, on the versions of such a report.
+pub spec fn Notebook.is_record_of_report(
+  self,
+  version: Version,
+  name: Str,
+  value: F64,
+  tested: Map<Text, Text>,
+) -> Bool {
+  version.name == name
+    and version.content is :record(number, uses, _)
+    and identical(number, value)
+    and @is_basis_of_report(name, tested, uses)
+}
+
 // The versions that a new record of the name rests on. `tested` has a short id for some of its
 // sources, and the rest are those that a calculation would use.
 pub fn Notebook.basis(self, name: Str, tested: Map<Text, Text> = Map()) -> List<Id> {
@@ -165,16 +179,20 @@ pub fn Notebook.records_in_play(self, name: Str, uses: [Id]) -> List<Size> {
   @in_play(Subject { name, uses: uses.map(id => @position_of(id)) })
 }
 
-// The record that gives a name this number on these versions, in place of all that it has on them
-// now. It's none if it has just that number on them already.
-pub fn Notebook.recording(self, name: Str, value: F64, uses: [Id]) -> Version? {
-  proved require @is_basis(name, uses)
-  claim (result is none) == any at, page in @pages {
+// Whether the name's only record in play on these versions has this number.
+pub spec fn Notebook.records_as(self, name: Str, value: F64, uses: [Id]) -> Bool {
+  any at, page in @pages {
     @is_record_in_play(at, name, uses)
       and is_accepted(@lineage.nodes, at)
       and page.version.value() == value
   }
+}
 
+// The record that gives a name this number on these versions, in place of all that it has on them
+// now. It's none if it has just that number on them already.
+pub fn Notebook.recording(self, name: Str, value: F64, uses: [Id]) -> Version? {
+  proved require @is_basis(name, uses)
+  claim (result is none) == @records_as(name, value, uses)
   claim if result is some(version) {
     version.name == name
       and version.content is :record(number, own, _)
@@ -191,6 +209,29 @@ pub fn Notebook.recording(self, name: Str, value: F64, uses: [Id]) -> Version? {
 
 pub spec fn Notebook.are_current(self, ids: [Id]) -> Bool {
   every id in ids { rests_on_accepted(@lineage.nodes, @place(id)) }
+}
+
+// Whether a new record on these versions would replace one that rule 9 protects from it.
+pub spec fn Notebook.is_slip(self, name: Str, uses: [Id], is_late_report: Bool) -> Bool {
+  is_late_report == @are_current(uses)
+    and any at in 0..@pages.size { @is_record_in_play(at, name, uses) }
+}
+
+// Whether all that's current here is still current in `later`.
+pub spec fn Notebook.stays_current_in(self, later: Notebook) -> Bool {
+  every at in 0..@lineage.nodes.size {
+    if rests_on_accepted(@lineage.nodes, at) { rests_on_accepted(later.lineage.nodes, at) }
+  }
+}
+
+// Whether `later` has replaced nothing that's on current versions here, even in a dispute, or else
+// nothing that's on outdated ones.
+pub spec fn Notebook.is_spared_by(self, later: Notebook, on_current_versions: Bool) -> Bool {
+  every at, node in @lineage.nodes {
+    if on_current_versions == every used in node.uses { rests_on_accepted(@lineage.nodes, used) } {
+      is_replaced(later.lineage.nodes, at) == is_replaced(@lineage.nodes, at)
+    }
+  }
 }
 
 // Refuses a record that would replace others by a slip. A late report takes what it doesn't name as

@@ -1,5 +1,4 @@
 // Carries out a script's commands on a simulated network, and says what each one did.
-import ./lineage { is_accepted, is_replaced, rests_on_accepted }
 import ./machine { Machine }
 import ./network { Network, Traffic, keeps_saves }
 import ./notebook { Notebook, Obstacle }
@@ -47,8 +46,13 @@ fn define(edit machine: Machine, name: Str, definition: Definition) -> List<Text
   lines
 }
 
+// Whether a line begins with this result's number and label.
+spec fn describes(line: Str, book: Notebook, name: Str, at: Size) -> Bool {
+  line.starts_with("{name} = {report.content(book, at)}, {report.label_word(book, at)}")
+}
+
 fn describe_result(book: Notebook, name: Str, at: Size) -> Text {
-  claim result.starts_with("{name} = {report.content(book, at)}, {report.label_word(book, at)}")
+  claim describes(result, book, name, at)
 
   labelled = "{name} = {report.content(book, at)}, {book.label(at).name}"
   note = report.note(book, at)
@@ -62,10 +66,7 @@ fn calculate(edit machine: Machine, name: Str) -> Text {
 
   // The reply has the number and the label of the very result that it saved.
   claim if succeeds {
-    book = machine.running().book
-    any Machine.save returned page {
-      result.starts_with("{name} = {report.content(book, page)}, {report.label_word(book, page)}")
-    }
+    any Machine.save returned page { describes(result, machine.running().book, name, page) }
   }
 
   // From current operands it gives a current result, and leaves every other figure as it was.
@@ -94,71 +95,34 @@ fn calculate(edit machine: Machine, name: Str) -> Text {
 }
 
 fn record(edit machine: Machine, name: Str, value: F64, tested: Map<Text, Text>) -> List<Text> {
+  spec start = (old machine).running().book
+  spec is_late_report = not tested.is_empty()
+
   claim machine.keeps(old machine)
 
   // It saves the number that was given, on the versions that the report rests on.
-  claim before Machine.save(_, saved) {
-    saved.name == name
-      and saved.content is :record(number, basis, _)
-      and identical(number, value)
-      and (old machine).running().book.is_basis_of_report(name, tested, basis)
-  }
+  claim before Machine.save(_, saved) { start.is_record_of_report(saved, name, value, tested) }
 
-  // The harm: a late report pushes aside a number for today's design, whatever it names or forgets.
-  // All that was current stays so, and no record on current versions is replaced, even in a
-  // dispute.
-  claim if not tested.is_empty() {
-    before = (old machine).running().book.lineage.nodes
-    after = machine.running().book.lineage.nodes
-    every at, node in before {
-      (if rests_on_accepted(before, at) { rests_on_accepted(after, at) })
-        and if every used in node.uses { rests_on_accepted(before, used) } {
-          is_replaced(after, at) == is_replaced(before, at)
-        }
-    }
-  }
-
-  // The harm: the number for today's design overwrites an earlier design's test. A record that
-  // names no versions leaves in play every record that rests on an outdated one.
-  claim if tested.is_empty() {
-    before = (old machine).running().book.lineage.nodes
-    after = machine.running().book.lineage.nodes
-    every at, node in before {
-      if any used in node.uses { not rests_on_accepted(before, used) } {
-        is_replaced(after, at) == is_replaced(before, at)
-      }
-    }
-  }
+  // Rule 9. The harm: a late report pushes aside a number for today's design, whatever it names or
+  // forgets, or the number for today's design overwrites an earlier design's test.
+  claim start.is_spared_by(machine.running().book, on_current_versions: is_late_report)
+  claim if is_late_report { start.stays_current_in(machine.running().book) }
 
   // A first record is always taken, and so is a correction that's no such slip.
-  claim every Notebook.basis returned uses {
-    book = (old machine).running().book
-    if tested.is_empty() == book.are_current(uses)
-        or every at in 0..book.pages.size { not book.is_record_in_play(at, name, uses) } {
-      succeeds
-    }
-  }
+  claim every Notebook.basis returned uses { succeeds or start.is_slip(name, uses, is_late_report) }
 
-  // Repeating the only record in play on those versions changes nothing, so nothing goes stale.
+  // Rule 11. Repeating the accepted record on those versions changes nothing, so nothing goes
+  // stale.
   claim every Notebook.basis returned uses {
-    book = (old machine).running().book
-    every at, page in book.pages {
-      if book.is_record_in_play(at, name, uses)
-          and is_accepted(book.lineage.nodes, at)
-          and page.version.value() == value {
-        succeeds and result == ["unchanged"] and identical(machine, old machine)
-      }
+    if start.records_as(name, value, uses) {
+      succeeds and result == ["unchanged"] and identical(machine, old machine)
     }
   }
 
   // The reply has the number and the label of that very record, which may not be the latest.
   claim if succeeds and result != ["unchanged"] {
-    book = machine.running().book
     any Machine.save returned page {
-      result.size > 0
-        and result[0].starts_with(
-          "{name} = {report.content(book, page)}, {report.label_word(book, page)}"
-        )
+      result.size > 0 and describes(result[0], machine.running().book, name, page)
     }
   }
 
@@ -166,7 +130,6 @@ fn record(edit machine: Machine, name: Str, value: F64, tested: Map<Text, Text>)
   version = machine.running().book.recording(name, value, uses) else return ["unchanged"]
   machine.running().book.refuse_record_slip(version, is_late_report: not tested.is_empty())
   was_disputed = version.content is :record(_, _, replaces) and replaces.size > 1
-  spec start = machine.running().book
   spec record = version
   at = machine.save(version)
   proof notebook.recording_spares_others(start, machine.running().book, record, at)
