@@ -4,6 +4,7 @@
 // and so had all that used it or replaced it. To find those ids, the script is run again as they
 // ran it. That happens only for a late report, and only as far as its line. It happens even if the
 // report's id is one of today's, since an old id may have the same digits.
+import ./entering
 import ./machine { Machine }
 import ./network { Network }
 import ./notebook { Notebook, Obstacle }
@@ -60,15 +61,10 @@ fn execute_as_before(edit network: Network, command: Command) {
     :act(_, :status | :history(_)) => {}  // These save nothing.
     :act(laptop, _) if not network.machines[laptop].is_running() => {}
     :act(laptop, :define(name, definition)) => {
-      edit machine = network.machines[laptop]
-      version = machine.running().book.redefinition(name, definition) else return
-      machine.save(version)
+      _ = entering.define(edit network.machines[laptop], name, definition, slips: :save)
     }
     :act(laptop, :record(name, value, tested)) => {
-      edit machine = network.machines[laptop]
-      uses = machine.running().book.basis(name, tested)
-      version = machine.running().book.recording(name, value, uses) else return
-      machine.save(version)
+      _ = entering.record(edit network.machines[laptop], name, value, tested, slips: :save)
     }
     else => _ = session.execute(edit network, command)
   }

@@ -1,4 +1,5 @@
 // Carries out a script's commands on a simulated network, and says what each one did.
+import ./entering
 import ./machine { Machine }
 import ./network { Network, Traffic, keeps_saves }
 import ./notebook { Notebook, Obstacle }
@@ -34,15 +35,12 @@ fn define(edit machine: Machine, name: Str, definition: Definition) -> List<Text
     succeeds and result.size > 0 and result[0] == "{name} is no longer external"
   }
 
-  was_disputed = machine.running().book.definitions_in_play(name).size > 1
-  version = machine.running().book.redefinition(name, definition) else return ["unchanged"]
-  machine.running().book.refuse_input_slip(name, definition)
-  is_no_longer_external = machine.running().book.ends_external(name, definition)
-  machine.save(version)
+  entered = entering.define(edit machine, name, definition, slips: :refuse)
+  if not entered.is_new { return ["unchanged"] }
 
   var lines = List<Text>()
-  if is_no_longer_external { lines.push("{name} is no longer external") }
-  if was_disputed { lines.push(settled(name)) }
+  if entered.ends_external { lines.push("{name} is no longer external") }
+  if entered.settles_dispute { lines.push(settled(name)) }
   lines
 }
 
@@ -126,19 +124,11 @@ fn record(edit machine: Machine, name: Str, value: F64, tested: Map<Text, Text>)
     }
   }
 
-  uses = machine.running().book.basis(name, tested)
-  version = machine.running().book.recording(name, value, uses) else return ["unchanged"]
-  machine.running().book.refuse_record_slip(version, is_late_report: not tested.is_empty())
-  was_disputed = version.content is :record(_, _, replaces) and replaces.size > 1
-  spec record = version
-  at = machine.save(version)
-  proof notebook.recording_spares_others(start, machine.running().book, record, at)
-  proof if not tested.is_empty() {
-    notebook.saving_first_or_outdated_record(start, machine.running().book, record, at)
-  }
+  entered = entering.record(edit machine, name, value, tested, slips: :refuse)
+  if not entered.is_new { return ["unchanged"] }
 
-  line = describe_result(machine.running().book, name, at)
-  if was_disputed { [line, settled(name)] } else { [line] }
+  line = describe_result(machine.running().book, name, entered.at)
+  if entered.settles_dispute { [line, settled(name)] } else { [line] }
 }
 
 fn recalculate(edit machine: Machine) -> List<Text> {

@@ -56,6 +56,11 @@ pub fn Version.id(self) -> Id { Id { hash: sha256.sha256(bytes.encode(self)) } }
 // Whether it's a result, either calculated or recorded.
 pub fn Version.is_result(self) -> Bool { @content is :result(_, _) | :record(_, _, _) }
 
+// Whether it replaces several versions, which were the sides of a dispute.
+pub fn Version.settles_dispute(self) -> Bool {
+  @content is :definition(_, replaces) | :record(_, _, replaces) and replaces.size > 1
+}
+
 // The number of an input or a result. A formula has none.
 pub fn Version.value(self) -> F64? {
   match @content {
