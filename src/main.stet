@@ -8,6 +8,7 @@ import system
 import ./network { Network }
 import ./old_ids { OldIds }
 import ./script { Line }
+import ./session
 
 // Simulates laptops that share design inputs and results, and labels each result current, stale or
 // mixed. README.md lists a script's commands.
@@ -18,12 +19,24 @@ data Options {
 
 Options is cli.Cli { file as "SCRIPT", seed as "--seed N" }
 
+// Carries out a line. The old ids only change what a late report names, and watch the rest.
+pub fn run_line(edit network: Network, edit old_ids: OldIds, edit line: Line) -> List<Text> {
+  old_ids.update_report(edit line, network)
+  answer = session.execute(edit network, line.command) catch refusal {
+    old_ids.follow(line, entered: none)
+    fail refusal
+  }
+
+  old_ids.follow(line, answer.entered)
+  take answer.lines
+}
+
 // Runs every line, even after one is refused, and returns the numbers of those that were.
-fn run(script_text: Str, lines: [Line], seed: Int) -> List<Int> {
+fn run(script_text: Str, take lines: List<Line>, seed: Int) -> List<Int> {
   var network = Network(seed), old_ids = OldIds(script_text, lines, seed), refused = List<Int>()
-  for line in lines {
+  for edit line in lines {
     Console.print("> {printf.replace_control_chars(line.text)}")
-    output = old_ids.execute(edit network, line) catch refusal {
+    output = run_line(edit network, edit old_ids, edit line) catch refusal {
       refused.push(line.number)
       ["refused: {refusal.reason}"]
     }

@@ -9,7 +9,7 @@ import ./machine { Machine }
 import ./network { Network }
 import ./notebook { Notebook, Obstacle }
 import ./report
-import ./script { Action, Command, Line }
+import ./script { Command, Line }
 import ./session { Refusal }
 import ./versions { Id, Version, round_entered }
 
@@ -46,6 +46,8 @@ pub type OldIds {
 }
 
 pub fn OldIds.new(script_text: Str, rounded_lines: [Line], seed: Int) -> OldIds {
+  from script_text
+
   last = rounded_lines.last_where(line => {
     line.command is :act(_, :record(_, _, tested)) and not tested.is_empty()
   })
@@ -148,44 +150,22 @@ fn OldIds.present_id(
   }
 }
 
-// The version that an entry found in place, when its answer was `unchanged`.
-fn repeated(book: Notebook, action: Action) -> Size {
-  match action {
-    :define(name, _) => book.accepted(name)
-    :record(name, _, tested) => book.records_in_play(name, book.basis(name, tested))[0]
-    else => panic("this is an entry")
+// Gives a late report today's ids in place of any old ones, where its laptop has the versions that
+// they now stand for. Call it just before the line is carried out.
+pub fn OldIds.update_report(edit self, edit line: Line, network: Network) fails Refusal {
+  number = line.number
+  if @may_differ
+      and edit line.command is :act(laptop, :record(_, _, tested))
+      and network.machines[laptop].laptop is some(running) {
+    for figure, edit id in tested { id = @present_id(number, running.book, figure, id) }
   }
 }
 
-// Carries out a line. A late report has its old ids brought up to date first, where the laptop has
-// the versions that they now stand for.
-pub fn OldIds.execute(edit self, edit network: Network, line: Line) -> List<Text> fails Refusal {
-  if line.number > @last_report { return session.execute(edit network, line.command) }
-  :act(laptop, :define(_, _) | :record(_, _, _)) =
-    line.command else return session.execute(edit network, line.command)
+// Notes what a line has entered today. For an input, a formula or a record, none means a refusal.
+pub fn OldIds.follow(edit self, line: Line, entered: Id?) {
+  if line.number > @last_report { return }
+  if line.command is not :act(_, :define(_, _) | :record(_, _, _)) { return }
 
-  var command = copy line.command
-  if @may_differ
-      and edit command is :act(_, :record(_, _, tested))
-      and network.machines[laptop].laptop is some(running) {
-    for figure, edit id in tested { id = @present_id(line.number, running.book, figure, id) }
-  }
-
-  known = saved_count(network.machines[laptop])
-  output = session.execute(edit network, command) catch refusal {
-    @may_differ = true
-    fail refusal
-  }
-
-  if line.is_rounded { @may_differ = true }
-  :act(_, action) = command else panic("this is an entry")
-  book = network.machines[laptop].running().book
-  at = if saved_count(network.machines[laptop]) > known {
-    book.pages.size - 1
-  } else {
-    repeated(book, action) catch _ { panic("the entry wasn't refused") }
-  }
-
-  @entered[line.number] = book.pages[at].id
-  output
+  if line.is_rounded or entered is none { @may_differ = true }
+  if entered is some(id) { @entered[line.number] = id }
 }

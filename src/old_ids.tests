@@ -1,6 +1,7 @@
 // Tries the old ids of random scripts. The ids that earlier releases really printed are in
 // src/topics/ids.tests.
 import random
+import ./main { run_line }
 
 // What an engineer can type. & stands for the step's position, and $ for the next.
 table Typed  | text: Str {
@@ -75,16 +76,16 @@ fn check_until_tie(steps: [Step]) -> Bool {
     // Only the old run would save a slip, so that line is left out.
     _ = session.execute(edit network, line.command) catch refusal {
       if refusal.reason.contains("already has a record") { continue }
-      []
+      session.Answer {}
     }
 
     text.add("{line.text}\n")
   }
 
-  lines = script.parse(text)
+  var lines = script.parse(text)
   var old_ids = OldIds(text, lines, 1), today = Network(1)
-  for line in lines {
-    _ = old_ids.execute(edit today, line) catch _ { continue }
+  for edit line in lines {
+    _ = run_line(edit today, edit old_ids, edit line) catch _ { continue }
   }
 
   old_ids.run_up_to(lines[lines.size - 1].number)
@@ -187,7 +188,7 @@ fn old_saves(text: Str) -> List<List<Version>> {
 }
 
 // The version that a line which wasn't refused has entered, or found there already.
-fn version_entered(before: Notebook, after: Notebook, action: Action) -> Version? {
+fn version_entered(before: Notebook, after: Notebook, action: script.Action) -> Version? {
   match action {
     :define(name, _) => after.pages[after.accepted(name)].version
     :record(name, _, tested) => {
@@ -244,12 +245,12 @@ fn check_old_ids(steps: [Step]) -> Int {
     text.add("\na: record x{index} = 1 using {number.name} {number.id().short()}")
   }
 
-  lines = script.parse(text)
+  var lines = script.parse(text)
   var network = Network(1), old_ids = OldIds(text, lines, 1)
   var entered = Map<Int, Version>()
-  for index, line in lines {
+  for index, edit line in lines {
     before = copy network
-    _ = old_ids.execute(edit network, line) catch _ { continue }
+    _ = run_line(edit network, edit old_ids, edit line) catch _ { continue }
     :act(laptop, action) = line.command else continue
     if index >= saves.size { continue }
 

@@ -6,14 +6,22 @@ import ./notebook { Notebook, Obstacle }
 import ./plan { Plan, number_after }
 import ./report
 import ./script { Action, Command, Event }
-import ./versions { Definition }
+import ./versions { Definition, Id }
 
 // The command couldn't be done, and changed nothing.
 pub data Refusal { reason: Text }
 
+pub fn Refusal.of(obstacle: Obstacle) -> Refusal { Refusal { reason: report.obstacle(obstacle) } }
+
+// What a command did.
+pub data Answer {
+  lines: List<Text> = [],
+  entered: Id? = none,  // the input, formula or record that it saved, or found in place
+}
+
 fn settled(name: Str) -> Text { "this settles the dispute over {name}" }
 
-fn define(edit machine: Machine, name: Str, definition: Definition) -> List<Text> {
+fn define(edit machine: Machine, name: Str, definition: Definition) -> Answer {
   // Whatever dispute there was, the figure is now just what was entered. The `if` leaves out a
   // NaN, which no script can enter.
   claim if succeeds and definition == definition {
@@ -22,7 +30,7 @@ fn define(edit machine: Machine, name: Str, definition: Definition) -> List<Text
 
   // Entering what it already is changes nothing on the laptop, so nothing goes stale.
   claim if (old machine).running().book.defines_as(name, definition) {
-    succeeds and result == ["unchanged"] and identical(machine, old machine)
+    succeeds and result.lines == ["unchanged"] and identical(machine, old machine)
   }
 
   // The harm: a plain number takes a tank test's place, and no later change asks for another.
@@ -32,16 +40,15 @@ fn define(edit machine: Machine, name: Str, definition: Definition) -> List<Text
   // Whoever makes a figure stop being external is told so first.
   claim if (old machine).running().book.has_external_in_play(name)
       and not machine.running().book.has_external_in_play(name) {
-    succeeds and result.size > 0 and result[0] == "{name} is no longer external"
+    succeeds and result.lines.size > 0 and result.lines[0] == "{name} is no longer external"
   }
 
   entered = entering.define(edit machine, name, definition, slips: :refuse)
-  if not entered.is_new { return ["unchanged"] }
-
   var lines = List<Text>()
+  if not entered.is_new { lines.push("unchanged") }
   if entered.ends_external { lines.push("{name} is no longer external") }
   if entered.settles_dispute { lines.push(settled(name)) }
-  lines
+  Answer { lines, entered: machine.running().book.pages[entered.at].id }
 }
 
 // Whether a line begins with this result's number and label.
@@ -92,7 +99,7 @@ fn calculate(edit machine: Machine, name: Str) -> Text {
   describe_result(machine.running().book, name, at)
 }
 
-fn record(edit machine: Machine, name: Str, value: F64, tested: Map<Text, Text>) -> List<Text> {
+fn record(edit machine: Machine, name: Str, value: F64, tested: Map<Text, Text>) -> Answer {
   spec start = (old machine).running().book
   spec is_late_report = not tested.is_empty()
 
@@ -113,22 +120,24 @@ fn record(edit machine: Machine, name: Str, value: F64, tested: Map<Text, Text>)
   // stale.
   claim every Notebook.basis returned uses {
     if start.records_as(name, value, uses) {
-      succeeds and result == ["unchanged"] and identical(machine, old machine)
+      succeeds and result.lines == ["unchanged"] and identical(machine, old machine)
     }
   }
 
   // The reply has the number and the label of that very record, which may not be the latest.
-  claim if succeeds and result != ["unchanged"] {
+  claim if succeeds and result.lines != ["unchanged"] {
     any Machine.save returned page {
-      result.size > 0 and describes(result[0], machine.running().book, name, page)
+      result.lines.size > 0 and describes(result.lines[0], machine.running().book, name, page)
     }
   }
 
   entered = entering.record(edit machine, name, value, tested, slips: :refuse)
-  if not entered.is_new { return ["unchanged"] }
-
-  line = describe_result(machine.running().book, name, entered.at)
-  if entered.settles_dispute { [line, settled(name)] } else { [line] }
+  book = machine.running().book
+  var lines: List<Text> = [
+    if entered.is_new { describe_result(book, name, entered.at) } else { "unchanged" },
+  ]
+  if entered.settles_dispute { lines.push(settled(name)) }
+  Answer { lines, entered: book.pages[entered.at].id }
 }
 
 fn recalculate(edit machine: Machine) -> List<Text> {
@@ -171,17 +180,17 @@ fn refuse_if_down(machine: Machine) {
   }
 }
 
-fn act(edit machine: Machine, action: Action) -> List<Text> {
+fn act(edit machine: Machine, action: Action) -> Answer {
   claim machine.keeps(old machine)
 
   refuse_if_down(machine)
   match action {
     :define(name, definition) => define(edit machine, name, definition)
-    :calc(name) => [calculate(edit machine, name)]
+    :calc(name) => Answer { lines: [calculate(edit machine, name)] }
     :record(name, value, tested) => record(edit machine, name, value, tested)
-    :recalc => recalculate(edit machine)
-    :status => report.status(machine.running().book)
-    :history(name) => report.history(machine.running().book, name)
+    :recalc => Answer { lines: recalculate(edit machine) }
+    :status => Answer { lines: report.status(machine.running().book) }
+    :history(name) => Answer { lines: report.history(machine.running().book, name) }
   }
 }
 
@@ -219,8 +228,7 @@ fn sync(edit network: Network, named: [Size]) -> List<Text> {
   ["{names} caught up in {describe_traffic(traffic)}"]
 }
 
-// Returns the lines to show.
-pub fn execute(edit network: Network, command: Command) -> List<Text> fails Refusal {
+pub fn execute(edit network: Network, command: Command) -> Answer fails Refusal {
   // No command, and no fault of the network, loses anything that any laptop has saved.
   claim keeps_saves(old network.machines, network.machines)
 
@@ -228,12 +236,12 @@ pub fn execute(edit network: Network, command: Command) -> List<Text> fails Refu
     :add_laptops(names) => for name in names { network.machines.push(Machine(name)) }
     :set_faults(faults) => network.faults = faults
     :event(laptop, event) => apply_event(edit network, laptop, event)
-    :run(ticks) => return [describe_traffic(network.run(ticks))]
-    :sync(laptops) => return sync(edit network, laptops)
+    :run(ticks) => return Answer { lines: [describe_traffic(network.run(ticks))] }
+    :sync(laptops) => return Answer { lines: sync(edit network, laptops) }
     :act(laptop, action) => return act(edit network.machines[laptop], action) catch Obstacle(e) {
-      fail Refusal { reason: report.obstacle(e) }
+      fail Refusal.of(e)
     }
   }
 
-  []
+  Answer {}
 }

@@ -63,7 +63,7 @@ fn Trial.any_form(edit self, number: Int) -> Text {
 }
 
 fn Trial.answer(edit self, command: Command) -> List<Text> {
-  execute(edit @network, command) catch refusal { ["refused: {refusal.reason}"] }
+  execute(edit @network, command).lines catch refusal { ["refused: {refusal.reason}"] }
 }
 
 fn Trial.define(edit self, laptop: Size, name: Str, meaning: Meaning) {
@@ -163,7 +163,7 @@ fn Trial.calc(edit self, laptop: Size, name: Str) {
     return
   }
 
-  said = execute(edit @network, :act(laptop, :calc(name)))
+  said = execute(edit @network, :act(laptop, :calc(name))).lines
   @expect_save(laptop, item)
   if item.links.size > 4 { @cases_seen.add("a result has four operands or more") }
 
@@ -282,7 +282,7 @@ fn Trial.record_any(edit self, laptop: Size, other: Size, figure: Size) {
 // Follows the plan by hand, and checks that `recalc` would have saved and said the same.
 fn Trial.follow_plan(edit self, laptop: Size) {
   var twin = copy @network
-  said = execute(edit twin, :act(laptop, :recalc))
+  said = execute(edit twin, :act(laptop, :recalc)).lines
 
   var lines = List<Text>()
   for name in plan.of(@book(laptop)).ready {
@@ -329,7 +329,7 @@ fn Trial.exchange(edit self, command: Command) {
 }
 
 fn Trial.printed(edit self, laptop: Size, action: Action) -> List<Text> {
-  execute(edit @network, :act(laptop, action)).map(line => line.words().list().join(" "))
+  execute(edit @network, :act(laptop, action)).lines.map(line => line.words().list().join(" "))
 }
 
 // What a status should end with. The plan's order is the program's to choose, and is checked by
