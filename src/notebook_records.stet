@@ -80,7 +80,19 @@ pub spec fn Notebook.is_called(self, at: Int, name: Str, short_id: Str) -> Bool 
   }
 }
 
-// The input or result that a report names. Two may share a short id, and then it doesn't guess.
+// The name's inputs and results, oldest first.
+pub fn Notebook.numbers_of(self, name: Str) -> List<Size> {
+  @history(name).filter(at => @pages[at].version.value() is not none)
+}
+
+// The one number that a report names, given all that its id fits. If two fit, it doesn't guess.
+pub fn only_fit(fits: [Size], name: Str, short_id: Str) -> Size {
+  at = fits.first() else fail Obstacle { name, problem: :no_number(short_id) }
+  if fits.any(other => other != at) { fail Obstacle { name, problem: :ambiguous_number(short_id) } }
+  at
+}
+
+// The input or result that a report names by today's id.
 pub fn Notebook.number_called(self, name: Str, short_id: Str) -> Size {
   claim if succeeds {
     @is_called(result, name, short_id)
@@ -88,14 +100,7 @@ pub fn Notebook.number_called(self, name: Str, short_id: Str) -> Size {
     every at in 0..@pages.size { not @is_called(at, name, short_id) }
   }
 
-  found = @history(name)
-    .filter(at => @pages[at].version.value() is not none and @pages[at].id.short() == short_id)
-  at = found.first() else fail Obstacle { name, problem: :no_number(short_id) }
-  if found.any(other => other != at) {
-    fail Obstacle { name, problem: :ambiguous_number(short_id) }
-  }
-
-  at
+  only_fit(@numbers_of(name).filter(at => @pages[at].id.short() == short_id), name, short_id)
 }
 
 // Whether a report that names these versions was found from this page's number for the source.

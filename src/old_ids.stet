@@ -7,8 +7,7 @@
 import ./entering
 import ./machine { Machine }
 import ./network { Network }
-import ./notebook { Notebook, Obstacle }
-import ./report
+import ./notebook { Notebook }
 import ./script { Command, Line }
 import ./session { Refusal }
 import ./versions { Id, Version, round_entered }
@@ -118,21 +117,21 @@ fn OldIds.is_same_work(self, old_id: Id, book: Notebook, top: Size, likeness: Li
   true
 }
 
-// Today's short id for the number that a report on this line names, by an old id or by today's. If
-// that could be either of two numbers, it doesn't guess.
-fn OldIds.present_id(
+// The figure's numbers that an id on this line fits, as an old id or as today's. It's empty if the
+// old ids have nothing to add.
+fn OldIds.fits(
   edit self,
   line_number: Int,
   book: Notebook,
   figure: Str,
   short_id: Str,
-) -> Text {
-  numbers = book.history(figure).filter(at => book.pages[at].version.value() is not none)
+) -> List<Size> {
+  numbers = book.numbers_of(figure)
   var found = numbers.filter(at => book.pages[at].id.short() == short_id)
-  if found == numbers { return short_id }  // There's no other number that it could name.
+  if found == numbers { return [] }  // There's no other number that it could name.
 
   @run_up_to(line_number)
-  old_ids = @by_short_id.get(short_id) else return short_id
+  old_ids = @by_short_id.get(short_id) else return []
   for id in old_ids {
     if found.any(at => book.pages[at].id == id) { continue }
     successor = numbers.first_where(at => @is_same_work(id, book, at, :same_line))
@@ -141,23 +140,23 @@ fn OldIds.present_id(
     found.push_unique(successor)
   }
 
-  match found {
-    [] => short_id
-    [only] => book.pages[only].id.short()
-    else => fail Refusal {
-      reason: report.obstacle(Obstacle { name: figure, problem: :ambiguous_number(short_id) }),
-    }
-  }
+  found
 }
 
 // Gives a late report today's ids in place of any old ones, where its laptop has the versions that
 // they now stand for. Call it just before the line is carried out.
 pub fn OldIds.update_report(edit self, edit line: Line, network: Network) fails Refusal {
-  number = line.number
-  if @may_differ
-      and edit line.command is :act(laptop, :record(_, _, tested))
-      and network.machines[laptop].laptop is some(running) {
-    for figure, edit id in tested { id = @present_id(number, running.book, figure, id) }
+  if not @may_differ { return }
+
+  line_number = line.number
+  :act(laptop, :record(_, _, tested)) = edit line.command else return
+  some(running) = network.machines[laptop].laptop else return
+  for figure, edit id in tested {
+    fits = @fits(line_number, running.book, figure, id)
+    if fits.is_empty() { continue }
+
+    at = notebook.only_fit(fits, figure, id) catch obstacle { fail Refusal.of(obstacle) }
+    id = running.book.pages[at].id.short()
   }
 }
 

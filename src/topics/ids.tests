@@ -153,6 +153,16 @@ test "an old id that's also today's id for another number names neither" with sc
   })
 }
 
+test "an old id that fits two numbers is refused before the rest of its report is looked at"
+    with scenarios {
+  start = "a: V = 58001 / 7\nb: V = 21332\nb: RT = external(V)\nsync\n"
+  report = each("V = 1 using V 33326660", "RT = 671 using S 0123abcd, V 33326660")
+  with_tool(() => {
+    expect last_output("{start}b: record {report}")
+      == "refused: V has more than one number 33326660"
+  })
+}
+
 test "an id names one number until a sync brings another that it used to name" with scenarios {
   transcript = """
     > laptops a b
