@@ -130,7 +130,7 @@ pub fn Lineage.rivalries(self, among: [Size]) -> List<List<Size>> {
 }
 
 // The results that reach two of these nodes.
-fn Reach.of_two(self, rivals: [Size]) -> u64 {
+pub fn Reach.of_two(self, rivals: [Size]) -> u64 {
   claim every k in 0..64 { has_bit(result, k) == @has_two(rivals, k) }
 
   var once: u64 = 0, twice: u64 = 0
@@ -152,7 +152,7 @@ fn Reach.of_two(self, rivals: [Size]) -> u64 {
   twice
 }
 
-spec fn Reach.has_two(self, rivals: [Size], k: Int) -> Bool {
+pub spec fn Reach.has_two(self, rivals: [Size], k: Int) -> Bool {
   any j in 0..rivals.size {
     @has(rivals[j], k) and any i in 0..j { @has(rivals[i], k) }
   }

@@ -1,15 +1,13 @@
 // What a notebook says, in words for an engineer.
 import printf
 import unicode
+import ./blame { Blame, Fault, Names }
 import ./lineage { Label, is_definition_in_play, reaches_two_versions, rests_on_accepted }
 import ./notebook { Notebook, Obstacle }
 import ./plan { Plan }
 
 // Calculated results are shown rounded, and saved and passed on in full.
 const significant_digits = 6
-
-// A note on a label names this many figures, and counts the rest.
-const max_names_in_note = 3
 
 // An input or a record as it was saved, a formula, or a result's number.
 pub fn content(book: Notebook, at: Size) -> Text {
@@ -44,109 +42,31 @@ pub fn obstacle(obstacle: Obstacle) -> Text {
   }
 }
 
-// Some figures for a note.
-type Names { first: List<Str> = [], count: Size = 0 }
-
-fn Names.text(self) -> Text {
-  first = @first.join(", ")
-  if @count > @first.size { "{first} and {@count - @first.size} more" } else { first }
+table fault_words(fault: Fault) -> Str {
+  :mixed    => "different versions of"
+  :disputed => "a dispute over"
+  :changed  => "a change to"
 }
 
-// What can be wrong with a figure beneath a result, from the worst down.
-table Fault | words: Str {
-  mixed     | "different versions of"
-  disputed  | "a dispute over"
-  changed   | "a change to"
-}
-
-// What's wrong with this definition or record itself, whatever it rests on.
-fn own_fault(book: Notebook, at: Size) -> Fault? {
-  node = book.lineage.nodes[at]
-  in_play = book.lineage.in_play_for(node.subject())
-  if in_play == [at] { return none }
-
-  // Any definition of a disputed figure is blamed on the dispute, but a replaced record isn't.
-  if in_play.size > 1 and (node.is_definition() or in_play.has(at)) { :disputed } else { :changed }
-}
-
-// A version that may keep a result from being current, by its own fault or by meeting a rival.
-type Suspect { at: Size, name: Str, rivalry: Size, fault: Fault? }
-
-// Those beneath these results, sorted by name, with rivals side by side.
-fn suspects(book: Notebook, results: [Size]) -> List<Suspect> {
-  var found = List<Suspect>()
-  for rivalry, rivals in book.lineage.rivalries(book.lineage.beneath(results)) {
-    for at in rivals {
-      name = book.lineage.nodes[at].name[..]
-      found.push(Suspect { at, name, rivalry, fault: own_fault(book, at) })
-    }
+fn names_text(names: Names) -> Text {
+  first = names.first.join(", ")
+  if names.count > names.first.size {
+    "{first} and {names.count - names.first.size} more"
+  } else {
+    first
   }
-
-  found.sort_by(suspect => suspect.name)
-  found
 }
 
-// For each fault, the results of a batch that find it in this figure, as a bit for each.
-type Culprit { name: Str, found_by: [u64; 3] = [0; 3] }
-
-// `reached_by` takes a position in `suspects`, and gives the results that reach that one.
-fn culprits(suspects: [Suspect], reached_by: fn(Size) -> u64) -> List<Culprit> {
-  var found = List<Culprit>(), rivalry: Size? = none, reached_rival: u64 = 0
-  for index, suspect in suspects {
-    reached = reached_by(index)
-    if reached == 0 { continue }
-    if found.last()?.name != suspect.name { found.push(Culprit { name: suspect.name }) }
-    if rivalry != suspect.rivalry { reached_rival = 0 }
-
-    edit found_by = found[found.size - 1].found_by
-    found_by[Int(Fault.mixed)] |= reached & reached_rival
-    if suspect.fault is some(fault) { found_by[Int(fault)] |= reached }
-    rivalry = suspect.rivalry
-    reached_rival |= reached
-  }
-
-  found
-}
-
-// The note of each result in a batch, which names each figure for the worst of its faults.
-fn batch_notes(culprits: [Culprit], result_count: Size) -> List<Text> {
-  // Neighbors such as a list of weights are mostly alike, and are then counted together.
-  runs = culprits.chunks_by(culprit => culprit.found_by)
-  List.filled_by(result_count, k => {
-    var blamed = Fault.all.map(_ => Names {})
-    for run in runs {
-      worst = run[0].found_by.find_where(word => word & lineage.bit(k) != 0) else continue
-      edit names = blamed[worst]
-      for culprit in run.first_items(max_names_in_note - names.first.size) {
-        names.first.push(culprit.name)
-      }
-
-      names.count += run.size
-    }
-
-    Fault.all
-      .filter(fault => blamed[Int(fault)].count > 0)
-      .map(fault => "{fault.words} {blamed[Int(fault)].text()}")
-      .join("; ")
-  })
+fn blame_text(blamed: Blame) -> Text {
+  Fault.all
+    .filter(fault => blamed.names(fault).count > 0)
+    .map(fault => "{fault_words(fault)} {names_text(blamed.names(fault))}")
+    .join("; ")
 }
 
 // Names the figures that keep a result from being current.
 pub fn note(book: Notebook, at: Size) -> Text {
-  if book.lineage.is_current(at) { return "" }
-  batch_notes(culprits(suspects(book, [at]), _ => lineage.bit(0)), 1)[0]
-}
-
-// The same for many results, which is much quicker than taking them one at a time.
-fn notes(book: Notebook, results: [Size]) -> List<Text> {
-  beneath = suspects(book, results)
-
-  // Every batch reads these, so they're kept compact.
-  positions = beneath.map(suspect => suspect.at)
-  results.chunks(lineage.batch_size).list().flat_map(batch => {
-    reach = book.lineage.reach(batch)
-    batch_notes(culprits(beneath, index => reach.of(positions[index])), batch.size)
-  })
+  if book.lineage.is_current(at) { "" } else { blame_text(blame.of_result(book.lineage, at)) }
 }
 
 // The word for a result. Being mixed comes before whatever else is wrong with it.
@@ -203,17 +123,17 @@ fn verdicts(book: Notebook, names: [Text]) -> Map<Size, Verdict> {
 
   labels = book.lineage.labels(results)
   var found = Map<Size, Verdict>()
-  for index, note in take notes(book, results) {
+  for index, blamed in blame.of_results(book.lineage, results) {
     invariant are_right(book, found)
 
-    found[results[index]] = Verdict { label: labels[index], note }
+    found[results[index]] = Verdict { label: labels[index], note: blame_text(blamed) }
   }
 
   found
 }
 
-fn status_row(book: Notebook, name: Str, verdicts: Map<Size, Verdict>) -> List<Text> {
-  proved require are_right(book, verdicts)
+fn status_row(book: Notebook, name: Str, not_current: Map<Size, Verdict>) -> List<Text> {
+  proved require are_right(book, not_current)
   claim is_status_row(book, result) and result[0] == name
 
   if not book.disputed_records(name).is_empty() { return [name, "-", "disputed"] }
@@ -222,7 +142,10 @@ fn status_row(book: Notebook, name: Str, verdicts: Map<Size, Verdict>) -> List<T
   has_formula = in_play.any(at => book.definition_at(at) is :formula(_) | :external(_))
   prove has_formula == has_formula_in_play(book, name)
   if has_formula and book.latest_result(name) is some(at) {
-    verdict = verdicts.get(at) else Verdict { label: book.label(at), note: note(book, at) }
+    if book.lineage.is_current(at) { return [name, content(book, at), book.label(at).name, ""] }
+
+    verdict =
+      not_current.get(at) else panic("each result that's shown and isn't current has a verdict")
     return [name, content(book, at), verdict.label.name, verdict.note]
   }
 
