@@ -17,8 +17,10 @@ pub data Entered {
 
 pub fn define(edit machine: Machine, name: Str, definition: Definition, slips: Slips) -> Entered {
   book = machine.running().book
-  version = book.redefinition(name, definition)
-    else return Entered { at: book.definitions_in_play(name)[0], is_new: false }
+  version = match book.redefinition(name, definition) {
+    :unchanged(found) => return Entered { at: found, is_new: false }
+    :new(made) => made
+  }
 
   if slips is :refuse { book.refuse_input_slip(name, definition) }
   settles_dispute = version.settles_dispute()
@@ -35,9 +37,10 @@ pub fn record(
   slips: Slips,
 ) -> Entered {
   book = machine.running().book
-  uses = book.basis(name, tested)
-  version = book.recording(name, value, uses)
-    else return Entered { at: book.records_in_play(name, uses)[0], is_new: false }
+  version = match book.recording(name, value, book.basis(name, tested)) {
+    :unchanged(found) => return Entered { at: found, is_new: false }
+    :new(made) => made
+  }
 
   if slips is :refuse {
     book.refuse_record_slip(version, is_late_report: not tested.is_empty())

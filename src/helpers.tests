@@ -11,7 +11,7 @@ pub fn definition(text: Str) -> Definition {
 }
 
 pub fn enter(edit book: Notebook, name: Str, text: Str, author: Str = "minji") {
-  version = book.redefinition(name, definition(text)) else return
+  :new(version) = book.redefinition(name, definition(text)) else return
   book.add(version, author, book.pages.size)
 }
 
@@ -28,7 +28,7 @@ pub fn calculate(edit book: Notebook, name: Str, author: Str = "minji") {
 }
 
 pub fn record(edit book: Notebook, name: Str, value: F64, author: Str = "minji") {
-  version = book.recording(name, value, book.basis(name)) else return
+  :new(version) = book.recording(name, value, book.basis(name)) else return
   book.add(version, author, book.pages.size)
 }
 

@@ -1,7 +1,7 @@
 import ./helpers { definition }
 
 fn Laptop.enter(edit self, name: Str, text: Str) {
-  if @book.redefinition(name, definition(text)) is some(version) { @save(version) }
+  if @book.redefinition(name, definition(text)) is :new(version) { @save(version) }
 }
 
 fn Laptop.calculate(edit self, name: Str) { @save(@book.calculation(name)) }

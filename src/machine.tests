@@ -1,7 +1,7 @@
 import ./helpers { definition }
 
 fn Machine.enter(edit self, name: Str, text: Str) {
-  if @running().book.redefinition(name, definition(text)) is some(version) { @save(version) }
+  if @running().book.redefinition(name, definition(text)) is :new(version) { @save(version) }
 }
 
 fn Machine.reply_to(edit self, asker: Machine) -> Message? {

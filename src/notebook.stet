@@ -38,6 +38,9 @@ pub type Problem =
 // The figure to blame may be the one that was asked for, or one beneath it.
 pub data Obstacle { name: Text, problem: Problem }
 
+// What it takes to enter a definition or a record: a new version, or none, as this page has it.
+pub type Change = new(Version) | unchanged(at: Size)
+
 // Whether these are the positions of the pages that have these ids, in the same order.
 pub spec fn points_to(pages: [Page], positions: [Size], ids: [Id]) -> Bool {
   positions.size == ids.size and every i in 0..ids.size {
@@ -294,10 +297,10 @@ pub spec fn Notebook.is_redefinition(self, version: Version) -> Bool {
 }
 
 // The version that gives a name this definition in place of all that it has now, which settles any
-// dispute. It's none if the name has just that definition already.
-pub fn Notebook.redefinition(self, name: Str, definition: Definition) -> Version? {
-  claim (result is none) == @defines_as(name, definition)
-  claim if result is some(version) {
+// dispute. Nothing changes if the name has just that definition already.
+pub fn Notebook.redefinition(self, name: Str, definition: Definition) -> Change {
+  claim (result is :unchanged(_)) == @defines_as(name, definition)
+  claim if result is :new(version) {
     version.name == name
       and version.content is :definition(given, _)
       and identical(given, definition)
@@ -305,11 +308,11 @@ pub fn Notebook.redefinition(self, name: Str, definition: Definition) -> Version
   }
 
   in_play = @definitions_in_play(name)
-  if in_play is [only] and @definition_at(only) == definition { return none }
+  if in_play is [only] and @definition_at(only) == definition { return :unchanged(only) }
 
   proof if in_play.size != 1 { none_is_accepted(self, name, in_play) }
 
-  Version { name, content: :definition(definition, in_play.map(at => @pages[at].id)) }
+  :new(Version { name, content: :definition(definition, in_play.map(at => @pages[at].id)) })
 }
 
 // The one definition of a name. It fails if there's none, or a dispute.

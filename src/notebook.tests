@@ -22,7 +22,7 @@ test "a change replaces the version that its author had seen" {
 
 test "entering the same number again changes nothing" {
   (book, _) = two_notebooks()
-  expect book.redefinition("speed", definition("2 * 7")) is none
+  expect book.redefinition("speed", definition("2 * 7")) == :unchanged(0)
 }
 
 test "changes made apart are disputed until someone who has seen both enters one" {
@@ -207,7 +207,8 @@ test "a replaced record is never the latest result, even if it was saved last" {
   for value in [617.0, 671.0] { record(edit minji, "resistance", value) }
   enter(edit minji, "speed", "15")
 
-  late = jun.recording("resistance", 617.0, jun.basis("resistance")) else panic("it's jun's first")
+  :new(late) =
+    jun.recording("resistance", 617.0, jun.basis("resistance")) else panic("it's jun's first")
   minji.add(late, "jun", clock: 1000)
   expect minji.shown("resistance") == "671 stale"
 }

@@ -194,11 +194,11 @@ pub spec fn Notebook.records_as(self, name: Str, value: F64, uses: [Id]) -> Bool
 }
 
 // The record that gives a name this number on these versions, in place of all that it has on them
-// now. It's none if it has just that number on them already.
-pub fn Notebook.recording(self, name: Str, value: F64, uses: [Id]) -> Version? {
+// now. Nothing changes if it has just that number on them already.
+pub fn Notebook.recording(self, name: Str, value: F64, uses: [Id]) -> Change {
   proved require @is_basis(name, uses)
-  claim (result is none) == @records_as(name, value, uses)
-  claim if result is some(version) {
+  claim (result is :unchanged(_)) == @records_as(name, value, uses)
+  claim if result is :new(version) {
     version.name == name
       and version.content is :record(number, own, _)
       and identical(number, value)
@@ -207,9 +207,9 @@ pub fn Notebook.recording(self, name: Str, value: F64, uses: [Id]) -> Version? {
   }
 
   in_play = @records_in_play(name, uses)
-  if in_play is [only] and @pages[only].version.value() == value { return none }
+  if in_play is [only] and @pages[only].version.value() == value { return :unchanged(only) }
 
-  Version { name, content: :record(value, uses, in_play.map(at => @pages[at].id)) }
+  :new(Version { name, content: :record(value, uses, in_play.map(at => @pages[at].id)) })
 }
 
 pub spec fn Notebook.are_current(self, ids: [Id]) -> Bool {

@@ -172,11 +172,11 @@ fn old_saves(text: Str) -> List<List<Version>> {
     known = network.machines[laptop].running().log.size
     {
       match action {
-        :define(name, definition) => if book.redefinition(name, definition) is some(version) {
+        :define(name, definition) => if book.redefinition(name, definition) is :new(version) {
           network.machines[laptop].save(version)
         }
         :record(name, value, _) => if book.recording(name, value, book.basis(name))
-            is some(version) {
+            is :new(version) {
           network.machines[laptop].save(version)
         }
         else => _ = session.execute(edit network, line.command)
