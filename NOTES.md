@@ -39,7 +39,7 @@ None.
     are the same number in all these rules. On a laptop that has a figure's present number, typing it
     again in a form that shows alike never makes a current result stale.
 12. **Ids.** A version's id never changes from one release to the next, since scripts name versions by
-    id, and an old id never names a different number. Two kinds of id have changed:
+    id, apart from the two cases below. Even there, an old id never names a different number.
     - A number that was saved with more than 12 digits has another id today, and so has all that
       followed from it. `history` prints today's id, and `using` takes both. The old id is the one that
       the script gave before the rounding, when rules 9 and 10 refused nothing.
@@ -57,8 +57,7 @@ None.
 ## Other rules
 Labels and notes:
 - A label says what one laptop knows. A result can be current on an offline laptop and stale elsewhere.
-- A figure's latest result is its current one if there is one, and otherwise the last one saved, by
-  logical time, but never a replaced record. `status` shows that one and `calc` builds on it.
+- Which of a figure's results was saved last goes by logical time, and their ids break a tie.
 - `status` shows `missing` for a formula with no result yet, and `disputed` for a disputed figure
   with no result to show or with disputed records.
 - What's built on a replaced record says `a change to RT`, even if its replacements are disputed.

@@ -1,27 +1,30 @@
 # stalecalc
 
-Engineers work offline on a chain of design figures, and their laptops merge the inputs, formulas
-and results. Every result records the exact versions that it used, so it can be labelled:
+stalecalc tells engineers which of their calculated figures they can still trust. Each engineer works
+offline on part of a chain, such as from hull resistance to propeller size to shaft load, and their
+laptops merge the inputs, formulas and results. Every result keeps the exact versions that it used, so
+the program can give it one of three labels, and list the recalculations in an order that works.
 
 | Label | Meaning |
 |-|-|
-| current | Every input, formula and record beneath it is the latest version, and is undisputed. |
-| mixed | It reaches two versions of one input or formula, or two records of one figure. |
-| stale | It's neither: something beneath it has changed or is disputed. |
+| current | Every input, formula and test result beneath it is the latest version, and is undisputed. |
+| mixed | It rests on two versions of one input or formula, or on two test results for one figure. |
+| stale | Something beneath it has changed or is disputed, but it isn't mixed. |
 
-The program runs a script on simulated laptops, over a simulated network that loses, repeats and
-reorders messages, and crashes laptops as they write what they receive to disk. It keeps nothing
-between runs.
+What's *beneath* a result is the versions that it used, those that they used, and so on. A figure is
+*disputed* when engineers have made different changes to it without seeing each other's. It stays so
+until someone who has seen them all enters it again.
+
+The laptops are simulated. You write a script that says what each engineer does, and the program runs
+it over a network that can lose, repeat and reorder messages, and crash laptops as they write to disk.
+It keeps nothing between runs.
 
 ## Running it
-`stet build` writes tmp/main. It takes `[--seed N] [SCRIPT]`, and reads standard input if no script
-is named. The same script and seed always give the same run.
+Build the program with `stet build`, which writes tmp/main. Then give it a script:
 
 ```sh
-tmp/main examples/shipyard.txt
-tmp/main --seed 7 <<'END'
+tmp/main <<'END'
 laptops minji junho
-network loss 30% crashes 5%
 minji: speed = 14
 minji: resistance = 2 * speed^2
 minji: power = resistance * speed
@@ -30,10 +33,23 @@ sync
 junho: speed = 10
 junho: calc power
 junho: status
+junho: recalc
 END
 ```
-The second ends with:
+It repeats each command, and says what that did:
 ```
+> laptops minji junho
+> minji: speed = 14
+> minji: resistance = 2 * speed^2
+> minji: power = resistance * speed
+> minji: recalc
+  resistance = 392, current
+  power = 5488, current
+> sync
+  minji, junho caught up in 8 ticks: 9 messages, 0 lost, 0 duplicated, 0 crashes
+> junho: speed = 10
+> junho: calc power
+  power = 3920, mixed (different versions of speed)
 > junho: status
   power       3920  mixed  different versions of speed
   resistance   392  stale  a change to speed
@@ -41,9 +57,19 @@ The second ends with:
   recalculate in this order:
     1. resistance
     2. power
+> junho: recalc
+  resistance = 200, current
+  power = 2000, current
 ```
-The exit code is 1 if a command was refused, and the rest of the script still runs. It's 2 if the
-script can't be read, and then nothing runs.
+Junho changed the speed, and then calculated the power from a resistance that still rested on the old
+one. So the power was mixed, until `recalc` did both figures in order.
+
+The command line is `tmp/main [--seed N] [SCRIPT]`, and it reads standard input if no script is named.
+The seed decides what the network does, and the same script and seed always give the same run. For a
+longer example, with a faulty network and a dispute, run `tmp/main examples/shipyard.txt`.
+
+The exit code is 0 if every command was done. It's 1 if one was refused, and the rest of the script
+still runs. It's 2 if the script can't be read, and then nothing runs.
 
 ## Scripts
 Each line has one command, and `#` starts a comment. Names may be in Korean, such as `선속`. Names that
@@ -78,14 +104,12 @@ agree. Numbers that show differently are different, so 1.00000000001 isn't 1, an
 Calculated results are shown to six digits, and passed on in full. The numbers inside a formula that
 names a figure are left as they are.
 
-Earlier releases saved a longer number in full, so `history` printed other ids for it and for what
-followed from it. `using` still takes an input's old id whenever its line still enters that number,
-and the old ids of the same work built on it (see NOTES.md).
-
 ## Tank tests and CFD
-A figure that's found elsewhere is declared `external`, and its results are records. A record is
-labelled as a calculation is, so it goes stale when the figures that it was found from change:
+A figure that's found elsewhere is declared `external`, and each number that you enter for it is a
+*record*. A record is labelled as a calculation is, so it goes stale when the figures that it was found
+from change:
 ```
+> laptops a
 > a: V = 14
 > a: RT = external(V)
 > a: PE = RT * V
@@ -101,10 +125,13 @@ labelled as a calculation is, so it goes stale when the figures that it was foun
     PE, because RT needs a record
 > a: record RT = 790
   RT = 790, current
+> a: history V
+  #a451b814  replaced  by a  14
+  #347a8433  accepted  by a  15
 > a: record RT = 668 using V a451b814
   RT = 668, stale (a change to V)
 ```
-- **The plan** asks for a record once every figure that it's found from is current, or will be after
+- **A record is asked for** once every figure that it's found from is current, or will be after
   the numbered recalculations. Until then it's blocked, as a formula would be.
 - **An old estimate** can be used while a figure waits for its first record. If RT was calculated and
   is then declared external, `calc` builds on that result, and labels the new one stale or mixed.
@@ -137,94 +164,82 @@ labelled as a calculation is, so it goes stale when the figures that it was foun
 - A long series on one figure is slow. 10,000 rounds of a new speed, `record` and `recalc` take about
   16 seconds.
 - Crashes slow a large sync, since a laptop reads its whole log again after each one.
-
-## How it works
-A version's id is the hash of its content and of the versions that it replaced or used, so the same
-calculation has the same id on any laptop (src/versions.stet). The rules that each laptop follows are
-in src/laptop.stet for the exchange, src/notebook.stet for merging and calculating,
-src/notebook_records.stet for recording, src/lineage.stet for the labels and src/plan.stet for the
-order. src/machine.stet and src/network.stet simulate the rest. src/old_ids.stet finds the ids from
-before the rounding by running the script again without it, as far as the last late report. That
-takes two to three times as long, and is done only if a number was rounded or an entry refused.
-The files that end in _proofs.stet, and src/notebook_agreement.stet, hold only proofs.
-
-A change visits only the results that it makes stale. Labelling a result that isn't current walks all
-that's beneath it, and `status` does that for 64 results at once (src/lineage_batches.stet). With
-50,000 weights, their total and each one's share, it takes under a second after one weight changes,
-and about three after they all do. That time still grows with the square of their number. `calc`,
-`record` and `history` take one result at a time. `status` needn't be quick on very deep chains.
+- `status` takes about a second on 50,000 weights, their total and each one's share after one weight
+  changes, and about three after they all do. That time grows with the square of their number, and a
+  very deep chain can be slow too.
 
 ## What's proved, and what's tested
-The numbers are those of the rules in NOTES.md. A version is *in play* if nothing has replaced it, so
-two in play are a dispute. The proofs don't rule out a panic, or show that a `sync` ends. They cover
-the rules that a laptop follows. That each command applies them and prints their answer is only
-tested, except where it's said below.
+`stet prove` checks the proofs, which hold for every input. `stet test --scripts` runs the tests.
+
+The proofs cover the rules that a laptop follows. That each command applies them and prints their answer
+is only tested, except where it's said below. The proofs don't rule out that the program stops with an
+internal error, and don't show that a `sync` ends.
 
 **Proved**
-- **Calculations (8).** A result has the number that its figure's undisputed formula gives, and
-  records that formula and the very versions that it used. For each figure in the formula, that's the
-  input or the latest result, and the figure is undisputed. A calculation is refused only if there's
-  no such result to save. A laptop makes no versions but these results, inputs, formulas and records.
-- **Records (1, 4).** A record has the number that was given, once it's rounded. It rests on its
-  figure's undisputed `external(...)`, on the versions that `using` names, and otherwise on those that
-  a calculation would take. It's refused only if there are no such versions, an id fits two, or it
-  would replace records against rule 9.
-  Nothing is current if it rests on a record that's corrected, disputed or made on outdated versions.
-  A replaced record is never the latest result.
-- **Late reports and corrections (9).** After a record with `using`, all that was current on that
-  laptop is still current, and no record on current versions has been replaced, even a disputed one.
-  A record without `using` replaces none that rests on an outdated version. A report on outdated
-  versions leaves every current result current, and its figure's latest, on any laptop that gets it.
-  But a first record on the current versions can still start a dispute with one that was made apart.
-- **External figures (10).** An entry is refused, and changes nothing, exactly when it's an input and
-  the figure's formula, or every side of a dispute over it, is an `external(...)`. An entry that takes
-  the last `external(...)` out of play is answered `RT is no longer external` first.
-- **Labels (1, 2).** A result is current exactly when every input, formula and record beneath
-  it is neither replaced nor disputed. It's mixed exactly when it reaches two versions of one input
-  or formula, or two records of one figure on the same versions. "Beneath" means the versions that
-  it used, those that they used, and so on. That label is the word that `status`, `history`, `calc`
-  and `record` give the result. `status` has a row for every figure, with its input or its latest
-  result, or else the word `missing` or `disputed`.
-- **Merging (3).** Two laptops that calculate from the same versions get the same version. Saving it
-  again adds no second result, and no calculation ever starts or ends a dispute.
-- **Disputes (4).** A new input or formula replaces exactly the figure's versions that are in play
-  on that laptop, and is then the only one in play there. A record does the same among the records on
-  the same versions. A version stays in play until another names it as replaced. The plan has exactly
-  the disputed figures.
-- **Entering a number again (11).** If the rounded number is already the figure's undisputed input on
-  that laptop, or its only record in play on those versions, the answer is `unchanged` and nothing
-  changes.
-- **Changing a number (1).** Any other number gives a new version. Once that's saved, nothing that
-  was built on an earlier input, or on an earlier record on those versions, is current on that laptop.
-- **Recalculations (6).** Done in order, as `recalc` does them, every listed recalculation
-  succeeds, and afterward all those figures are current. None is listed that's current already, and
-  `recalc` makes no record. A record is asked for only if the figure has no current one, and each
-  figure that it's found from is current, or will be after the listed recalculations.
-- **Crashes (7).** Whatever a laptop has finished saving or receiving is on its disk, and comes back
+- **Labels.** A result is current exactly when no input, formula or record beneath it has been replaced
+  or is disputed. So nothing is current if it rests on a record that's corrected, disputed or made on
+  outdated versions. A result is mixed exactly when it rests on two versions of one input or formula, or
+  on two records of one figure that were made on the same versions.
+- **The label that's shown.** That label is the word that `status`, `history`, `calc` and `record` give
+  the result. `status` has a row for every figure, with its input or its latest result, or else the word
+  `missing` or `disputed`. The latest result is the current one if there is one, and otherwise the last
+  one saved. It's never a record that has been replaced.
+- **Calculations.** A result has the number that its figure's undisputed formula gives, and keeps that
+  formula and the very versions that it used. Each figure in the formula is undisputed, and supplies its
+  input or its latest result. A calculation is refused only if no such result can be made. A laptop
+  makes no versions but these results, inputs, formulas and records.
+- **Recalculations.** Done in order, as `recalc` does them, every listed recalculation succeeds, and
+  afterward all those figures are current. None is listed that's current already, and `recalc` makes no
+  record. A record is asked for only if the figure has no current one, and each figure that it's found
+  from is current, or will be after the listed recalculations.
+- **Merging.** Two laptops that calculate from the same versions get the same result, with the same id.
+  Saving it again adds no second result, and no calculation ever starts or ends a dispute.
+- **Disputes.** A new input or formula replaces exactly those of the figure that its laptop has and that
+  nothing has replaced yet, which settles any dispute there. A record does the same among the records on
+  the same versions. Nothing counts as replaced until a later version names it. The list of disputes to
+  settle has exactly the disputed figures.
+- **Entering a number again.** If the rounded number is already the figure's undisputed input on that
+  laptop, or its undisputed record on those versions, the answer is `unchanged` and nothing changes.
+- **Changing a number.** Any other number that isn't refused gives a new version. Once that's saved,
+  nothing that was built on an earlier input, or on an earlier record on those versions, is current on
+  that laptop.
+- **Records.** A record has the number that was given, once it's rounded. It rests on its figure's
+  undisputed `external(...)`, on the versions that `using` names, and otherwise on those that a
+  calculation would take. It's refused only if there are no such versions, if an id fits two numbers, or
+  if it would replace a record that the next point protects.
+- **Late reports and corrections.** After a record with `using`, all that was current on that laptop is
+  still current, and no record on current versions has been replaced, even a disputed one. A record
+  without `using` replaces none that rests on an outdated version. A report on outdated versions leaves
+  every current result current, and still the latest, on any laptop that gets it. But a first record on
+  the current versions can still start a dispute with one that was made apart.
+- **External figures.** `NAME = ...` is refused, and changes nothing, exactly when it's a plain number
+  and the figure's formula, or every side of a dispute over it, is an `external(...)`. When it replaces
+  the figure's last `external(...)`, the answer begins `NAME is no longer external`.
+- **Crashes.** Whatever a laptop has finished saving or receiving is on its disk, and comes back
   after any crash and restart, even one in the middle of a later write. No command, and no fault of
   the network, takes any of it away.
-- **The exchange (7).** When one laptop asks another for news, the reply has the first saves that it
+- **The exchange.** When one laptop asks another for news, the reply has the first saves that it
   lacks, in order and with none skipped. Once it has handled the reply, it has each of them. Laptops
   with the same versions have the same labels and disputes. If they also know the same times for the
   saves, they show the same results.
 
 **Only tested**
-- Reading scripts and formulas, the arithmetic, and how numbers are written.
-- That inputs and records are rounded to 12 digits, and are equal just when they show alike (1, 11).
-- That each command uses the rules above on the laptop that it names, and prints their answer.
-- That every recalculation or record which could be done is listed, and the reasons given for the
-  blocked ones and for refusals.
-- That a result which reaches two records on different versions is mixed (2). That's so because
-  those versions lead down to two of one input, formula or record.
-- That a version's id stays the same from one release to the next (12), for one version of each kind,
-  and that `using` takes the ids from before the rounding, and never for a different number.
-- The printing around a label: the columns, the notes, the list of work, and which rows a history has.
-- That an equal number is the same version only if it replaced the same versions (5), and that the
-  same change or record on two laptops is one (4).
-- The simulated network, that a `sync` leaves its laptops with the same versions and times, and that
-  they then list the same recalculations (7).
-- That work on a figure stays quick among 100,000 others that are unrelated to it, and that `status`
-  and old ids stay quick when 50,000 results rest on one total.
+- Scripts and formulas are read correctly, the arithmetic is right, and numbers are written as described.
+- Inputs and records are rounded to 12 digits, and are equal just when they show alike.
+- Each command uses the rules above on the laptop that it names, and prints their answer.
+- Every recalculation or record that could be done is listed, and the reasons that are given for the
+  blocked ones and for refusals are true.
+- A result that rests on two records of one figure is mixed even if they were made on different
+  versions. That's so because those versions lead down to two of one input, formula or record.
+- The printing around a label is right. That's the columns, the notes, the list of work, and which rows a
+  history has.
+- The same change or record on two laptops is one version, but only if it replaced the same versions.
+- The simulated network has the faults that it's given. A `sync` leaves its laptops with the same
+  versions and times, and they then list the same recalculations.
+- A version's id stays the same from one release to the next, which is tried for one version of each
+  kind. `using` takes the ids from earlier releases, as described below, and never for a different number.
+- Work on a figure stays quick among 100,000 others that are unrelated to it. `status` and those earlier
+  ids stay quick when 50,000 results rest on one total.
 
 Besides examples, random work on five laptops with every kind of fault is compared with a plain model
 after each step, as is all that `status`, `history`, `calc`, `record` and `recalc` print. That test
@@ -236,3 +251,28 @@ that it refers to, and no two versions on one laptop share an id.
 
 **Assumed:** no two versions on different laptops share a SHA-256 hash, and laptops don't lie, so a
 result that's received isn't calculated again.
+
+## Ids from earlier releases
+This matters only if your script has ids that an earlier release printed. Those releases saved a number
+of more than 12 digits in full, so `history` gave other ids for it and for what followed from it. `using`
+still takes them, with the few exceptions in rule 12 of NOTES.md. To find them, the program may run the
+script a second time as far as its last late report, which takes two to three times as long.
+
+## Finding your way in the code
+NOTES.md has the rules that must always hold, and the comments refer to them by number.
+
+| Where | What's there |
+|-|-|
+| src/main.stet, src/script.stet, src/formula.stet | These read the command line, a script and its formulas. |
+| src/session.stet, src/entering.stet | These carry out a command, and save what an engineer types in. |
+| src/versions.stet | A version's id is the hash of its content and of what it replaced or used, so the same work has the same id on any laptop. |
+| src/notebook.stet, src/notebook_records.stet | A laptop merges versions, calculates and records here. |
+| src/lineage.stet, src/lineage_batches.stet | These work out the labels, for one result or for 64 at a time. |
+| src/plan.stet | This puts the recalculations in order. |
+| src/blame.stet, src/report.stet | These find the figures that a note names, and put it all in words. |
+| src/laptop.stet, src/journal.stet | A laptop exchanges its work with the others, and lays it out on its disk. |
+| src/machine.stet, src/network.stet | These simulate the computers and the network. |
+| src/old_ids.stet | This finds what an earlier release's id names today. |
+| src/notebook_rules.stet, src/notebook_agreement.stet | These prove the rules that aren't one function's claim. The files that end in _proofs.stet have only lemmas. |
+| src/topics/ | These tests run the whole program, with a file for each topic. A module's own tests are beside it, and the plain model is in src/model.tests. |
+| test/ | These scripts run the built program, mostly on large notebooks. |

@@ -4,6 +4,7 @@ import server/scenarios { CommandResult, run_command }
 
 const shipyard: [u8] = embed "../examples/shipyard.txt"
 const shipyard_output: [u8] = embed "../examples/shipyard.out"
+const readme: [u8] = embed "../README.md"
 
 pub fn with_tool(scene: fn()) {
   scenarios.run(main, autostart: false, files: [("bad", "laptops a\na: x = 1\nrun\n")], scene)
@@ -34,6 +35,15 @@ test "the example prints what its .out file has" with scenarios {
     expect run_command("", input: shipyard.utf8_lossy())
       == CommandResult { stdout: shipyard_output.utf8_lossy() }
   })
+}
+
+test "the examples in README.md run as they're shown" with scenarios {
+  text = readme.utf8_lossy()
+  transcripts = text.split_text("```").filter(block => block.starts_with("\n> "))
+  expect transcripts.size == 2
+  expect text.contains("tmp/main <<'END'\n{script_of(transcripts[0])}\nEND")
+
+  expect_transcript(transcripts[each(0, 1)].trim())
 }
 
 test "each command says what it did, or why it couldn't" with scenarios {
